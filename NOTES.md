@@ -1,0 +1,14 @@
+# Notes
+
+## Open questions
+- **Is a tie in use if only one of its ends has a crosspoint?** Here it is, since someone may have cut away from that feed for a moment, and taking it from them would be worse than running short. The cost is that a route which was left half built keeps its tie until someone clears the other crosspoint.
+- **How long may a salvo hold a tie before it makes a crosspoint?** Until two polls have found the tie unused, which is never less than the pause between polls. A slower salvo looks just like a failed one, so it has to renew its hold. The frames know nothing of holds, so the worker can't stop a panel that uses a tie after losing it.
+
+## Rules that must always hold
+1. A tie that my salvo took after a poll began is never reclaimed on the word of that poll.
+2. No tie is held by two routes at once, even across a restart of the worker, and the tie that I'm handed was free at that moment.
+3. Free ties plus taken ties always equal the number that the plant has.
+4. A frame that doesn't answer leaves its ties untouched.
+5. A tie is reclaimed when it has looked unused on two polls in a row, and no sooner.
+6. Every reclaim is logged with the tie, its last owner and both polls.
+7. A dry run reclaims nothing.
