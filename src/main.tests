@@ -1,0 +1,43 @@
+// These tests run the real main on a simulated machine.
+import server/scenarios { CommandResult, run_command, write_file }
+
+const plant_file: [u8] = embed "../plant.json"
+
+fn with_plant(scene: fn()) {
+  scenarios.run(main, autostart: false, files: [("plant.json", plant_file)], scene)
+}
+
+test "the sample plant passes its check" with scenarios {
+  with_plant(() => {
+    expect run_command("plant.json check") == CommandResult { stdout: "3 frames, 4 ties\n" }
+  })
+}
+
+table Mistake  | right: Str       | wrong: Str         | message: Str {
+  same_frame   | `"name": "core"` | `"name": "studio"` | "two frames are named studio"
+  no_port      | "127.0.0.1:9402" | "core"             | "the address of frame core isn't HOST:PORT"
+  same_tie     | "SC2"            | "SC1"              | "two ties are named SC1"
+  unknown_from | `"from": "core"` | `"from": "x"`      | "tie CP1 starts at x, which isn't a frame"
+  unknown_to   | `"to": "core"`   | `"to": "x"`        | "tie SC1 ends at x, which isn't a frame"
+  looped       | `"to": "core"`   | `"to": "studio"`   | "tie SC1 starts and ends at studio"
+  same_output  | `"output": 32`   | `"output": 31`     | "two ties start at output 31 of studio"
+  same_input   | `"input": 16`    | `"input": 15`      | "two ties end at input 15 of playout"
+  spaced_name  | "SC2"            | "SC 2"             | "with no space"
+  no_connector | `"input": 16`    | `"input": 0`       | "must be 1 to 65535"
+}
+
+test "a miswired plant is refused" with scenarios {
+  mistake = each(Mistake.all)
+  with_plant(() => {
+    write_file("bad.json", plant_file.replace(mistake.right, mistake.wrong))
+    result = run_command("bad.json check")
+    expect result.exit_code == 2 and result.stderr.contains(mistake.message)
+  })
+}
+
+test "a missing plant file is refused" with scenarios {
+  with_plant(() => {
+    result = run_command("lost.json check")
+    expect result.exit_code == 2 and result.stderr.contains("no such file")
+  })
+}

@@ -1,0 +1,54 @@
+// The plant's wiring: its router frames, and the tie lines between them.
+import json { Json }
+import settings
+import system
+
+// Names and connector numbers travel as words on the control links and the panels' connections.
+pub type Name = Text
+  where is_name(it), "must be 1 to 64 ASCII letters, digits or marks, with no space"
+
+pub type Connector = Int where 1 <= it <= 65_535
+
+fn is_name(text: Str) -> Bool {
+  1 <= text.size <= 64 and text.bytes.all(byte => byte is '!'..='~')
+}
+
+pub fn parse_connector(word: Str) -> Connector? { Connector.of(try word.parse_digits(10)) }
+
+// A cable that carries one signal from an output of one frame to an input of another.
+pub data Tie { name: Name, from: Name, output: Connector, to: Name, input: Connector }
+
+// `address` is the HOST:PORT of the frame's control link.
+pub data Frame { name: Name, address: system.Setting }
+
+pub data Plant is Json { frames: List<Frame>, ties: List<Tie> }
+
+pub type Miswired { problem: Text }
+
+pub Miswired is Shown {
+  fn text(self) -> Text { @problem }
+}
+
+// Fails at the first mistake. Two ties on one connector would be one cable under two names, which
+// two routes could then hold at once.
+pub fn Plant.check(self) {
+  var frame_names = Set<Text>()
+  for frame in @frames {
+    if not frame_names.add(frame.name) { refuse("two frames are named {frame.name}") }
+    if settings.parse_peer(frame.address) is none {
+      refuse("the address of frame {frame.name} isn't HOST:PORT")
+    }
+  }
+
+  var tie_names = Set<Text>(), outputs = Set<(Text, Int)>(), inputs = Set<(Text, Int)>()
+  for Tie { name, from, output, to, input } in @ties {
+    if not tie_names.add(name) { refuse("two ties are named {name}") }
+    if not frame_names.has(from) { refuse("tie {name} starts at {from}, which isn't a frame") }
+    if not frame_names.has(to) { refuse("tie {name} ends at {to}, which isn't a frame") }
+    if from == to { refuse("tie {name} starts and ends at {from}") }
+    if not outputs.add((from, output)) { refuse("two ties start at output {output} of {from}") }
+    if not inputs.add((to, input)) { refuse("two ties end at input {input} of {to}") }
+  }
+}
+
+fn refuse(take problem: Text) { fail Miswired { problem } }
