@@ -4,15 +4,40 @@ import ./plant { Name, Tie }
 // Each hold has a ticket of its own, so a message about an old hold can't affect a later one.
 pub data Hold { owner: Name, ticket: Int }
 
+// Polls are numbered from 1 as they begin. The time is only for the log, since a clock can jump.
+pub data Poll { number: Int, began_at: Moment }
+
+// What one poll learned about one tie.
+pub type Sighting = used | unused | unknown
+
+// A run of polls, with no gap, that all found a tie unused.
+pub data Streak { first: Poll, last: Poll }
+
 // What's known about one tie. It's free if it has no hold.
-pub data Line { tie: Tie, hold: Hold? = none }
+pub data Line {
+  tie: Tie,
+  hold: Hold? = none,
+  polls_before_touch: Int = 0,  // How many polls had begun when a panel last touched the tie.
+  unused: Streak? = none,
+}
+
+pub data Orphan { tie: Name, owner: Name, unused: Streak }
 
 pub data Grant { tie: Tie, ticket: Int }
 pub data Counts { free: Int, taken: Int }
 
-pub type Ledger { pub readonly lines: List<Line>, pub readonly next_ticket: Int }
+pub type Ledger {
+  pub readonly lines: List<Line>,
+  pub readonly next_ticket: Int,
+  pub readonly polls_begun: Int = 0,
+}
   claim every line in @lines {
     if line.hold is some(hold) { hold.ticket < @next_ticket }
+  }
+
+  // Only polls that began after a panel last touched a tie count against it.
+  claim every line in @lines {
+    if line.unused is some(streak) { line.polls_before_touch < streak.first.number }
   }
 
   // No tie is ever added, lost or swapped for another.
@@ -21,10 +46,12 @@ pub type Ledger { pub readonly lines: List<Line>, pub readonly next_ticket: Int 
       and every at in 0..@lines.size { @lines[at].tie == (old @lines)[at].tie }
   }
 
-  // So no ticket is issued twice.
-  claim every method { @next_ticket >= old @next_ticket }
+  // So no ticket or poll number is issued twice.
+  claim every method {
+    @next_ticket >= old @next_ticket and @polls_begun >= old @polls_begun
+  }
 
-pub shared port Ties = Ledger { hand_out, release, counts }
+pub shared port Ties = Ledger { hand_out, release, begin_poll, observe, orphan, reclaim, counts }
 
 pub fn Ledger.new(ties: [Tie]) -> Ledger {
   claim result.lines.size == ties.size
@@ -48,6 +75,13 @@ fn Line.is_held_by(self, name: Str, ticket: Int) -> Bool {
   @tie.name == name and @hold is some(hold) and hold.ticket == ticket
 }
 
+// Records a panel's change, which outdates every poll that has begun so far.
+fn Line.touch(edit self, take hold: Hold?, polls_begun: Int) {
+  @hold = hold
+  @polls_before_touch = polls_begun
+  @unused = none
+}
+
 // Gives `owner` a free tie from one frame to the other, or returns none if there isn't one.
 pub fn Ledger.hand_out(edit self, owner: Name, from: Str, to: Str) -> Grant? {
   claim (result is not none) == (old @lines).any(line => line.can_carry(from, to))
@@ -65,6 +99,7 @@ pub fn Ledger.hand_out(edit self, owner: Name, from: Str, to: Str) -> Grant? {
       @lines[at].tie == grant.tie
         and (old @lines)[at].hold is none
         and @lines[at].hold == Hold { owner, ticket: grant.ticket }
+        and @lines[at].polls_before_touch == @polls_begun
         and only_changed(old @lines, @lines, at)
     }
   }
@@ -72,7 +107,7 @@ pub fn Ledger.hand_out(edit self, owner: Name, from: Str, to: Str) -> Grant? {
   at = try @lines.find_where(line => line.can_carry(from, to))
   ticket = @next_ticket
   @next_ticket += 1
-  @lines[at].hold = Hold { owner, ticket }
+  @lines[at].touch(Hold { owner, ticket }, @polls_begun)
   Grant { tie: @lines[at].tie, ticket }
 }
 
@@ -90,8 +125,83 @@ pub fn Ledger.release(edit self, name: Str, ticket: Int) -> Bool {
   }
 
   at = @lines.find_where(line => line.is_held_by(name, ticket)) else return false
-  @lines[at].hold = none
+  @lines[at].touch(none, @polls_begun)
   true
+}
+
+// Call this before asking any frame, so that whatever a panel does from now on outdates the poll.
+pub fn Ledger.begin_poll(edit self, now: Moment) -> Poll {
+  claim result.number == @polls_begun == old @polls_begun + 1
+  claim @lines == old @lines
+
+  @polls_begun += 1
+  Poll { number: @polls_begun, began_at: now }
+}
+
+// Records what a poll learned about the tie at `at`.
+pub fn Ledger.observe(edit self, at: Size, poll: Poll, sighting: Sighting) {
+  require at < @lines.size
+
+  spec before = old @lines[at]
+  claim only_changed(old @lines, @lines, at)
+  claim @lines[at].hold == before.hold
+  claim @lines[at].polls_before_touch == before.polls_before_touch
+  claim if sighting is :unknown or poll.number <= before.polls_before_touch {
+    @lines[at] == before
+  } else if sighting is :used {
+    @lines[at].unused is none
+  } else if before.unused is some(streak) and streak.last.number + 1 == poll.number {
+    @lines[at].unused == Streak { first: streak.first, last: poll }
+  } else {
+    @lines[at].unused == Streak { first: poll, last: poll }
+  }
+
+  edit line = @lines[at]
+  if poll.number <= line.polls_before_touch { return }
+  match sighting {
+    :unknown => {}  // The gap in the polls' numbers ends any streak.
+    :used => line.unused = none
+    :unused => line.unused = Streak { first: line.streak_start(poll), last: poll }
+  }
+}
+
+fn Line.streak_start(self, poll: Poll) -> Poll {
+  if @unused is some(streak) and streak.last.number == poll.number - 1 {
+    streak.first
+  } else {
+    poll
+  }
+}
+
+// Returns the tie at `at` if it's taken, and this poll and the one before both found it unused.
+pub fn Ledger.orphan(self, at: Size, poll: Poll) -> Orphan? {
+  require at < @lines.size
+
+  spec held = @lines[at]
+  claim (result is not none)
+    == (held.hold is not none
+      and held.unused is some(polls)
+      and polls.first.number < polls.last.number == poll.number)
+  claim if result is some(found) {
+    found.tie == held.tie.name and found.owner == held.hold?.owner and found.unused == held.unused
+  }
+
+  // A salvo never loses a tie that it took during this poll, or during the one before.
+  claim if held.polls_before_touch >= poll.number - 1 { result is none }
+
+  line = @lines[at]
+  (hold, streak) = (try line.hold, try line.unused)
+  if streak.last.number != poll.number or streak.first.number >= poll.number { return none }
+  Orphan { tie: line.tie.name, owner: hold.owner, unused: streak }
+}
+
+// Frees an orphan. Call this in the same `atomic` block as `orphan`.
+pub fn Ledger.reclaim(edit self, at: Size, poll: Poll) {
+  require at < @lines.size and @orphan(at, poll) is not none
+
+  claim @lines[at].hold is none and only_changed(old @lines, @lines, at)
+
+  @lines[at].hold = none
 }
 
 pub fn Ledger.counts(self) -> Counts {

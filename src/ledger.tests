@@ -24,3 +24,58 @@ test "a release that's repeated doesn't free the tie's next holder" {
   expect not ledger.release("BC1", 1)
   expect ledger.counts() == Counts { free: 2, taken: 1 }
 }
+
+const bc1: Size = 2
+
+fn Ledger.begin(edit self) -> Poll { @begin_poll(Moment.epoch()) }
+
+// Runs a poll for each sighting of BC1, and returns what the last one concludes.
+fn Ledger.watch(edit self, sightings: [Sighting]) -> Orphan? {
+  var found: Orphan? = none
+  for sighting in sightings {
+    poll = @begin()
+    @observe(bc1, poll, sighting)
+    found = @orphan(bc1, poll)
+  }
+
+  found
+}
+
+fn is_orphaned_by(sightings: [Sighting]) -> Bool {
+  var ledger = new_ledger()
+  expect ledger.hand_out("news", "b", "c") is not none
+  ledger.watch(sightings) is not none
+}
+
+test is_orphaned_by {
+  [:unused]                             => false
+  [:unused, :unused]                    => true
+  [:used, :unused]                      => false
+  [:unused, :used, :unused]             => false
+  [:unused, :unknown]                   => false
+  [:unused, :unknown, :unused]          => false
+  [:unused, :unknown, :unused, :unused] => true
+  [:unused, :unused, :unknown]          => false
+}
+
+test "a free tie is never an orphan" {
+  var ledger = new_ledger()
+  expect ledger.watch([:unused, :unused, :unused]) is none
+}
+
+test "a poll that began before a tie was taken doesn't count against it" {
+  var ledger = new_ledger()
+  _ = ledger.watch([:unused])
+  overtaken = ledger.begin()
+  expect ledger.hand_out("news", "b", "c") is not none
+  ledger.observe(bc1, overtaken, :unused)
+  expect ledger.orphan(bc1, overtaken) is none
+  expect ledger.watch([:unused]) is none
+
+  found = ledger.watch([:unused]) else panic("two later polls have found it unused")
+  expect found.tie == "BC1" and found.owner == "news"
+  expect found.unused.first.number == 3 and found.unused.last.number == 4
+
+  ledger.reclaim(bc1, found.unused.last)
+  expect ledger.counts() == Counts { free: 3, taken: 0 }
+}
