@@ -6,6 +6,7 @@ import io
 import settings
 import system
 import ./plant { Plant }
+import ./simulator/frames
 
 // Hands out tie lines, and reclaims the ones that no route uses.
 data Options {
@@ -14,7 +15,8 @@ data Options {
 }
 
 type Command =
-  | check  // check the plant file
+  | check                      // check the plant file
+  | frames(names: List<Text>)  // simulate the named frames, or all of them
 
 Options is cli.Cli { plant as "PLANT", command as "COMMAND" }
 
@@ -28,6 +30,17 @@ fn report(exit_code: u8, message: Str) -> u8 {
   io.report(exit_code, "tielines: {system.unquoted_line(message)}")
 }
 
+fn simulate_frames(wiring: Plant, names: [Text]) -> u8 {
+  for name in names {
+    if not wiring.frames.any(frame => frame.name == name) {
+      return report(2, "no frame is named {name}")
+    }
+  }
+
+  chosen = wiring.frames.filter(frame => names.is_empty() or names.has(frame.name))
+  if frames.serve(chosen) { 0 } else { 1 }
+}
+
 fn main() -> u8 {
   options = cli.read<Options>("tielines") catch e { return cli.report(e) }
   wiring = load_plant() catch e { return report(2, "{e}") }
@@ -37,5 +50,6 @@ fn main() -> u8 {
       Console.print("{wiring.frames.size.with_noun("frame")}, {wiring.ties.size.with_noun("tie")}")
       0
     }
+    :frames(names) => simulate_frames(wiring, names)
   }
 }

@@ -1,5 +1,9 @@
 // These tests run the real main on a simulated machine.
-import server/scenarios { CommandResult, run_command, write_file }
+import net
+import server/scenarios {
+  CommandResult, HostProcess, becomes_true, connect_to, run_command, start_command, write_bytes,
+  write_file,
+}
 
 const plant_file: [u8] = embed "../plant.json"
 
@@ -39,5 +43,40 @@ test "a missing plant file is refused" with scenarios {
   with_plant(() => {
     result = run_command("lost.json check")
     expect result.exit_code == 2 and result.stderr.contains("no such file")
+  })
+}
+
+const frame_ports: [(Str, net.Port)] = [("studio", 9401), ("core", 9402), ("playout", 9403)]
+
+// Starts the named frames, or all of them. Each has a connection of its own name.
+fn start_frames(names: Str = "") -> HostProcess {
+  process = start_command("plant.json frames {names}".trim())
+  expect becomes_true(1s, () => process.stdout().contains("listening"))
+  for (name, port) in frame_ports { connect_to(name, port) }
+  process
+}
+
+// Sends a line on the named connection, and returns what comes back.
+fn send(connection: Str, line: Str) -> Text {
+  write_bytes(connection, "{line}\n", 1s).bytes().utf8_lossy()
+}
+
+test "each simulated frame keeps its own crosspoints" with scenarios {
+  with_plant(() => {
+    _ = start_frames()
+    expect send("studio", "CONNECT 31 1\nCONNECT 32 2\nCONNECT 31 3") == "OK\nOK\nOK\n"
+    expect send("studio", "POLL") == "FRAME studio\nXPT 31 3\nXPT 32 2\nEND\n"
+    expect send("core", "POLL") == "FRAME core\nEND\n"
+    expect send("studio", "CLEAR 31\nPOLL") == "OK\nFRAME studio\nXPT 32 2\nEND\n"
+    expect send("studio", "CONNECT 0 1") == "ERROR bad command\n"
+  })
+}
+
+test "the frames don't start if one is unknown, or its address is taken" with scenarios {
+  with_plant(() => {
+    expect run_command("plant.json frames attic")
+      == CommandResult { exit_code: 2, stderr: "tielines: no frame is named attic\n" }
+    _ = start_frames("core")
+    expect run_command("plant.json frames").exit_code == 1
   })
 }
