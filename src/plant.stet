@@ -21,6 +21,10 @@ pub data Tie { name: Name, from: Name, output: Connector, to: Name, input: Conne
 // `address` is the HOST:PORT of the frame's control link.
 pub data Frame { name: Name, address: system.Setting }
 
+pub fn Frame.peer(self) -> settings.Peer {
+  settings.parse_peer(@address) else panic("the plant was checked")
+}
+
 pub data Plant is Json { frames: List<Frame>, ties: List<Tie> }
 
 pub type Miswired { problem: Text }

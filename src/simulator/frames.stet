@@ -3,8 +3,7 @@ import settings
 import tasks
 import server/listener
 import ../plant { Connector, Frame, parse_connector }
-
-const max_line_bytes = 256  // No command comes near this.
+import ../wire { max_line_bytes }
 
 // The input that feeds each output.
 type Matrix { sources: Map<Connector, Connector> = Map() }

@@ -1,0 +1,41 @@
+// Asks a frame for its live crosspoints, over its control link.
+import error
+import tasks
+import ./plant { Connector, Frame, parse_connector }
+import ./wire
+
+// The connectors that are part of some live crosspoint.
+pub data Report { outputs: Set<Connector> = Set(), inputs: Set<Connector> = Set() }
+
+pub port ControlLink {
+  poll(frame: Str) within forever -> answered(Report) | failed(reason: Text)
+}
+
+pub data TcpLinks { frames: List<Frame> }
+
+pub TcpLinks is ControlLink {
+  fn poll(self, name: Str) -> ControlLink.poll {
+    frame = @frames.first_where(each => each.name == name) else panic("the frame is the plant's")
+    :answered(fetch_report(frame)) catch e { :failed("{e}") }
+  }
+}
+
+// Anything short of a whole report from the right frame is a failure, because a crosspoint that
+// was left out would make a live tie look unused. Each poll has a new connection, so that a late
+// answer can't be taken for the next poll's.
+fn fetch_report(frame: Frame) -> Report {
+  var link = wire.dial(frame.peer()), report = Report {}
+  if link.ask("POLL") != "FRAME {frame.name}" { fail error.other("it didn't give this name") }
+  loop {
+    line = link.next_line()
+    if line == "END" { return report }
+    (output, input) = parse_crosspoint(line) else fail error.other("its report has a bad line")
+    _ = report.outputs.add(output)
+    _ = report.inputs.add(input)
+  }
+}
+
+fn parse_crosspoint(line: Str) -> (Connector, Connector)? {
+  ["XPT", output, input] = line.words().list() else return none
+  (try parse_connector(output), try parse_connector(input))
+}

@@ -1,0 +1,49 @@
+import fake_net
+import net
+import system
+import tasks
+
+with fake_net
+
+// Polls a frame that sends `reply`, and closes the connection after `linger`.
+fn poll_frame_that_sends(reply: Str, linger: Duration = 0s) -> ControlLink.poll {
+  socket = net.listen("127.0.0.1", 9401)
+  frames = [Frame { name: "a", address: "127.0.0.1:9401" }]
+  with ControlLink = TcpLinks { frames } {
+    tasks.cancel_when(
+      () => tasks.limit_waits(2s, () => ControlLink.poll("a")),
+      () => {
+        if socket.next_client() is :ok(client) {
+          expect client.next() == copy "POLL\n".bytes
+          if not reply.is_empty() { client.add(reply) }
+          _ = tasks.sleep(linger)
+        }
+
+        _ = tasks.sleep(forever)
+      },
+    )
+  }
+}
+
+test "a whole report lists the connectors in use" {
+  expect poll_frame_that_sends("FRAME a\r\nXPT 11 1\r\nXPT 12 1\r\nEND\r\n")
+    == :answered(Report { outputs: Set.of([11, 12]), inputs: Set.of([1]) })
+}
+
+test "a report that's cut short, damaged or from another frame is no answer" {
+  reply = each(
+    "",
+    "FRAME a\nXPT 11 1\n",
+    "FRAME a\nXPT 11 1\nEN",
+    "FRAME a\nXPT 11\nEND\n",
+    "FRAME a\nXPT 11 70000\nEND\n",
+    "FRAME b\nEND\n",
+    "END\n",
+  )
+
+  expect poll_frame_that_sends(reply) is :failed(_)
+}
+
+test "a frame that hangs partway gives no answer" {
+  expect poll_frame_that_sends("FRAME a\nXPT 11 1\n", linger: 1h) is :failed(_)
+}
