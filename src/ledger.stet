@@ -51,7 +51,16 @@ pub type Ledger {
     @next_ticket >= old @next_ticket and @polls_begun >= old @polls_begun
   }
 
-pub shared port Ties = Ledger { hand_out, release, begin_poll, observe, orphan, reclaim, counts }
+pub shared port Ties = Ledger {
+  hand_out,
+  release,
+  begin_poll,
+  observe,
+  orphan,
+  reclaim,
+  counts,
+  snapshot,
+}
 
 pub fn Ledger.new(ties: [Tie]) -> Ledger {
   claim result.lines.size == ties.size
@@ -213,3 +222,5 @@ pub fn Ledger.counts(self) -> Counts {
     taken: @lines.count(line => line.hold is not none),
   }
 }
+
+pub fn Ledger.snapshot(self) -> Ledger { self }

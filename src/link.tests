@@ -1,6 +1,5 @@
 import fake_net
 import net
-import system
 import tasks
 
 with fake_net

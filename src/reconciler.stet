@@ -1,0 +1,99 @@
+// Polls all the frames at once, and reclaims the ties that no crosspoint uses.
+import logging
+import tasks
+import ./ledger { Orphan, Poll, Sighting, Ties }
+import ./link { ControlLink, Report }
+import ./plant { Name, Tie }
+
+pub data Reconciler {
+  frames: List<Name>,
+  timeout: Duration,  // How long a frame has to answer.
+  is_dry_run: Bool = false,
+  silent_frames: Set<Text> = Set(),  // So that an outage is logged once, and not at every poll.
+}
+
+// Polls the frames once, and acts on what they say.
+pub fn Reconciler.run_pass(edit self) {
+  claim if old @is_dry_run { Ties.reclaim never called }
+  claim before ControlLink.poll(_) { Ties.begin_poll called }
+
+  poll = Ties.begin_poll(Clock.now())
+  answers = tasks.map(@frames, frame => tasks.limit_waits(@timeout, () => ControlLink.poll(frame)))
+  if tasks.is_canceled() { return }
+
+  var reports = Map<Text, Report>()
+  for at, answer in take answers {
+    frame = copy @frames[at]
+    match take answer {
+      :answered(report) => {
+        @note_answer(frame)
+        reports[frame] = report
+      }
+      :failed(reason) => @note_silence(frame, reason)
+      :timed_out | :canceled => @note_silence(frame, "it took too long")
+      :malformed => @note_silence(frame, "the call broke")
+    }
+  }
+
+  for at, line in Ties.snapshot().lines {
+    settle(at, poll, sighting_of(line.tie, reports), @is_dry_run)
+  }
+}
+
+// `reports` has an entry for each frame that answered.
+fn sighting_of(tie: Tie, reports: Map<Text, Report>) -> Sighting {
+  // A tie only looks unused if both its frames answered, and neither has a crosspoint on it.
+  claim (result is :unused)
+    == (reports.has(tie.from)
+      and not reports[tie.from].outputs.has(tie.output)
+      and reports.has(tie.to)
+      and not reports[tie.to].inputs.has(tie.input))
+  claim (result is :unknown) == not (reports.has(tie.from) and reports.has(tie.to))
+
+  source = reports.get(tie.from) else return :unknown
+  destination = reports.get(tie.to) else return :unknown
+  if source.outputs.has(tie.output) or destination.inputs.has(tie.input) { :used } else { :unused }
+}
+
+// Records what the poll saw of one tie, and reclaims the tie if that makes it an orphan.
+fn settle(at: Size, poll: Poll, sighting: Sighting, is_dry_run: Bool) {
+  claim if is_dry_run { Ties.reclaim never called }
+  claim before Ties.reclaim(_, _) { last Ties.orphan returned some(_) }
+  claim after Ties.reclaim(_, _) returned _ { log_orphan called }
+
+  // No salvo can come between the check and the reclaim.
+  orphan = atomic Ties {
+    Ties.observe(at, poll, sighting)
+    found = Ties.orphan(at, poll) else return
+    if not is_dry_run { Ties.reclaim(at, poll) }
+    found
+  }
+
+  if not is_dry_run {
+    log_orphan("reclaimed", orphan)
+  } else if orphan.unused.first.number == poll.number - 1 {
+    log_orphan("would reclaim", orphan)  // Just once, when a real run would have acted.
+  }
+}
+
+fn log_orphan(message: LogLine, orphan: Orphan) {
+  (first, second) = (orphan.unused.first, orphan.unused.last)
+  logging.info(message, [
+    ("tie", "{orphan.tie}"),
+    ("owner", "{orphan.owner}"),
+    ("first_poll", "{first.number}"),
+    ("first_poll_at", "{first.began_at}"),
+    ("second_poll", "{second.number}"),
+    ("second_poll_at", "{second.began_at}"),
+  ])
+}
+
+fn Reconciler.note_answer(edit self, frame: Str) {
+  if @silent_frames.swap_remove(frame) { logging.info("a frame is back", [("frame", "{frame}")]) }
+}
+
+fn Reconciler.note_silence(edit self, frame: Str, reason: Str) {
+  if @silent_frames.add(frame) {
+    logging.warn("a frame isn't answering", [("frame", "{frame}"), ("reason", "{reason}")])
+  }
+}

@@ -1,0 +1,131 @@
+import sim
+import system { FakeLog }
+import ./ledger { Counts, Grant, Ledger }
+import ./samples
+
+// Each frame reads its crosspoints as it's asked, and its answer takes `delay_ms` to arrive.
+shared type FakeFrames {
+  live: Map<Text, Report> = Map(),
+  down: Set<Text> = Set(),
+  delay_ms: Int = 0,
+}
+
+FakeFrames is ControlLink {
+  fn poll(self, frame: Str) -> ControlLink.poll {
+    Sim.delay(@delay_ms)
+    if @down.has(frame) { :failed("refused") } else { :answered(@live.get(frame) else Report {}) }
+  }
+}
+
+with Ties = Ledger.new(samples.ties()), ControlLink = FakeFrames {}, Log = FakeLog.new()
+
+fn new_reconciler(is_dry_run: Bool = false) -> Reconciler {
+  Reconciler { frames: ["a", "b", "c"], timeout: 1s, is_dry_run }
+}
+
+fn Reconciler.run_passes(edit self, count: Int) {
+  for _ in 0..count {
+    @run_pass()
+    _ = tasks.sleep(5s)
+  }
+}
+
+fn take_tie(owner: Name, from: Str, to: Str) -> Grant {
+  Ties.hand_out(owner, from, to) else panic("a tie is free")
+}
+
+fn owners() -> Text {
+  Ties.snapshot().lines.map(line => line.hold?.owner else "-").join(" ")
+}
+
+test "an unused tie is reclaimed at the second poll, and logged with its owner and both polls" {
+  sim.set_max_delay(0ms)
+  var reconciler = new_reconciler()
+  _ = take_tie("news", "a", "b")
+  began = Clock.now()
+  reconciler.run_passes(1)
+  expect owners() == "news - -" and Log.lines.is_empty()
+
+  reconciler.run_passes(3)
+  expect owners() == "- - -"
+  expect Log.lines == [
+    `info: reclaimed tie="AB1" owner="news" `
+      + "first_poll=1 first_poll_at={began} second_poll=2 second_poll_at={began + 5s}",
+  ]
+}
+
+table Crosspoint | frame: Str | output: plant.Connector | input: plant.Connector
+    | owners_after: Str {
+  at_source              | "a" | 11 | 1  | "news - -"
+  at_destination         | "b" | 1  | 21 | "news - -"
+  same_numbers_elsewhere | "c" | 11 | 21 | "- - -"
+  same_number_as_input   | "a" | 1  | 11 | "- - -"
+}
+
+test "a crosspoint at either end of a tie keeps it, and no other does" {
+  crosspoint = each(Crosspoint.all)
+  var reconciler = new_reconciler()
+  _ = take_tie("news", "a", "b")
+  ControlLink.live[crosspoint.frame] = Report {
+    outputs: Set.of([crosspoint.output]),
+    inputs: Set.of([crosspoint.input]),
+  }
+
+  reconciler.run_passes(3)
+  expect owners() == crosspoint.owners_after
+}
+
+test "a silent frame's ties are left alone, while the other frames' are reclaimed" {
+  (silent, owners_after) = each(("a", "news - -"), ("b", "news - film"), ("c", "- - film"))
+  var reconciler = new_reconciler()
+  _ = (take_tie("news", "a", "b"), take_tie("film", "b", "c"))
+  _ = ControlLink.down.add(silent)
+  reconciler.run_passes(5)
+  expect owners() == owners_after
+  expect Log.lines.count(line => line.contains("isn't answering")) == 1
+
+  ControlLink.down.clear()
+  reconciler.run_passes(1)
+  expect owners() == owners_after and Log.lines.last() == "info: a frame is back frame=\"{silent}\""
+  reconciler.run_passes(1)
+  expect owners() == "- - -"
+}
+
+test "the frames are polled at once, and a late answer doesn't count" {
+  sim.set_max_delay(0ms)
+  (delay_ms, pass_time, owners_after) = each((900, 900ms, "- - -"), (1100, 1s, "news - -"))
+  var reconciler = new_reconciler()
+  _ = take_tie("news", "a", "b")
+  ControlLink.delay_ms = delay_ms
+  began = Clock.monotonic()
+  reconciler.run_pass()
+  expect Clock.monotonic() - began == pass_time
+  reconciler.run_pass()
+  expect owners() == owners_after
+}
+
+test "a tie that changes hands while the second poll is under way isn't reclaimed" {
+  var reconciler = new_reconciler()
+  grant = take_tie("news", "b", "c")
+  ControlLink.delay_ms = 500
+  reconciler.run_passes(1)
+  _ = tasks.all(
+    () => reconciler.run_passes(2),
+    () => {
+      _ = tasks.sleep(250ms)
+      expect Ties.release("BC1", grant.ticket)
+      _ = take_tie("sport", "b", "c")
+    },
+  )
+
+  expect owners() == "- - sport"
+}
+
+test "a dry run reports an orphan once, and leaves it taken" {
+  var reconciler = new_reconciler(is_dry_run: true)
+  _ = take_tie("news", "a", "b")
+  reconciler.run_passes(5)
+  expect Ties.counts() == Counts { free: 2, taken: 1 }
+  expect Log.lines is [line]
+    and line.starts_with(`info: would reclaim tie="AB1" owner="news" first_poll=1`)
+}
