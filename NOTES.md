@@ -12,3 +12,9 @@
 5. A tie is reclaimed when it has looked unused on two polls in a row, and no sooner.
 6. Every reclaim is logged with the tie, its last owner and both polls.
 7. A dry run reclaims nothing.
+
+## Other rules
+- A free tie isn't handed out until a poll has found it unused since the worker started, nor while the polls show a route on it that someone built by hand. It still counts as free.
+- A released tie is on offer at once, so a panel has to clear its crosspoints first.
+- A poll that one of a tie's frames didn't answer isn't one of the two in a row, and the count starts again.
+- A report that's late, cut short, damaged or under another frame's name counts as no answer.

@@ -19,6 +19,10 @@ pub data Line {
   hold: Hold? = none,
   polls_before_touch: Int = 0,  // How many polls had begun when a panel last touched the tie.
   unused: Streak? = none,
+
+  // A route that was built by hand can use a free tie. So a tie is only handed out if the latest
+  // news of it is a poll that found it unused, or its holder's release.
+  is_clear: Bool = false,
 }
 
 pub data Orphan { tie: Name, owner: Name, unused: Streak }
@@ -77,7 +81,7 @@ spec fn only_changed(before: [Line], after: [Line], changed: Int) -> Bool {
 }
 
 fn Line.can_carry(self, from: Str, to: Str) -> Bool {
-  @hold is none and @tie.from == from and @tie.to == to
+  @hold is none and @is_clear and @tie.from == from and @tie.to == to
 }
 
 fn Line.is_held_by(self, name: Str, ticket: Int) -> Bool {
@@ -102,11 +106,12 @@ pub fn Ledger.hand_out(edit self, owner: Name, from: Str, to: Str) -> Grant? {
       and @next_ticket > grant.ticket
   }
 
-  // The tie was free, it's now the owner's, and no other tie has changed.
+  // The tie was free and clear, it's now the owner's, and no other tie has changed.
   claim if result is some(grant) {
     any at in 0..@lines.size {
       @lines[at].tie == grant.tie
         and (old @lines)[at].hold is none
+        and (old @lines)[at].is_clear
         and @lines[at].hold == Hold { owner, ticket: grant.ticket }
         and @lines[at].polls_before_touch == @polls_begun
         and only_changed(old @lines, @lines, at)
@@ -135,6 +140,7 @@ pub fn Ledger.release(edit self, name: Str, ticket: Int) -> Bool {
 
   at = @lines.find_where(line => line.is_held_by(name, ticket)) else return false
   @lines[at].touch(none, @polls_begun)
+  @lines[at].is_clear = true
   true
 }
 
@@ -158,7 +164,7 @@ pub fn Ledger.observe(edit self, at: Size, poll: Poll, sighting: Sighting) {
   claim if sighting is :unknown or poll.number <= before.polls_before_touch {
     @lines[at] == before
   } else if sighting is :used {
-    @lines[at].unused is none
+    @lines[at].unused is none and not @lines[at].is_clear
   } else if before.unused is some(streak) and streak.last.number + 1 == poll.number {
     @lines[at].unused == Streak { first: streak.first, last: poll }
   } else {
@@ -167,11 +173,13 @@ pub fn Ledger.observe(edit self, at: Size, poll: Poll, sighting: Sighting) {
 
   edit line = @lines[at]
   if poll.number <= line.polls_before_touch { return }
-  match sighting {
-    :unknown => {}  // The gap in the polls' numbers ends any streak.
-    :used => line.unused = none
-    :unused => line.unused = Streak { first: line.streak_start(poll), last: poll }
+  line.unused = match sighting {
+    :unknown => return  // The gap in the polls' numbers ends any streak.
+    :used => none
+    :unused => Streak { first: line.streak_start(poll), last: poll }
   }
+
+  line.is_clear = sighting is :unused
 }
 
 fn Line.streak_start(self, poll: Poll) -> Poll {

@@ -1,9 +1,7 @@
-import ./samples
-
-fn new_ledger() -> Ledger { Ledger.new(samples.ties()) }
+import ./samples { idle_ledger }
 
 test "ties are handed out until none is left between those frames" {
-  var ledger = new_ledger()
+  var ledger = idle_ledger()
   expect ledger.hand_out("news", "a", "b") == Grant { tie: samples.ties()[0], ticket: 1 }
   expect ledger.hand_out("sport", "a", "b") == Grant { tie: samples.ties()[1], ticket: 2 }
   expect ledger.hand_out("film", "a", "b") is none
@@ -11,12 +9,12 @@ test "ties are handed out until none is left between those frames" {
 }
 
 test "a tie only runs one way" {
-  var ledger = new_ledger()
+  var ledger = idle_ledger()
   expect ledger.hand_out("news", "b", "a") is none
 }
 
 test "a release that's repeated doesn't free the tie's next holder" {
-  var ledger = new_ledger()
+  var ledger = idle_ledger()
   expect ledger.hand_out("news", "b", "c")?.ticket == 1
   expect not ledger.release("AB1", 1)
   expect ledger.release("BC1", 1)
@@ -42,7 +40,7 @@ fn Ledger.watch(edit self, sightings: [Sighting]) -> Orphan? {
 }
 
 fn is_orphaned_by(sightings: [Sighting]) -> Bool {
-  var ledger = new_ledger()
+  var ledger = idle_ledger()
   expect ledger.hand_out("news", "b", "c") is not none
   ledger.watch(sightings) is not none
 }
@@ -59,13 +57,12 @@ test is_orphaned_by {
 }
 
 test "a free tie is never an orphan" {
-  var ledger = new_ledger()
+  var ledger = idle_ledger()
   expect ledger.watch([:unused, :unused, :unused]) is none
 }
 
 test "a poll that began before a tie was taken doesn't count against it" {
-  var ledger = new_ledger()
-  _ = ledger.watch([:unused])
+  var ledger = idle_ledger()
   overtaken = ledger.begin()
   expect ledger.hand_out("news", "b", "c") is not none
   ledger.observe(bc1, overtaken, :unused)
@@ -78,4 +75,27 @@ test "a poll that began before a tie was taken doesn't count against it" {
 
   ledger.reclaim(bc1, found.unused.last)
   expect ledger.counts() == Counts { free: 3, taken: 0 }
+}
+
+test "a free tie is withheld until a poll finds it unused, and while a route uses it" {
+  var ledger = Ledger.new(samples.ties())
+  for sighting in [Sighting.unknown, :used, :unknown] {
+    _ = ledger.watch([sighting])
+    expect ledger.hand_out("news", "b", "c") is none
+  }
+
+  _ = ledger.watch([:unused, :used])
+  expect ledger.hand_out("news", "b", "c") is none
+  _ = ledger.watch([:unused])
+  expect ledger.hand_out("news", "b", "c") is not none
+}
+
+test "a released tie is on offer at once, even if a poll under way saw the old route" {
+  var ledger = idle_ledger()
+  expect ledger.hand_out("news", "b", "c")?.ticket == 1
+  _ = ledger.watch([:used])
+  overtaken = ledger.begin()
+  expect ledger.release("BC1", 1)
+  ledger.observe(bc1, overtaken, :used)
+  expect ledger.hand_out("sport", "b", "c") is not none
 }

@@ -1,6 +1,6 @@
 import sim
 import system { FakeLog }
-import ./ledger { Counts, Grant, Ledger }
+import ./ledger { Counts, Grant }
 import ./samples
 
 // Each frame reads its crosspoints as it's asked, and its answer takes `delay_ms` to arrive.
@@ -17,7 +17,7 @@ FakeFrames is ControlLink {
   }
 }
 
-with Ties = Ledger.new(samples.ties()), ControlLink = FakeFrames {}, Log = FakeLog.new()
+with Ties = samples.idle_ledger(), ControlLink = FakeFrames {}, Log = FakeLog.new()
 
 fn new_reconciler(is_dry_run: Bool = false) -> Reconciler {
   Reconciler { frames: ["a", "b", "c"], timeout: 1s, is_dry_run }
@@ -50,7 +50,7 @@ test "an unused tie is reclaimed at the second poll, and logged with its owner a
   expect owners() == "- - -"
   expect Log.lines == [
     `info: reclaimed tie="AB1" owner="news" `
-      + "first_poll=1 first_poll_at={began} second_poll=2 second_poll_at={began + 5s}",
+      + "first_poll=2 first_poll_at={began} second_poll=3 second_poll_at={began + 5s}",
   ]
 }
 
@@ -127,5 +127,5 @@ test "a dry run reports an orphan once, and leaves it taken" {
   reconciler.run_passes(5)
   expect Ties.counts() == Counts { free: 2, taken: 1 }
   expect Log.lines is [line]
-    and line.starts_with(`info: would reclaim tie="AB1" owner="news" first_poll=1`)
+    and line.starts_with(`info: would reclaim tie="AB1" owner="news" first_poll=2`)
 }
