@@ -57,6 +57,7 @@ pub type Ledger {
 
 pub shared port Ties = Ledger {
   hand_out,
+  renew,
   release,
   begin_poll,
   observe,
@@ -123,6 +124,25 @@ pub fn Ledger.hand_out(edit self, owner: Name, from: Str, to: Str) -> Grant? {
   @next_ticket += 1
   @lines[at].touch(Hold { owner, ticket }, @polls_begun)
   Grant { tie: @lines[at].tie, ticket }
+}
+
+// Counts the tie as newly taken, for a salvo that needs more time. Returns false if the ticket
+// doesn't hold it.
+pub fn Ledger.renew(edit self, name: Str, ticket: Int) -> Bool {
+  claim result == (old @lines).any(line => line.is_held_by(name, ticket))
+  claim every at in 0..@lines.size { @lines[at].hold == (old @lines)[at].hold }
+  claim if not result { self == old self }
+  claim if result {
+    any at in 0..@lines.size {
+      @lines[at].is_held_by(name, ticket)
+        and @lines[at].polls_before_touch == @polls_begun
+        and only_changed(old @lines, @lines, at)
+    }
+  }
+
+  at = @lines.find_where(line => line.is_held_by(name, ticket)) else return false
+  @lines[at].touch(@lines[at].hold, @polls_begun)
+  true
 }
 
 // Frees the tie. Returns false if the ticket doesn't hold it.

@@ -99,3 +99,15 @@ test "a released tie is on offer at once, even if a poll under way saw the old r
   ledger.observe(bc1, overtaken, :used)
   expect ledger.hand_out("sport", "b", "c") is not none
 }
+
+test "a renewal starts the count again, but can't bring back a reclaimed tie" {
+  var ledger = idle_ledger()
+  expect ledger.hand_out("news", "b", "c")?.ticket == 1
+  for _ in 0..3 {
+    expect ledger.watch([:unused]) is none and ledger.renew("BC1", 1)
+  }
+
+  found = ledger.watch([:unused, :unused]) else panic("it's no longer renewed")
+  ledger.reclaim(bc1, found.unused.last)
+  expect not ledger.renew("BC1", 1)
+}
