@@ -12,12 +12,25 @@ pub data Reconciler {
   silent_frames: Set<Text> = Set(),  // So that an outage is logged once, and not at every poll.
 }
 
+// Runs a pass after each pause, until it's canceled. The pause is a salvo's time to make its first
+// crosspoint, so it's counted from the end of a pass, and a slow pass can't shorten it.
+pub fn Reconciler.keep_running(edit self, pause: Duration) {
+  claim if old @is_dry_run { Ties.reclaim never called }
+
+  while tasks.sleep(pause) is :woke { @run_pass() }
+}
+
 // Polls the frames once, and acts on what they say.
 pub fn Reconciler.run_pass(edit self) {
   claim if old @is_dry_run { Ties.reclaim never called }
   claim before ControlLink.poll(_) { Ties.begin_poll called }
 
-  poll = Ties.begin_poll(Clock.now())
+  @finish_pass(Ties.begin_poll(Clock.now()))
+}
+
+pub fn Reconciler.finish_pass(edit self, poll: Poll) {
+  claim if old @is_dry_run { Ties.reclaim never called }
+
   answers = tasks.map(@frames, frame => tasks.limit_waits(@timeout, () => ControlLink.poll(frame)))
   if tasks.is_canceled() { return }
 
