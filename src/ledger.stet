@@ -226,15 +226,18 @@ pub fn Ledger.orphan(self, at: Size, poll: Poll) -> Orphan? {
   // A salvo never loses a tie that it took during this poll, or during the one before.
   claim if held.polls_before_touch >= poll.number - 1 { result is none }
 
-  line = @lines[at]
-  (hold, streak) = (try line.hold, try line.unused)
+  @lines[at].as_orphan(poll)
+}
+
+fn Line.as_orphan(self, poll: Poll) -> Orphan? {
+  (hold, streak) = (try @hold, try @unused)
   if streak.last.number != poll.number or streak.first.number >= poll.number { return none }
-  Orphan { tie: line.tie.name, owner: hold.owner, unused: streak }
+  Orphan { tie: @tie.name, owner: hold.owner, unused: streak }
 }
 
 // Frees an orphan. Call this in the same `atomic` block as `orphan`.
 pub fn Ledger.reclaim(edit self, at: Size, poll: Poll) {
-  require at < @lines.size and @orphan(at, poll) is not none
+  require at < @lines.size and @lines[at].as_orphan(poll) is not none
 
   claim @lines[at].hold is none and only_changed(old @lines, @lines, at)
 

@@ -7,6 +7,7 @@ import settings
 import system
 import ./plant { Plant }
 import ./simulator/frames
+import ./worker
 
 // Hands out tie lines, and reclaims the ones that no route uses.
 data Options {
@@ -15,6 +16,7 @@ data Options {
 }
 
 type Command =
+  | run(worker.Options)        // serve the panels, and reclaim orphaned ties
   | check                      // check the plant file
   | frames(names: List<Text>)  // simulate the named frames, or all of them
 
@@ -46,6 +48,7 @@ fn main() -> u8 {
   wiring = load_plant() catch e { return report(2, "{e}") }
 
   match options.command {
+    :run(chosen) => if worker.run(wiring, chosen) { 0 } else { 1 }
     :check => {
       Console.print("{wiring.frames.size.with_noun("frame")}, {wiring.ties.size.with_noun("tie")}")
       0

@@ -1,8 +1,8 @@
 // These tests run the real main on a simulated machine.
 import net
 import server/scenarios {
-  CommandResult, HostProcess, becomes_true, connect_to, run_command, start_command, write_bytes,
-  write_file,
+  CommandResult, HostProcess, becomes_true, close, connect_to, run_command, start_command, wait,
+  write_bytes, write_file,
 }
 
 const plant_file: [u8] = embed "../plant.json"
@@ -78,5 +78,95 @@ test "the frames don't start if one is unknown, or its address is taken" with sc
       == CommandResult { exit_code: 2, stderr: "tielines: no frame is named attic\n" }
     _ = start_frames("core")
     expect run_command("plant.json frames").exit_code == 1
+  })
+}
+
+const run_worker = "plant.json run --listen 127.0.0.1:9400"
+
+fn start_worker(flags: Str = "") -> HostProcess {
+  process = start_command("{run_worker} {flags}".trim())
+  expect becomes_true(5s, () => process.stdout() == "listening on 127.0.0.1:9400\n")
+  connect_to("panel", 9400)
+  process
+}
+
+fn ask(line: Str) -> Text { send("panel", line).trim() }
+
+test "a live route keeps its tie, and a failed salvo's is reclaimed" with scenarios {
+  with_plant(() => {
+    _ = start_frames()
+    process = start_worker()
+    expect ask("TAKE news studio core") == "GRANT SC1 1 31 61"
+    expect send("studio", "CONNECT 31 4") == "OK\n" and send("core", "CONNECT 9 61") == "OK\n"
+    expect ask("TAKE sport studio core") == "GRANT SC2 2 32 62"
+    expect ask("TAKE film studio core") == "NONE"
+
+    wait(11s)
+    expect ask("LIST")
+      == "TIE SC1 taken news\nTIE SC2 free\nTIE CP1 free\nTIE CP2 free\nEND 3 free 1 taken"
+    expect process.stderr().contains(`reclaimed tie="SC2" owner="sport" first_poll=2`)
+    expect ask("TAKE film studio core") == "GRANT SC2 3 32 62"
+    expect ask("RENEW SC2 2\nRELEASE SC2 2\nRENEW SC2 3\nRELEASE SC2 3") == "LOST\nLOST\nOK\nOK"
+
+    // Someone tears the live route down by hand.
+    expect send("studio", "CLEAR 31") == "OK\n" and send("core", "CLEAR 9") == "OK\n"
+    wait(11s)
+    expect ask("LIST").ends_with("END 4 free 0 taken")
+
+    process.signal(:term)
+    expect process.wait_for_exit(5s) == 0
+  })
+}
+
+test "a dry run reports an orphan and leaves it taken" with scenarios {
+  with_plant(() => {
+    _ = start_frames()
+    process = start_worker("--dry-run")
+    expect ask("TAKE news studio core") == "GRANT SC1 1 31 61"
+    wait(1m)
+    expect ask("LIST").starts_with("TIE SC1 taken news\n")
+    expect process.stderr().count("would reclaim") == 1
+      and not process.stderr().contains("reclaimed")
+  })
+}
+
+test "a frame that goes down keeps its ties until it's back" with scenarios {
+  with_plant(() => {
+    _ = start_frames("studio core")
+    playout = start_frames("playout")
+    process = start_worker()
+    expect ask("TAKE news studio core\nTAKE news core playout").count("GRANT") == 2
+    playout.signal(:kill)
+    wait(1m)
+    expect ask("LIST").contains("TIE SC1 free\nTIE SC2 free\nTIE CP1 taken news\n")
+    expect process.stderr().contains(`a frame isn't answering frame="playout"`)
+
+    _ = start_frames("playout")
+    wait(11s)
+    expect ask("LIST").ends_with("END 4 free 0 taken")
+  })
+}
+
+test "a tie isn't handed out if it has a hand-built route, or has never been seen" with scenarios {
+  with_plant(() => {
+    _ = start_frames("studio core")
+    expect send("core", "CONNECT 9 61") == "OK\n"
+    _ = start_worker()
+    expect ask("LIST").starts_with("TIE SC1 free withheld\nTIE SC2 free\nTIE CP1 free withheld\n")
+    expect ask("TAKE news studio core") == "GRANT SC2 1 32 62"
+    expect ask("TAKE news core playout") == "NONE"
+  })
+}
+
+test "a bad request is refused, and takes nothing" with scenarios {
+  bad_line =
+    each("TAKE news studio", "TAKE caf\u{e9} studio core", "RELEASE SC1 x", "", "x".repeat(600))
+  with_plant(() => {
+    _ = start_frames()
+    _ = start_worker()
+    expect ask("TAKE news core studio") == "ERROR no tie runs that way"
+    expect ask("{bad_line}\nTAKE news studio core") == "ERROR bad request"
+    connect_to("second", 9400)
+    expect send("second", "LIST").trim().ends_with("END 4 free 0 taken")
   })
 }

@@ -14,7 +14,7 @@ pub data Reconciler {
 
 // Runs a pass after each pause, until it's canceled. The pause is a salvo's time to make its first
 // crosspoint, so it's counted from the end of a pass, and a slow pass can't shorten it.
-pub fn Reconciler.keep_running(edit self, pause: Duration) {
+pub fn Reconciler.keep_running(take self, pause: Duration) {
   claim if old @is_dry_run { Ties.reclaim never called }
 
   while tasks.sleep(pause) is :woke { @run_pass() }

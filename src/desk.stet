@@ -1,0 +1,76 @@
+// Answers the salvo panels, which ask for ties and give them back. README.md has the protocol.
+import net
+import server/listener
+import ./ledger { Line, Ties }
+import ./plant { Name, Tie }
+import ./wire { max_line_bytes }
+
+// A panel may stay connected and silent between one salvo and the next.
+pub const options: listener.Options = listener.Options { idle_timeout: forever, read_timeout: 60s }
+
+type Request =
+  | hand_out(owner: Name, from: Text, to: Text)
+  | renew(tie: Text, ticket: Int)
+  | release(tie: Text, ticket: Int)
+  | list
+
+fn parse_request(line: [u8]) -> Request? {
+  match (try line.utf8()).words().list() {
+    ["TAKE", owner, from, to] => :hand_out(try Name.of(owner), from, to)
+    ["RENEW", tie, ticket] => :renew(tie, try ticket.to_int())
+    ["RELEASE", tie, ticket] => :release(tie, try ticket.to_int())
+    ["LIST"] => :list
+    else => none
+  }
+}
+
+pub fn handle_connection(edit connection: listener.Connection, ties: [Tie]) {
+  loop {
+    connection.mark_idle()
+    line = connection.read_line(max_line_bytes)
+
+    // A bad line closes the connection, since the caller may be speaking some other protocol.
+    request = parse_request(line) else return connection.send("ERROR bad request\n")
+    connection.send("{answer(request, ties)}\n")
+    connection.flush()  // A grant that waited behind later requests could go stale.
+  }
+}
+
+fn answer(request: Request, ties: [Tie]) -> Text {
+  match request {
+    :hand_out(owner, from, to) => {
+      if not ties.any(tie => tie.from == from and tie.to == to) {
+        return "ERROR no tie runs that way"
+      }
+
+      hand_out(owner, from, to)
+    }
+    :renew(tie, ticket) => if Ties.renew(tie, ticket) { "OK" } else { "LOST" }
+    :release(tie, ticket) => if Ties.release(tie, ticket) { "OK" } else { "LOST" }
+    :list => listing()
+  }
+}
+
+fn hand_out(owner: Name, from: Str, to: Str) -> Text {
+  grant = Ties.hand_out(owner, from, to) else return "NONE"
+  "GRANT {grant.tie.name} {grant.ticket} {grant.tie.output} {grant.tie.input}"
+}
+
+fn listing() -> Text {
+  now = Ties.snapshot()
+  counts = now.counts()
+  now.lines.map(describe).join("") + "END {counts.free} free {counts.taken} taken"
+}
+
+fn describe(line: Line) -> Text {
+  if line.hold is some(hold) { return "TIE {line.tie.name} taken {hold.owner}\n" }
+  "TIE {line.tie.name} {if line.is_clear { "free" } else { "free withheld" }}\n"
+}
+
+pub fn send_goodbye(socket: net.Conn, reason: listener.EndReason) {
+  match reason {
+    :full => _ = Net.write(socket, "ERROR too many connections\n")
+    :too_long => _ = Net.write(socket, "ERROR bad request\n")
+    :draining | :idle | :stopped(_) | :closed | :aborted => {}
+  }
+}
