@@ -5,3 +5,4 @@ limits src/main.stet
   may read args
   may listen on 127.0.0.1, $--listen
   may connect to config
+  may edit $--state

@@ -1,8 +1,9 @@
 // Answers the salvo panels, which ask for ties and give them back. README.md has the protocol.
 import net
 import server/listener
-import ./ledger { Line, Ties }
+import ./ledger { Grant, Line, Ties }
 import ./plant { Name, Tie }
+import ./storage { Storage }
 import ./wire { max_line_bytes }
 
 // A panel may stay connected and silent between one salvo and the next.
@@ -24,35 +25,57 @@ fn parse_request(line: [u8]) -> Request? {
   }
 }
 
-pub fn handle_connection(edit connection: listener.Connection, ties: [Tie]) {
+pub fn handle_connection(edit connection: listener.Connection, ties: [Tie], storage: Storage) {
   loop {
     connection.mark_idle()
     line = connection.read_line(max_line_bytes)
 
     // A bad line closes the connection, since the caller may be speaking some other protocol.
     request = parse_request(line) else return connection.send("ERROR bad request\n")
-    connection.send("{answer(request, ties)}\n")
+    connection.send("{answer(request, ties, storage)}\n")
     connection.flush()  // A grant that waited behind later requests could go stale.
   }
 }
 
-fn answer(request: Request, ties: [Tie]) -> Text {
+fn answer(request: Request, ties: [Tie], storage: Storage) -> Text {
   match request {
     :hand_out(owner, from, to) => {
       if not ties.any(tie => tie.from == from and tie.to == to) {
         return "ERROR no tie runs that way"
       }
 
-      hand_out(owner, from, to)
+      hand_out(owner, from, to, storage)
     }
     :renew(tie, ticket) => if Ties.renew(tie, ticket) { "OK" } else { "LOST" }
-    :release(tie, ticket) => if Ties.release(tie, ticket) { "OK" } else { "LOST" }
+    :release(tie, ticket) => {
+      if not Ties.release(tie, ticket) { return "LOST" }
+      _ = storage.try_save()  // If this is lost, the tie comes back as an orphan and is reclaimed.
+      "OK"
+    }
     :list => listing()
   }
 }
 
-fn hand_out(owner: Name, from: Str, to: Str) -> Text {
+fn hand_out(owner: Name, from: Str, to: Str, storage: Storage) -> Text {
+  claim before announce(_) {
+    Storage.try_save returned true and last Ties.renew returned true
+  }
+
   grant = Ties.hand_out(owner, from, to) else return "NONE"
+  if not storage.try_save() {
+    _ = Ties.release(grant.tie.name, grant.ticket)
+    return "ERROR the hold wasn't saved"
+  }
+
+  // The salvo's time starts now, however long the save took.
+  if not Ties.renew(grant.tie.name, grant.ticket) {
+    return "ERROR the hold ended while it was being saved"
+  }
+
+  announce(grant)
+}
+
+fn announce(grant: Grant) -> Text {
   "GRANT {grant.tie.name} {grant.ticket} {grant.tie.output} {grant.tie.input}"
 }
 

@@ -1,8 +1,15 @@
 // The record of who holds each tie. Every change to a tie is a method here, and none of them waits.
+import json { Json }
 import ./plant { Name, Tie }
 
 // Each hold has a ticket of its own, so a message about an old hold can't affect a later one.
 pub data Hold { owner: Name, ticket: Int }
+
+// The part of the ledger that outlasts a restart. `holds` is by the tie's name.
+pub data Holdings { next_ticket: Size = 1, holds: Map<Text, Hold> = Map() }
+  where every _, hold in holds { hold.ticket < next_ticket }, "a ticket is newer than next_ticket"
+
+pub Holdings is Json { is_saved = true }
 
 // Polls are numbered from 1 as they begin. The time is only for the log, since a clock can jump.
 pub data Poll { number: Int, began_at: Moment }
@@ -32,7 +39,7 @@ pub data Counts { free: Int, taken: Int }
 
 pub type Ledger {
   pub readonly lines: List<Line>,
-  pub readonly next_ticket: Int,
+  pub readonly next_ticket: Size,
   pub readonly polls_begun: Int = 0,
 }
   claim every line in @lines {
@@ -64,14 +71,23 @@ pub shared port Ties = Ledger {
   orphan,
   reclaim,
   counts,
+  holdings,
   snapshot,
 }
 
-pub fn Ledger.new(ties: [Tie]) -> Ledger {
+pub fn Ledger.new(ties: [Tie], saved: Holdings = Holdings {}) -> Ledger {
   claim result.lines.size == ties.size
   claim every at in 0..ties.size { result.lines[at].tie == ties[at] }
+  claim every line in result.lines {
+    line.hold == saved.holds.get(line.tie.name) and not line.is_clear
+  }
 
-  Ledger { lines: ties.map(tie => Line { tie }), next_ticket: 1 }
+  claim result.next_ticket == saved.next_ticket
+
+  Ledger {
+    lines: ties.map(tie => Line { tie, hold: saved.holds.get(tie.name) }),
+    next_ticket: saved.next_ticket,
+  }
 }
 
 // Whether every line but the one at `changed` is as it was.
@@ -252,6 +268,15 @@ pub fn Ledger.counts(self) -> Counts {
     free: @lines.count(line => line.hold is none),
     taken: @lines.count(line => line.hold is not none),
   }
+}
+
+pub fn Ledger.holdings(self) -> Holdings {
+  var holds = Map<Text, Hold>()
+  for line in @lines {
+    if line.hold is some(hold) { holds[line.tie.name] = hold }
+  }
+
+  Holdings { next_ticket: @next_ticket, holds }
 }
 
 pub fn Ledger.snapshot(self) -> Ledger { self }

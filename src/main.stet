@@ -48,7 +48,13 @@ fn main() -> u8 {
   wiring = load_plant() catch e { return report(2, "{e}") }
 
   match options.command {
-    :run(chosen) => if worker.run(wiring, chosen) { 0 } else { 1 }
+    :run(chosen) => {
+      has_listened = worker.run(wiring, chosen) catch e {
+        return report(1, "can't use the state in {chosen.state}: {e}")
+      }
+
+      if has_listened { 0 } else { 1 }
+    }
     :check => {
       Console.print("{wiring.frames.size.with_noun("frame")}, {wiring.ties.size.with_noun("tie")}")
       0

@@ -1,8 +1,9 @@
 // These tests run the real main on a simulated machine.
 import net
+import tasks
 import server/scenarios {
-  CommandResult, HostProcess, becomes_true, close, connect_to, run_command, start_command, wait,
-  write_bytes, write_file,
+  CommandResult, HostProcess, becomes_true, close, connect_to, power_loss, read_file, run_command,
+  set_disk_fault, start_command, wait, write_bytes, write_file,
 }
 
 const plant_file: [u8] = embed "../plant.json"
@@ -81,8 +82,9 @@ test "the frames don't start if one is unknown, or its address is taken" with sc
   })
 }
 
-const run_worker = "plant.json run --listen 127.0.0.1:9400"
+const run_worker = "plant.json run --listen 127.0.0.1:9400 --state state"
 
+// Starts the worker, and connects a panel to it.
 fn start_worker(flags: Str = "") -> HostProcess {
   process = start_command("{run_worker} {flags}".trim())
   expect becomes_true(5s, () => process.stdout() == "listening on 127.0.0.1:9400\n")
@@ -168,5 +170,97 @@ test "a bad request is refused, and takes nothing" with scenarios {
     expect ask("{bad_line}\nTAKE news studio core") == "ERROR bad request"
     connect_to("second", 9400)
     expect send("second", "LIST").trim().ends_with("END 4 free 0 taken")
+  })
+}
+
+fn cut_power_and_restart() -> HostProcess {
+  power_loss()
+  close("panel")
+  _ = start_frames()
+  start_worker()
+}
+
+test "holds, releases, reclaims and tickets outlast a power cut" with scenarios {
+  with_plant(() => {
+    _ = start_frames()
+    _ = start_worker()
+    expect ask("TAKE lost core playout") == "GRANT CP1 1 61 15"
+    wait(11s)
+    _ = cut_power_and_restart()
+    expect ask("TAKE news studio core\nTAKE film core playout").count("GRANT") == 2
+    expect ask("RELEASE CP1 3") == "OK"
+
+    process = cut_power_and_restart()
+    expect ask("LIST").starts_with("TIE SC1 taken news\nTIE SC2 free\nTIE CP1 free\n")
+    expect ask("TAKE sport studio core") == "GRANT SC2 4 32 62"
+    wait(6s)
+    expect process.stderr().contains(`reclaimed tie="SC1" owner="news" first_poll=1`)
+  })
+}
+
+test "a tie isn't granted unless its hold is saved" with scenarios {
+  with_plant(() => {
+    _ = start_frames()
+    _ = start_worker()
+    set_disk_fault(:full)
+    expect ask("TAKE news studio core") == "ERROR the hold wasn't saved"
+    expect ask("LIST").ends_with("END 4 free 0 taken")
+    set_disk_fault(:ok)
+    expect ask("TAKE news studio core") == "GRANT SC1 2 31 61"
+  })
+}
+
+test "polls that run while a hold is being saved don't count against it" with scenarios {
+  with_plant(() => {
+    _ = start_frames()
+    _ = start_worker("--pause 1s")
+    set_disk_fault(:slow(2s))
+    reply = write_bytes("panel", "TAKE news studio core\n", 1m)
+    expect reply.bytes() == "GRANT SC1 1 31 61\n"
+    wait(1.5s)
+    expect ask("LIST").starts_with("TIE SC1 taken news\n")
+    wait(1s)
+    expect ask("LIST").starts_with("TIE SC1 free\n")
+  })
+}
+
+test "the worker doesn't start on damaged state, or beside another worker" with scenarios {
+  damaged = each("", `{"next_ticket":2,"holds":{"SC1":{"owner":"news","ticket":2}}}`)
+  with_plant(() => {
+    process = start_worker()
+    expect run_command(run_worker).stderr.contains("another worker is using it")
+    process.signal(:kill)
+    write_file("state/holds.json", damaged)
+    expect run_command(run_worker).exit_code == 1 and read_file("state/holds.json") == damaged
+  })
+}
+
+test "a hold on a tie that has left the plant is dropped, with a warning" with scenarios {
+  with_plant(() => {
+    write_file("state/holds.json", `{"next_ticket":8,"holds":{"X9":{"owner":"news","ticket":7}}}`)
+    _ = start_frames()
+    expect start_worker().stderr().contains(`left the plant tie="X9" owner="news"`)
+    expect ask("TAKE news studio core") == "GRANT SC1 8 31 61"
+  })
+}
+
+test "whatever fails, panels that ask at once never get the same tie" with scenarios {
+  with_plant(() => {
+    _ = start_frames()
+    _ = start_worker("--pause 24h")
+    for panel in 0..3 { connect_to("panel-{panel}", 9400) }
+    replies = simulate(
+      () => tasks.map_index(3, panel => send("panel-{panel}", "TAKE p{panel} studio core"))
+    )
+
+    power_loss()
+    _ = start_frames()
+    _ = start_worker("--pause 24h")
+    listing = ask("LIST")
+    for panel, reply in replies {
+      if reply.words().list() is ["GRANT", tie, ..] {
+        expect listing.contains("TIE {tie} taken p{panel}\n")
+      }
+    }
   })
 }

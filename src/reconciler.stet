@@ -14,10 +14,13 @@ pub data Reconciler {
 
 // Runs a pass after each pause, until it's canceled. The pause is a salvo's time to make its first
 // crosspoint, so it's counted from the end of a pass, and a slow pass can't shorten it.
-pub fn Reconciler.keep_running(take self, pause: Duration) {
+pub fn Reconciler.keep_running(take self, pause: Duration, after_pass: fn()) {
   claim if old @is_dry_run { Ties.reclaim never called }
 
-  while tasks.sleep(pause) is :woke { @run_pass() }
+  while tasks.sleep(pause) is :woke {
+    @run_pass()
+    after_pass()
+  }
 }
 
 // Polls the frames once, and acts on what they say.

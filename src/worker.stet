@@ -1,42 +1,73 @@
 // The worker, which serves the panels while it polls the frames.
 import cli
+import error
+import io
+import logging
 import net
+import semaphore { Semaphore }
 import server/listener
 import ./desk
 import ./ledger { Ledger, Ties }
 import ./link { ControlLink, TcpLinks }
 import ./plant { Plant }
 import ./reconciler { Reconciler }
+import ./storage { OnDisk, Storage, Turns, Written }
 
 pub type Period = Duration where it > 0s, "must be more than zero"
 
 pub data Options {
   listen: net.Address,   // where the panels connect
+  state: cli.File,       // the folder that keeps the holds
   pause: Period = 5s,    // the time between the end of one poll and the start of the next
   timeout: Period = 2s,  // how long a frame has to answer
   dry_run: Bool,         // report the orphans, and don't reclaim them
 }
 
-pub Options is cli.Cli
+pub Options is cli.Cli { state as "--state FOLDER" }
 
-// Runs until SIGTERM. Returns false if it couldn't listen.
+// Runs until SIGTERM. Returns false if it couldn't listen, and fails if it can't use its folder.
 pub fn run(wiring: Plant, options: Options) -> Bool {
+  store = Storage { folder: options.state.path() }
+  _lock = store.lock() catch io.Error { reason: :busy, .. } {
+    fail error.other("another worker is using it")
+  }
+
+  with Ties = restore(wiring, store),
+      ControlLink = TcpLinks { frames: wiring.frames },
+      Turns = Semaphore.new(1),
+      OnDisk = Written {} {
+    store.save()  // So that a folder that can't be written is noticed now.
+    serve(wiring, options, store)
+  }
+}
+
+fn restore(wiring: Plant, store: Storage) -> Ledger {
+  saved = store.load()
+  names = Set.of(wiring.ties.map(tie => tie.name))
+  for name, hold in saved.holds {
+    if not names.has(name) {
+      logging.warn("a held tie has left the plant", [("tie", "{name}"), ("owner", "{hold.owner}")])
+    }
+  }
+
+  Ledger.new(wiring.ties, saved)
+}
+
+fn serve(wiring: Plant, options: Options, store: Storage) -> Bool {
   var poller = Reconciler {
     frames: wiring.frames.map(frame => frame.name),
     timeout: options.timeout,
     is_dry_run: options.dry_run,
   }
 
-  with Ties = Ledger.new(wiring.ties), ControlLink = TcpLinks { frames: wiring.frames } {
-    poller.run_pass()  // No tie is on offer until a poll has seen it.
-    listener.serve(
-      options.listen.host,
-      options.listen.port,
-      desk.options,
-      port => Console.line("listening on {options.listen.line_with_port(port)}"),
-      connection => desk.handle_connection(edit connection, wiring.ties),
-      desk.send_goodbye,
-      background: () => (copy poller).keep_running(options.pause),
-    )
-  }
+  poller.run_pass()  // No tie is on offer until a poll has seen it.
+  listener.serve(
+    options.listen.host,
+    options.listen.port,
+    desk.options,
+    port => Console.line("listening on {options.listen.line_with_port(port)}"),
+    connection => desk.handle_connection(edit connection, wiring.ties, store),
+    desk.send_goodbye,
+    background: () => (copy poller).keep_running(options.pause, () => { _ = store.try_save() }),
+  )
 }
