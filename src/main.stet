@@ -7,6 +7,7 @@ import settings
 import system
 import ./plant { Plant }
 import ./simulator/frames
+import ./simulator/panels
 import ./worker
 
 // Hands out tie lines, and reclaims the ones that no route uses.
@@ -19,6 +20,7 @@ type Command =
   | run(worker.Options)        // serve the panels, and reclaim orphaned ties
   | check                      // check the plant file
   | frames(names: List<Text>)  // simulate the named frames, or all of them
+  | panels(panels.Options)     // simulate panels that fire salvos
 
 Options is cli.Cli { plant as "PLANT", command as "COMMAND" }
 
@@ -60,5 +62,9 @@ fn main() -> u8 {
       0
     }
     :frames(names) => simulate_frames(wiring, names)
+    :panels(chosen) => {
+      went_to_plan = panels.run(wiring, chosen) catch e { return report(2, "{e}") }
+      if went_to_plan { 0 } else { 1 }
+    }
   }
 }

@@ -264,3 +264,34 @@ test "whatever fails, panels that ask at once never get the same tie" with scena
     }
   })
 }
+
+const run_panels = "plant.json panels --worker 127.0.0.1:9400"
+
+test "just the ties that the simulated panels leave behind are reclaimed" with scenarios {
+  with_plant(() => {
+    _ = start_frames()
+    process = start_worker("--pause 400ms")
+    fired = run_command("{run_panels} --leak 50")
+    expect fired.exit_code == 0 and fired.stdout.lines().size == 30
+    wait(2s)
+    expect ask("LIST").ends_with("END 4 free 0 taken")
+
+    log = process.stderr()
+    for line in fired.stdout.lines() {
+      expect log.count("owner=\"{line.cut(' ').0}\"")
+        == if line.ends_with("behind") { 1 } else { 0 }
+    }
+
+    expect ["released it", "failed partway", "by hand"].all(ending => fired.stdout.contains(ending))
+  })
+}
+
+test "the simulated panels say when they can't run" with scenarios {
+  with_plant(() => {
+    expect run_command("{run_panels} --count 1 --salvos 1")
+      == CommandResult { exit_code: 1, stdout: "panel1-1 stopped: connection refused\n" }
+    expect run_command("{run_panels} --count 70000").exit_code == 2
+    write_file("plant.json", `{"frames":[],"ties":[]}`)
+    expect run_command(run_panels).stderr == "tielines: the plant has no ties to route over\n"
+  })
+}
