@@ -295,3 +295,15 @@ test "the simulated panels say when they can't run" with scenarios {
     expect run_command(run_panels).stderr == "tielines: the plant has no ties to route over\n"
   })
 }
+
+test "a shutdown in the middle of a poll is quiet" with scenarios {
+  with_plant(() => {
+    _ = start_frames("studio core")
+    process = start_worker("--pause 1s --timeout 1m")
+    _hung_frame = net.listen("127.0.0.1", 9403)
+    wait(2s)
+    logged = process.stderr()
+    process.signal(:term)
+    expect process.wait_for_exit(5s) == 0 and process.stderr() == logged
+  })
+}

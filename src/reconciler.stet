@@ -19,7 +19,7 @@ pub fn Reconciler.keep_running(take self, pause: Duration, after_pass: fn()) {
 
   while tasks.sleep(pause) is :woke {
     @run_pass()
-    after_pass()
+    if not tasks.is_canceled() { after_pass() }
   }
 }
 

@@ -37,7 +37,9 @@ pub fn run(wiring: Plant, options: Options) -> Bool {
       Turns = Semaphore.new(1),
       OnDisk = Written {} {
     store.save()  // So that a folder that can't be written is noticed now.
-    serve(wiring, options, store)
+    has_listened = serve(wiring, options, store)
+    store.save()  // The shutdown may have interrupted a save.
+    has_listened
   }
 }
 
