@@ -14,11 +14,12 @@
 7. A dry run reclaims nothing.
 
 ## Other rules
-- A free tie isn't handed out until a poll has found it unused since the worker started, nor while the polls show a route on it that someone built by hand. It still counts as free.
+- A free tie isn't handed out until a poll has found it unused since the worker started, nor while the polls show a route on it that someone built by hand. It's listed as withheld, and still counts as free.
 - A released tie is on offer at once, so a panel has to clear its crosspoints first.
 - A poll that one of a tie's frames didn't answer isn't one of the two in a row, and the count starts again.
+- A silent frame's free ties stay on offer, if they were before.
 - A report that's late, cut short, damaged or under another frame's name counts as no answer.
 - A tie is granted only once its hold is on the disk. A release or a reclaim that a crash loses leaves an orphan, so that tie is reclaimed and logged again.
 - Polls are numbered from 1 in each run of the worker, and the count of two starts again.
-- A dry run still serves the panels and saves their holds. It reports an orphan once, when a real run would have reclaimed it.
+- A dry run still serves the panels and saves their holds. It reports an orphan when a real run would have reclaimed it, and not again at each later poll that finds it unused.
 - A saved hold on a tie that's no longer in the plant file is dropped, with a warning. A damaged state file stops the worker from starting.
