@@ -52,7 +52,7 @@ A salvo has to make its first crosspoint within `--pause` of its grant or its la
 That the tie is still an orphan is checked at run time, at every reclaim.
 
 ## What's only tested
-- The code that joins those parts: reading the options and the plant file, both protocols, the timeouts, matching each report to its frame, and the log's wording.
+- The code that joins those parts: reading the options and the plant file, both protocols, the timeouts, passing each frame's report on to the right ties, and the log's wording.
 - What the state file holds, and that holds outlast a kill, a power cut and a failing disk.
 - Salvos and reclaims at the same time. Simulations check that they match some sequential order, and that at every step the counts add up and no route on air shares or loses its tie.
 - The simulators. test/run.sh runs them with the built worker, on up to 65,535 ties.
