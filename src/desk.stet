@@ -61,9 +61,11 @@ fn hand_out(owner: Name, from: Str, to: Str, storage: Storage) -> Text {
     Storage.try_save returned true and last Ties.renew returned true
   }
 
+  claim Ties.release never called  // That would put the tie on offer, whatever the polls have seen.
+
   grant = Ties.hand_out(owner, from, to) else return "NONE"
   if not storage.try_save() {
-    _ = Ties.release(grant.tie.name, grant.ticket)
+    Ties.withdraw(grant.tie.name, grant.ticket)
     return "ERROR the hold wasn't saved"
   }
 

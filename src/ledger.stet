@@ -66,6 +66,7 @@ pub shared port Ties = Ledger {
   hand_out,
   renew,
   release,
+  withdraw,
   begin_poll,
   observe,
   orphan,
@@ -178,6 +179,23 @@ pub fn Ledger.release(edit self, name: Str, ticket: Int) -> Bool {
   @lines[at].touch(none, @polls_begun)
   @lines[at].is_clear = true
   true
+}
+
+// Ends a hold that was never announced. No panel has cleared the tie, as one has before a release,
+// so what the polls have seen of it still stands.
+pub fn Ledger.withdraw(edit self, name: Str, ticket: Int) {
+  claim if (old @lines).any(line => line.is_held_by(name, ticket)) {
+    any at in 0..@lines.size {
+      (old @lines)[at].is_held_by(name, ticket)
+        and @lines[at] == Line { ..(old @lines)[at], hold: none }
+        and only_changed(old @lines, @lines, at)
+    }
+  } else {
+    self == old self
+  }
+
+  at = @lines.find_where(line => line.is_held_by(name, ticket)) else return
+  @lines[at].hold = none
 }
 
 // Call this before asking any frame, so that whatever a panel does from now on outdates the poll.

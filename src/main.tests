@@ -224,6 +224,30 @@ test "polls that run while a hold is being saved don't count against it" with sc
   })
 }
 
+// Asks for a tie while the disk is slow, and calls `meanwhile` before the hold has been saved.
+fn take_on_slow_disk(meanwhile: fn()) -> Text {
+  set_disk_fault(:slow(2s))
+  expect ask("TAKE news studio core") == ""
+  meanwhile()
+  write_bytes("panel", "", 1m).bytes().utf8_lossy().trim()
+}
+
+test "a failed save doesn't offer a tie that a poll has just seen a route on" with scenarios {
+  with_plant(() => {
+    _ = start_frames()
+    _ = start_worker("--pause 1500ms")
+    reply = take_on_slow_disk(() => {
+      expect send("core", "CONNECT 9 61") == "OK\n"
+      set_disk_fault(:error)
+    })
+
+    expect reply == "ERROR the hold wasn't saved"
+    set_disk_fault(:ok)
+    expect ask("LIST").starts_with("TIE SC1 free withheld\n")
+    expect ask("TAKE news studio core") == "GRANT SC2 2 32 62"
+  })
+}
+
 test "the worker doesn't start on damaged state, or beside another worker" with scenarios {
   damaged = each("", `{"next_ticket":2,"holds":{"SC1":{"owner":"news","ticket":2}}}`)
   with_plant(() => {
