@@ -15,6 +15,7 @@
 
 ## Other rules
 - A free tie isn't handed out until a poll has found it unused since the worker started, nor while the polls show a route on it that someone built by hand. It's listed as withheld, and still counts as free.
+- A `TAKE` gets `ERROR` if its hold can't be saved, or if a poll sees a route on the tie before it has been. The tie is then free again, and withheld if a route was seen. The panel may ask again.
 - A released tie is on offer at once, so a panel has to clear its crosspoints first.
 - A poll that one of a tie's frames didn't answer isn't one of the two in a row, and the count starts again.
 - A silent frame's free ties stay on offer, if they were before.

@@ -58,7 +58,7 @@ fn answer(request: Request, ties: [Tie], storage: Storage) -> Text {
 
 fn hand_out(owner: Name, from: Str, to: Str, storage: Storage) -> Text {
   claim before announce(_) {
-    Storage.try_save returned true and last Ties.renew returned true
+    Storage.try_save returned true and last Ties.confirm returned :confirmed
   }
 
   claim Ties.release never called  // That would put the tie on offer, whatever the polls have seen.
@@ -70,11 +70,14 @@ fn hand_out(owner: Name, from: Str, to: Str, storage: Storage) -> Text {
   }
 
   // The salvo's time starts now, however long the save took.
-  if not Ties.renew(grant.tie.name, grant.ticket) {
-    return "ERROR the hold ended while it was being saved"
+  match Ties.confirm(grant.tie.name, grant.ticket) {
+    :confirmed => announce(grant)
+    :in_use => {
+      Ties.withdraw(grant.tie.name, grant.ticket)
+      "ERROR a route was seen on the tie while the hold was being saved"
+    }
+    :ended => "ERROR the hold ended while it was being saved"
   }
-
-  announce(grant)
 }
 
 fn announce(grant: Grant) -> Text {

@@ -35,6 +35,7 @@ pub data Line {
 pub data Orphan { tie: Name, owner: Name, unused: Streak }
 
 pub data Grant { tie: Tie, ticket: Int }
+pub type Confirmation = confirmed | in_use | ended
 pub data Counts { free: Int, taken: Int }
 
 pub type Ledger {
@@ -64,6 +65,7 @@ pub type Ledger {
 
 pub shared port Ties = Ledger {
   hand_out,
+  confirm,
   renew,
   release,
   withdraw,
@@ -141,6 +143,31 @@ pub fn Ledger.hand_out(edit self, owner: Name, from: Str, to: Str) -> Grant? {
   @next_ticket += 1
   @lines[at].touch(Hold { owner, ticket }, @polls_begun)
   Grant { tie: @lines[at].tie, ticket }
+}
+
+// The last check before a grant is announced, since the polls go on while its hold is being saved.
+// If the tie is still clear, this renews the hold.
+pub fn Ledger.confirm(edit self, name: Str, ticket: Int) -> Confirmation {
+  claim (result is :ended) == not (old @lines).any(line => line.is_held_by(name, ticket))
+  claim if result is not :confirmed { self == old self }
+  claim if result is :in_use {
+    @lines.any(line => line.is_held_by(name, ticket) and not line.is_clear)
+  }
+
+  claim every at in 0..@lines.size { @lines[at].hold == (old @lines)[at].hold }
+  claim if result is :confirmed {
+    any at in 0..@lines.size {
+      @lines[at].is_held_by(name, ticket)
+        and (old @lines)[at].is_clear
+        and @lines[at].polls_before_touch == @polls_begun
+        and only_changed(old @lines, @lines, at)
+    }
+  }
+
+  at = @lines.find_where(line => line.is_held_by(name, ticket)) else return :ended
+  if not @lines[at].is_clear { return :in_use }
+  @lines[at].touch(@lines[at].hold, @polls_begun)
+  :confirmed
 }
 
 // Counts the tie as newly taken, for a salvo that needs more time. Returns false if the ticket

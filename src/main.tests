@@ -248,6 +248,28 @@ test "a failed save doesn't offer a tie that a poll has just seen a route on" wi
   })
 }
 
+test "a tie isn't granted if a poll sees a route on it while the hold is being saved"
+    with scenarios {
+  with_plant(() => {
+    _ = start_frames()
+    _ = start_worker("--pause 1500ms")
+    expect take_on_slow_disk(() => { expect send("core", "CONNECT 9 61") == "OK\n" })
+      == "ERROR a route was seen on the tie while the hold was being saved"
+    expect ask("LIST").starts_with("TIE SC1 free withheld\n")
+  })
+}
+
+test "a tie isn't granted if its hold ends while it's being saved" with scenarios {
+  with_plant(() => {
+    _ = start_frames()
+    _ = start_worker()
+    connect_to("second", 9400)
+    expect take_on_slow_disk(() => { _ = send("second", "RELEASE SC1 1") })
+      == "ERROR the hold ended while it was being saved"
+    expect ask("LIST").ends_with("END 4 free 0 taken")
+  })
+}
+
 test "the worker doesn't start on damaged state, or beside another worker" with scenarios {
   damaged = each("", `{"next_ticket":2,"holds":{"SC1":{"owner":"news","ticket":2}}}`)
   with_plant(() => {
