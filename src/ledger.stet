@@ -24,7 +24,8 @@ pub data Streak { first: Poll, last: Poll }
 pub data Line {
   tie: Tie,
   hold: Hold? = none,
-  polls_before_touch: Int = 0,  // How many polls had begun when a panel last touched the tie.
+  polls_before_touch: Int = 0,    // How many polls had begun when a panel last touched the tie.
+  polls_before_release: Int = 0,  // The same, for the last time that a panel released it.
   unused: Streak? = none,
 
   // A route that was built by hand can use a free tie. So a tie is only handed out if the latest
@@ -204,6 +205,7 @@ pub fn Ledger.release(edit self, name: Str, ticket: Int) -> Bool {
 
   at = @lines.find_where(line => line.is_held_by(name, ticket)) else return false
   @lines[at].touch(none, @polls_begun)
+  @lines[at].polls_before_release = @polls_begun
   @lines[at].is_clear = true
   true
 }
@@ -234,33 +236,44 @@ pub fn Ledger.begin_poll(edit self, now: Moment) -> Poll {
   Poll { number: @polls_begun, began_at: now }
 }
 
-// Records what a poll learned about the tie at `at`.
+// Records what a poll learned about the tie at `at`. Any touch since the poll began outdates its
+// word that the tie is unused. Only a release outdates a route that it saw, since nothing else
+// takes a route down.
 pub fn Ledger.observe(edit self, at: Size, poll: Poll, sighting: Sighting) {
   require at < @lines.size
 
   spec before = old @lines[at]
   claim only_changed(old @lines, @lines, at)
-  claim @lines[at].hold == before.hold
-  claim @lines[at].polls_before_touch == before.polls_before_touch
-  claim if sighting is :unknown or poll.number <= before.polls_before_touch {
-    @lines[at] == before
-  } else if sighting is :used {
-    @lines[at].unused is none and not @lines[at].is_clear
-  } else if before.unused is some(streak) and streak.last.number + 1 == poll.number {
-    @lines[at].unused == Streak { first: streak.first, last: poll }
-  } else {
-    @lines[at].unused == Streak { first: poll, last: poll }
+  claim @lines[at] == match sighting {
+    :used if poll.number > before.polls_before_release => Line {
+      ..before,
+      unused: none,
+      is_clear: false,
+    }
+    :unused if poll.number > before.polls_before_touch => {
+      first = if before.unused is some(streak) and streak.last.number + 1 == poll.number {
+        streak.first
+      } else {
+        poll
+      }
+
+      Line { ..before, unused: Streak { first, last: poll }, is_clear: true }
+    }
+    else => before
   }
 
   edit line = @lines[at]
-  if poll.number <= line.polls_before_touch { return }
-  line.unused = match sighting {
-    :unknown => return  // The gap in the polls' numbers ends any streak.
-    :used => none
-    :unused => Streak { first: line.streak_start(poll), last: poll }
+  match sighting {
+    :unknown => {}  // The gap in the polls' numbers ends any streak.
+    :used => if poll.number > line.polls_before_release {
+      line.unused = none
+      line.is_clear = false
+    }
+    :unused => if poll.number > line.polls_before_touch {
+      line.unused = Streak { first: line.streak_start(poll), last: poll }
+      line.is_clear = true
+    }
   }
-
-  line.is_clear = sighting is :unused
 }
 
 fn Line.streak_start(self, poll: Poll) -> Poll {
