@@ -53,6 +53,25 @@ pub type Ledger {
     if line.unused is some(streak) { line.polls_before_touch < streak.first.number }
   }
 
+  // So a tie that's reclaimed, which takes a streak, is on offer again.
+  claim every line in @lines {
+    if line.unused is not none { line.is_clear }
+  }
+
+  // So every poll that begins from now on is heeded.
+  claim every line in @lines {
+    line.polls_before_release <= line.polls_before_touch <= @polls_begun
+  }
+
+  // A tie only gets a new holder if it was on offer, and then under a ticket that's new.
+  claim every method {
+    every at in 0..@lines.size {
+      if @lines[at].hold is some(hold) and (old @lines)[at].hold != hold {
+        is_on_offer((old @lines)[at]) and hold.ticket >= old @next_ticket
+      }
+    }
+  }
+
   // No tie is ever added, lost or swapped for another.
   claim every method {
     @lines.size == (old @lines).size
@@ -83,7 +102,7 @@ pub fn Ledger.new(ties: [Tie], saved: Holdings = Holdings {}) -> Ledger {
   claim result.lines.size == ties.size
   claim every at in 0..ties.size { result.lines[at].tie == ties[at] }
   claim every line in result.lines {
-    line.hold == saved.holds.get(line.tie.name) and not line.is_clear
+    line.hold == saved.holds.get(line.tie.name) and not line.is_clear and line.unused is none
   }
 
   claim result.next_ticket == saved.next_ticket
@@ -101,11 +120,21 @@ spec fn only_changed(before: [Line], after: [Line], changed: Int) -> Bool {
   }
 }
 
+// The claims use this and not `can_carry`, so that a slip in the code can't change them too.
+spec fn is_on_offer(line: Line) -> Bool { line.hold is none and line.is_clear }
+
+// Whether `after` is `before` with its count of unused polls started again.
+spec fn is_renewed(before: Line, after: Line, polls_begun: Int) -> Bool {
+  after == Line { ..before, polls_before_touch: polls_begun, unused: none }
+}
+
 fn Line.can_carry(self, from: Str, to: Str) -> Bool {
   @hold is none and @is_clear and @tie.from == from and @tie.to == to
 }
 
 fn Line.is_held_by(self, name: Str, ticket: Int) -> Bool {
+  claim result == (@tie.name == name and @hold?.ticket == ticket)
+
   @tie.name == name and @hold is some(hold) and hold.ticket == ticket
 }
 
@@ -118,7 +147,10 @@ fn Line.touch(edit self, take hold: Hold?, polls_begun: Int) {
 
 // Gives `owner` a free tie from one frame to the other, or returns none if there isn't one.
 pub fn Ledger.hand_out(edit self, owner: Name, from: Str, to: Str) -> Grant? {
-  claim (result is not none) == (old @lines).any(line => line.can_carry(from, to))
+  claim (result is not none) == any line in old @lines {
+    is_on_offer(line) and line.tie.from == from and line.tie.to == to
+  }
+
   claim if result is none { self == old self }
   claim if result is some(grant) {
     grant.tie.from == from
@@ -131,10 +163,12 @@ pub fn Ledger.hand_out(edit self, owner: Name, from: Str, to: Str) -> Grant? {
   claim if result is some(grant) {
     any at in 0..@lines.size {
       @lines[at].tie == grant.tie
-        and (old @lines)[at].hold is none
-        and (old @lines)[at].is_clear
-        and @lines[at].hold == Hold { owner, ticket: grant.ticket }
-        and @lines[at].polls_before_touch == @polls_begun
+        and is_on_offer((old @lines)[at])
+        and is_renewed(
+          Line { ..(old @lines)[at], hold: Hold { owner, ticket: grant.ticket } },
+          @lines[at],
+          @polls_begun,
+        )
         and only_changed(old @lines, @lines, at)
     }
   }
@@ -159,8 +193,8 @@ pub fn Ledger.confirm(edit self, name: Str, ticket: Int) -> Confirmation {
   claim if result is :confirmed {
     any at in 0..@lines.size {
       @lines[at].is_held_by(name, ticket)
-        and (old @lines)[at].is_clear
-        and @lines[at].polls_before_touch == @polls_begun
+        and @lines[at].is_clear
+        and is_renewed((old @lines)[at], @lines[at], @polls_begun)
         and only_changed(old @lines, @lines, at)
     }
   }
@@ -180,7 +214,7 @@ pub fn Ledger.renew(edit self, name: Str, ticket: Int) -> Bool {
   claim if result {
     any at in 0..@lines.size {
       @lines[at].is_held_by(name, ticket)
-        and @lines[at].polls_before_touch == @polls_begun
+        and is_renewed((old @lines)[at], @lines[at], @polls_begun)
         and only_changed(old @lines, @lines, at)
     }
   }
@@ -190,7 +224,7 @@ pub fn Ledger.renew(edit self, name: Str, ticket: Int) -> Bool {
   true
 }
 
-// Frees the tie. Returns false if the ticket doesn't hold it.
+// Frees the tie, and puts it on offer. Returns false if the ticket doesn't hold it.
 pub fn Ledger.release(edit self, name: Str, ticket: Int) -> Bool {
   claim result == (old @lines).any(line => line.is_held_by(name, ticket))
   claim if not result { self == old self }
@@ -198,7 +232,8 @@ pub fn Ledger.release(edit self, name: Str, ticket: Int) -> Bool {
     any at in 0..@lines.size {
       (old @lines)[at].hold?.ticket == ticket
         and @lines[at].tie.name == name
-        and @lines[at].hold is none
+        and is_on_offer(@lines[at])
+        and @lines[at].polls_before_release == @polls_begun
         and only_changed(old @lines, @lines, at)
     }
   }
@@ -230,7 +265,8 @@ pub fn Ledger.withdraw(edit self, name: Str, ticket: Int) {
 // Call this before asking any frame, so that whatever a panel does from now on outdates the poll.
 pub fn Ledger.begin_poll(edit self, now: Moment) -> Poll {
   claim result.number == @polls_begun == old @polls_begun + 1
-  claim @lines == old @lines
+  claim @lines == old @lines and result.began_at == now
+  claim every line in @lines { line.polls_before_touch < result.number }
 
   @polls_begun += 1
   Poll { number: @polls_begun, began_at: now }
@@ -260,6 +296,11 @@ pub fn Ledger.observe(edit self, at: Size, poll: Poll, sighting: Sighting) {
       Line { ..before, unused: Streak { first, last: poll }, is_clear: true }
     }
     else => before
+  }
+
+  // A free tie comes back on offer as soon as a poll finds it unused.
+  claim if before.hold is none and sighting is :unused and poll.number > before.polls_before_touch {
+    is_on_offer(@lines[at])
   }
 
   edit line = @lines[at]
@@ -313,7 +354,7 @@ fn Line.as_orphan(self, poll: Poll) -> Orphan? {
 pub fn Ledger.reclaim(edit self, at: Size, poll: Poll) {
   require at < @lines.size and @lines[at].as_orphan(poll) is not none
 
-  claim @lines[at].hold is none and only_changed(old @lines, @lines, at)
+  claim is_on_offer(@lines[at]) and only_changed(old @lines, @lines, at)
 
   @lines[at].hold = none
 }
