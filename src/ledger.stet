@@ -1,6 +1,6 @@
 // The record of who holds each tie. Every change to a tie is a method here, and none of them waits.
 import json { Json }
-import ./plant { Name, Tie }
+import ./plant { Name, Tie, are_named_apart }
 
 // Each hold has a ticket of its own, so a message about an old hold can't affect a later one.
 pub data Hold { owner: Name, ticket: Int }
@@ -46,6 +46,11 @@ pub type Ledger {
 }
   claim every line in @lines {
     if line.hold is some(hold) { hold.ticket < @next_ticket }
+  }
+
+  // Holds are saved by the tie's name, so two ties with one name would lose one.
+  claim every later in 0..@lines.size {
+    every earlier in 0..later { @lines[earlier].tie.name != @lines[later].tie.name }
   }
 
   // Only polls that began after a panel last touched a tie count against it.
@@ -99,6 +104,8 @@ pub shared port Ties = Ledger {
 }
 
 pub fn Ledger.new(ties: [Tie], saved: Holdings = Holdings {}) -> Ledger {
+  proved require are_named_apart(ties)
+
   claim result.lines.size == ties.size
   claim every at in 0..ties.size { result.lines[at].tie == ties[at] }
   claim every line in result.lines {
@@ -370,6 +377,14 @@ pub fn Ledger.counts(self) -> Counts {
 }
 
 pub fn Ledger.holdings(self) -> Holdings {
+  // It has every hold, whatever the polls have seen, and no others.
+  claim every line in @lines { result.holds.get(line.tie.name) == line.hold }
+  claim every name, _ in result.holds {
+    any line in @lines { line.tie.name == name }
+  }
+
+  claim result.next_ticket == @next_ticket
+
   var holds = Map<Text, Hold>()
   for line in @lines {
     if line.hold is some(hold) { holds[line.tie.name] = hold }

@@ -111,3 +111,13 @@ test "a renewal starts the count again, but can't bring back a reclaimed tie" {
   ledger.reclaim(bc1, found.unused.last)
   expect not ledger.renew("BC1", 1)
 }
+
+test "a restart keeps a hold that a poll has found unused" {
+  var ledger = idle_ledger()
+  expect ledger.hand_out("news", "b", "c")?.ticket == 1
+  expect ledger.watch([:unused]) is none
+
+  var restarted = Ledger.new(samples.ties(), ledger.holdings())
+  expect restarted.watch([:unused]) is none
+  expect restarted.hand_out("sport", "b", "c") is none and restarted.renew("BC1", 1)
+}

@@ -33,9 +33,26 @@ pub Miswired is Shown {
   fn text(self) -> Text { @problem }
 }
 
+pub spec fn are_named_apart(ties: [Tie]) -> Bool {
+  every later in 0..ties.size {
+    every earlier in 0..later { ties[earlier].name != ties[later].name }
+  }
+}
+
+spec fn share_a_connector(a: Tie, b: Tie) -> Bool {
+  (a.from == b.from and a.output == b.output) or (a.to == b.to and a.input == b.input)
+}
+
 // Fails at the first mistake. Two ties on one connector would be one cable under two names, which
 // two routes could then hold at once.
 pub fn Plant.check(self) {
+  claim if succeeds { are_named_apart(@ties) }
+  claim if succeeds {
+    every later in 0..@ties.size {
+      every earlier in 0..later { not share_a_connector(@ties[earlier], @ties[later]) }
+    }
+  }
+
   var frame_names = Set<Text>()
   for frame in @frames {
     if not frame_names.add(frame.name) { refuse("two frames are named {frame.name}") }

@@ -9,7 +9,7 @@ import server/listener
 import ./desk
 import ./ledger { Ledger, Ties }
 import ./link { ControlLink, TcpLinks }
-import ./plant { Plant }
+import ./plant { Plant, are_named_apart }
 import ./reconciler { Reconciler }
 import ./storage { OnDisk, Storage, Turns, Written }
 
@@ -27,6 +27,8 @@ pub Options is cli.Cli { state as "--state FOLDER" }
 
 // Runs until SIGTERM. Returns false if it couldn't listen, and fails if it can't use its folder.
 pub fn run(wiring: Plant, options: Options) -> Bool {
+  proved require are_named_apart(wiring.ties)
+
   store = Storage { folder: options.state.path() }
   _lock = store.lock() catch io.Error { reason: :busy, .. } {
     fail error.other("another worker is using it")
@@ -44,6 +46,17 @@ pub fn run(wiring: Plant, options: Options) -> Bool {
 }
 
 fn restore(wiring: Plant, store: Storage) -> Ledger {
+  proved require are_named_apart(wiring.ties)
+
+  // The ledger has the plant's ties, each with the hold that was saved for it.
+  claim if succeeds { result.lines.map(line => line.tie) == wiring.ties }
+  claim if succeeds {
+    any Storage.load(_) returned saved {
+      result.next_ticket == saved.next_ticket
+        and every line in result.lines { line.hold == saved.holds.get(line.tie.name) }
+    }
+  }
+
   saved = store.load()
   names = Set.of(wiring.ties.map(tie => tie.name))
   for name, hold in saved.holds {
