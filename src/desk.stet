@@ -1,7 +1,7 @@
 // Answers the salvo panels, which ask for ties and give them back. README.md has the protocol.
 import net
 import server/listener
-import ./ledger { Grant, Line, Ties }
+import ./ledger { Grant, Hold, Line, Ties }
 import ./plant { Name, Tie }
 import ./storage { Storage }
 import ./wire { max_line_bytes }
@@ -56,27 +56,52 @@ fn answer(request: Request, ties: [Tie], storage: Storage) -> Text {
   }
 }
 
+const hold_ended = "ERROR the hold ended while it was being saved"
+
 fn hand_out(owner: Name, from: Str, to: Str, storage: Storage) -> Text {
-  claim before announce(_) {
-    Storage.try_save returned true and last Ties.confirm returned :confirmed
+  // What's announced is the ledger's grant for this request, and a save has that very hold in it.
+  claim before announce(granted) {
+    Ties.hand_out(owner, from, to) returned some(granted)
+      and any Storage.save(_) returned saved {
+        saved.holds.get(granted.tie.name) == Hold { owner, ticket: granted.ticket }
+      }
   }
 
-  claim Ties.release never called  // That would put the tie on offer, whatever the polls have seen.
+  // The take comes first, then the save, and then the check that the hold stands and the tie is
+  // clear.
+  claim before Storage.save(_) { Ties.hand_out returned some(_) }
+  claim before Ties.confirm(_, _) { Storage.save returned _ }
+  claim before announce(granted) {
+    last Ties.confirm(granted.tie.name, granted.ticket) returned :confirmed
+  }
+
+  // A tie that passes that check is announced, and any other is given back without being put on
+  // offer.
+  claim after Ties.confirm(_, _) returned :confirmed { announce returned result }
+  claim after Ties.hand_out(_, _, _) returned some(grant) {
+    announce called or result == hold_ended or Ties.withdraw(grant.tie.name, grant.ticket) called
+  }
+
+  claim Ties.release never called
+  claim announce called or not result.starts_with("GRANT")
 
   grant = Ties.hand_out(owner, from, to) else return "NONE"
-  if not storage.try_save() {
-    Ties.withdraw(grant.tie.name, grant.ticket)
+  (tie, ticket) = (grant.tie.name, grant.ticket)
+  saved = storage.try_save() else {
+    Ties.withdraw(tie, ticket)
     return "ERROR the hold wasn't saved"
   }
 
+  if saved.holds.get(tie) != Hold { owner, ticket } { return hold_ended }
+
   // The salvo's time starts now, however long the save took.
-  match Ties.confirm(grant.tie.name, grant.ticket) {
+  match Ties.confirm(tie, ticket) {
     :confirmed => announce(grant)
     :in_use => {
-      Ties.withdraw(grant.tie.name, grant.ticket)
+      Ties.withdraw(tie, ticket)
       "ERROR a route was seen on the tie while the hold was being saved"
     }
-    :ended => "ERROR the hold ended while it was being saved"
+    :ended => hold_ended
   }
 }
 

@@ -3,12 +3,25 @@
 // Hands out a broadcast plant's tie lines, and reclaims the ones that no route uses any more.
 import cli
 import io
+import semaphore
 import settings
 import system
+import ./desk
+import ./ledger { Ledger }
 import ./plant { Plant }
 import ./simulator/frames
 import ./simulator/panels
+import ./storage { Storage, Written }
 import ./worker
+
+// The claims on these functions cover the whole program, since there's no way around them.
+claim never uses Ledger.hand_out except [desk.hand_out]
+claim never uses desk.announce except [desk.hand_out]
+claim never uses files except [files.read, Storage.lock, Storage.save]
+claim never uses Written.set except [Storage.save]
+
+// A save reads the ledger during its turn, so it can't replace a newer one.
+claim before io.save(_, _, _) inside semaphore.with_permit { Ledger.holdings called }
 
 // Hands out tie lines, and reclaims the ones that no route uses.
 data Options {

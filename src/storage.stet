@@ -12,9 +12,17 @@ pub data Written { latest: Holdings? = none }
 
 pub shared port OnDisk = Written { has, set }
 
-fn Written.has(self, holdings: Holdings) -> Bool { @latest == holdings }
+fn Written.has(self, holdings: Holdings) -> Bool {
+  claim result == (@latest is some(latest) and latest == holdings)
 
-fn Written.set(edit self, take holdings: Holdings?) { @latest = holdings }
+  @latest == holdings
+}
+
+fn Written.set(edit self, take holdings: Holdings?) {
+  claim identical(@latest, old holdings)
+
+  @latest = holdings
+}
 
 pub data Storage { folder: Path }
 
@@ -27,29 +35,63 @@ pub fn Storage.lock(self) -> io.Lock {
 }
 
 pub fn Storage.load(self) -> Holdings {
+  // It starts afresh only if the file is missing, and otherwise returns what was written there.
+  claim every io.read(_, _) failed problem { problem.reason is :missing or fails }
+  claim if succeeds { io.read(@file()) called }
+  claim every io.read(_, _) returned contents {
+    every saved: Holdings {
+      if json.spells(contents, saved) { succeeds and result == saved }
+    }
+  }
+
   contents = io.read(@file()) catch io.Error { reason: :missing, .. } { return Holdings {} }
   json.decode_saved<Holdings>(contents)
 }
 
-// Returns once every change so far is on the disk. Callers that queue up share one write.
-pub fn Storage.save(self) {
+// Whether the latest write put `holdings` in the state file, and synced it.
+spec fn was_written(storage: Storage, holdings: Holdings) -> Bool {
+  last io.save(path, contents, durable) returned _
+    and path == storage.file()
+    and json.spells(contents, holdings)
+    and durable
+}
+
+// Returns the ledger's holdings, once they're on the disk. Callers that queue up share one write.
+pub fn Storage.save(self) -> Holdings {
+  claim if succeeds {
+    last Ties.holdings returned taken and identical(taken, result)
+  }
+
+  claim if succeeds {
+    was_written(self, result) or last OnDisk.has(known) returned true and identical(known, result)
+  }
+
+  // So `OnDisk` never names a version that the file may not have.
+  claim before io.save(_, _, _) { last OnDisk.set(known) returned _ and known is none }
+  claim before OnDisk.set(known) {
+    if known is some(holdings) { was_written(self, holdings) }
+  }
+
   semaphore.with_permit(Turns, () => {
     holdings = Ties.holdings()
-    if OnDisk.has(holdings) { return }
+    if OnDisk.has(holdings) { return holdings }
     OnDisk.set(none)  // A save that fails may leave either version.
     io.save(@file(), json.encode(holdings))
     OnDisk.set(holdings)
+    holdings
   })
 }
 
-// Like `save`, but logs a failure and returns false.
-pub fn Storage.try_save(self) -> Bool {
-  claim if result { Storage.save returned _ }
+// Like `save`, but logs a failure and returns none.
+pub fn Storage.try_save(self) -> Holdings? {
+  claim if result is some(holdings) {
+    last Storage.save returned saved and identical(saved, holdings)
+  } else {
+    Storage.save failed _
+  }
 
   @save() catch e {
     logging.error("the holds weren't saved", [("reason", "{e}")])
-    return false
+    return none
   }
-
-  true
 }

@@ -38,9 +38,9 @@ pub fn run(wiring: Plant, options: Options) -> Bool {
       ControlLink = TcpLinks { frames: wiring.frames },
       Turns = Semaphore.new(1),
       OnDisk = Written {} {
-    store.save()  // So that a folder that can't be written is noticed now.
+    _ = store.save()  // So that a folder that can't be written is noticed now.
     has_listened = serve(wiring, options, store)
-    store.save()  // The shutdown may have interrupted a save.
+    _ = store.save()  // The shutdown may have interrupted a save.
     has_listened
   }
 }
