@@ -9,6 +9,7 @@ import system
 import ./desk
 import ./ledger { Ledger }
 import ./plant { Plant }
+import ./reconciler
 import ./simulator/frames
 import ./simulator/panels
 import ./storage { Storage, Written }
@@ -17,6 +18,7 @@ import ./worker
 // The claims on these functions cover the whole program, since there's no way around them.
 claim never uses Ledger.hand_out except [desk.hand_out]
 claim never uses desk.announce except [desk.hand_out]
+claim never uses Ledger.reclaim except [reconciler.settle]
 claim never uses files except [files.read, Storage.lock, Storage.save]
 claim never uses Written.set except [Storage.save]
 

@@ -74,8 +74,32 @@ fn sighting_of(tie: Tie, reports: Map<Text, Report>) -> Sighting {
 // Records what the poll saw of one tie, and reclaims the tie if that makes it an orphan.
 fn settle(at: Size, poll: Poll, sighting: Sighting, is_dry_run: Bool) {
   claim if is_dry_run { Ties.reclaim never called }
-  claim before Ties.reclaim(_, _) { last Ties.orphan returned some(_) }
+  claim before Ties.observe(place, during, seen) {
+    place == at and during == poll and seen == sighting
+  }
+
+  claim before Ties.orphan(_, _) { Ties.observe called }
+  claim Ties.orphan(at, poll) called
+
+  // The tie is reclaimed if it's an orphan, and only then.
+  claim before Ties.reclaim(place, during) {
+    place == at and during == poll and last Ties.orphan(at, poll) returned some(_)
+  }
+
+  claim after Ties.orphan(_, _) returned some(_) { is_dry_run or Ties.reclaim called }
+
+  // Each reclaim gets one line, about the orphan that the ledger found, and no line reports a false
+  // one.
   claim after Ties.reclaim(_, _) returned _ { log_orphan called }
+  claim log_orphan.calls.size <= 1
+  claim before log_orphan(action, logged) {
+    last Ties.orphan(at, poll) returned some(logged)
+      and if Ties.reclaim called {
+        action is :reclaimed
+      } else {
+        is_dry_run and action is :reported
+      }
+  }
 
   // No salvo can come between the check and the reclaim.
   orphan = atomic Ties {
@@ -86,23 +110,46 @@ fn settle(at: Size, poll: Poll, sighting: Sighting, is_dry_run: Bool) {
   }
 
   if not is_dry_run {
-    log_orphan("reclaimed", orphan)
+    log_orphan(:reclaimed, orphan)
   } else if orphan.unused.first.number == poll.number - 1 {
-    log_orphan("would reclaim", orphan)  // Just once, when a real run would have acted.
+    log_orphan(:reported, orphan)  // Just once, when a real run would have acted.
   }
 }
 
-fn log_orphan(message: LogLine, orphan: Orphan) {
+table Action | message: LogLine {
+  reclaimed  | "reclaimed"
+  reported   | "would reclaim"
+}
+
+fn log_orphan(action: Action, orphan: Orphan) {
+  claim logging.info.calls.size == 1
+  claim before logging.info(message, fields) {
+    message == action.message
+      and fields.map(field => field.1) == [
+        logged_name(orphan.tie),
+        logged_name(orphan.owner),
+        logged_number(orphan.unused.first),
+        logged_time(orphan.unused.first),
+        logged_number(orphan.unused.last),
+        logged_time(orphan.unused.last),
+      ]
+  }
+
   (first, second) = (orphan.unused.first, orphan.unused.last)
-  logging.info(message, [
-    ("tie", "{orphan.tie}"),
-    ("owner", "{orphan.owner}"),
-    ("first_poll", "{first.number}"),
-    ("first_poll_at", "{first.began_at}"),
-    ("second_poll", "{second.number}"),
-    ("second_poll_at", "{second.began_at}"),
+  logging.info(action.message, [
+    ("tie", logged_name(orphan.tie)),
+    ("owner", logged_name(orphan.owner)),
+    ("first_poll", logged_number(first)),
+    ("first_poll_at", logged_time(first)),
+    ("second_poll", logged_number(second)),
+    ("second_poll_at", logged_time(second)),
   ])
 }
+
+// These are functions because a claim can't write out a LogLine.
+fn logged_name(name: Str) -> LogLine { "{name}" }
+fn logged_number(poll: Poll) -> LogLine { "{poll.number}" }
+fn logged_time(poll: Poll) -> LogLine { "{poll.began_at}" }
 
 fn Reconciler.note_answer(edit self, frame: Str) {
   if @silent_frames.swap_remove(frame) { logging.info("a frame is back", [("frame", "{frame}")]) }
