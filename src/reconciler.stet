@@ -27,6 +27,7 @@ pub fn Reconciler.keep_running(take self, pause: Duration, after_pass: fn()) {
 pub fn Reconciler.run_pass(edit self) {
   claim if old @is_dry_run { Ties.reclaim never called }
   claim before ControlLink.poll(_) { Ties.begin_poll called }
+  claim before Reconciler.finish_pass(_, poll) { last Ties.begin_poll returned poll }
 
   @finish_pass(Ties.begin_poll(Clock.now()))
 }
@@ -34,8 +35,40 @@ pub fn Reconciler.run_pass(edit self) {
 pub fn Reconciler.finish_pass(edit self, poll: Poll) {
   claim if old @is_dry_run { Ties.reclaim never called }
 
-  answers = tasks.map(@frames, frame => tasks.limit_waits(@timeout, () => ControlLink.poll(frame)))
+  // The ties are judged only on what the frames said during this poll, each under its own name.
+  claim before settle_all(during, reports, _) {
+    during == poll and every frame, report in reports {
+      any ControlLink.poll(asked) returned :answered(given) {
+        asked == frame and identical(given, report)
+      }
+    }
+  }
+
+  answers = ask_all(@frames, @timeout)
   if tasks.is_canceled() { return }
+  reports = @sort_out(answers)
+  settle_all(poll, reports, @is_dry_run)
+}
+
+fn ask_all(frames: [Name], timeout: Duration) -> List<ControlLink.poll> {
+  claim result.size == frames.size
+  claim every at in 0..frames.size {
+    any ControlLink.poll(asked) returned answer {
+      asked == frames[at] and identical(answer, result[at])
+    }
+  }
+
+  tasks.map(frames, frame => tasks.limit_waits(timeout, () => ControlLink.poll(frame)))
+}
+
+// Files each report under its frame's name, and notes which frames were silent.
+fn Reconciler.sort_out(edit self, take answers: List<ControlLink.poll>) -> Map<Text, Report> {
+  claim @frames == old @frames and @is_dry_run == old @is_dry_run
+  claim every frame, report in result {
+    any at in 0..(old answers).size {
+      @frames[at] == frame and (old answers)[at] is :answered(given) and identical(given, report)
+    }
+  }
 
   var reports = Map<Text, Report>()
   for at, answer in take answers {
@@ -51,8 +84,22 @@ pub fn Reconciler.finish_pass(edit self, poll: Poll) {
     }
   }
 
+  reports
+}
+
+fn settle_all(poll: Poll, reports: Map<Text, Report>, is_dry_run: Bool) {
+  // Every tie is settled once, on what the reports say of that tie.
+  claim last Ties.snapshot returned ledger and settle.calls.size == ledger.lines.size
+  claim before settle(at, during, sighting, is_dry) {
+    at == settle.calls.size
+      and during == poll
+      and is_dry == is_dry_run
+      and last Ties.snapshot returned ledger
+      and sighting == sighting_of(ledger.lines[at].tie, reports)
+  }
+
   for at, line in Ties.snapshot().lines {
-    settle(at, poll, sighting_of(line.tie, reports), @is_dry_run)
+    settle(at, poll, sighting_of(line.tie, reports), is_dry_run)
   }
 }
 

@@ -1,5 +1,6 @@
 import sim
 import system { FakeLog }
+import tasks
 import ./ledger { Counts, Grant }
 import ./samples
 
@@ -128,4 +129,14 @@ test "a dry run reports an orphan once, and leaves it taken" {
   expect Ties.counts() == Counts { free: 2, taken: 1 }
   expect Log.lines is [line]
     and line.starts_with(`info: would reclaim tie="AB1" owner="news" first_poll=2`)
+}
+
+test "a slow pass doesn't shorten the pause that follows it" {
+  sim.set_max_delay(0ms)
+  _ = take_tie("news", "a", "b")
+  ControlLink.delay_ms = 900
+  began = Clock.now()
+  tasks.limit_waits(4s, () => new_reconciler().keep_running(1s, () => {}))
+  expect Log.lines is [line]
+    and line.ends_with("first_poll_at={began + 1s} second_poll=3 second_poll_at={began + 2900ms}")
 }

@@ -69,6 +69,8 @@ fn restore(wiring: Plant, store: Storage) -> Ledger {
 }
 
 fn serve(wiring: Plant, options: Options, store: Storage) -> Bool {
+  claim if options.dry_run { Ties.reclaim never called }
+
   var poller = Reconciler {
     frames: wiring.frames.map(frame => frame.name),
     timeout: options.timeout,
