@@ -1,0 +1,199 @@
+// The worker against panels on real connections, an engineer who builds routes by hand, a disk
+// that stalls and fails, and power cuts.
+import fake_net
+import settings
+import sim
+import system { FakeDisk, FakeEnv, FakeLog }
+import tasks
+import ./ledger { Grant }
+import ./link { Report }
+import ./plant { Frame, Name, Tie }
+import ./samples
+import ./wire
+
+const pause = 200ms
+const timeout_ms = 40
+
+// A route that an engineer built, with no hold. The times are the simulator's.
+data HandBuilt { tie: Tie, built_at: Int, known_at: Int? = none }
+
+// What's true of the plant, whatever the worker believes. It outlasts the worker's crashes.
+shared type Floor {
+  granted: List<Grant> = [],  // Grants whose salvos are still running.
+  on_air: List<Grant> = [],
+  by_hand: HandBuilt? = none,
+  answered_at: Map<Text, Int> = Map(),
+  abandoned: List<Text> = [],  // The owners who left a tie behind.
+}
+
+Floor is ControlLink {
+  fn poll(edit self, frame: Str) -> ControlLink.poll {
+    Sim.delay(Sim.below(timeout_ms))
+    if Sim.below(12) == 0 { return :failed("refused") }
+
+    now = Sim.now()
+    @answered_at[frame] = now
+    var ties = @on_air.map(route => route.tie)
+    if edit @by_hand is some(route) {
+      ties.push(route.tie)
+
+      // Once both its frames have shown the route to one poll, the worker has no excuse.
+      is_seen = [route.tie.from, route.tie.to].all(end => @answered_at.get(end) == now)
+      if is_seen and now > route.built_at and route.known_at is none {
+        route.known_at = now + timeout_ms
+      }
+    }
+
+    :answered(Report {
+      outputs: Set.of(ties.filter(tie => tie.from == frame).map(tie => tie.output)),
+      inputs: Set.of(ties.filter(tie => tie.to == frame).map(tie => tie.input)),
+    })
+  }
+}
+
+const flags = "--listen 127.0.0.1:9400 --state state --pause {pause} --timeout {timeout_ms}ms"
+
+with fake_net,
+  Ties = Ledger.new(samples.ties()),
+  Env = FakeEnv { arguments: flags.words().map(word => copy word), trusts_arguments: true },
+  ControlLink = Floor {},
+  Log = FakeLog.new(),
+  Fs, Disk, FileInfo, FileControl = FakeDisk.new()
+
+// Every tie is counted once, and each salvo on air is its tie's only user and its holder.
+fn plant_is_sound() -> Bool {
+  counts = Ties.counts()
+  lines = Ties.snapshot().lines
+  counts.free + counts.taken == 3 and ControlLink.on_air.all(route => {
+    ControlLink.on_air.count(other => other.tie == route.tie) == 1
+      and lines.any(line => line.tie == route.tie and line.hold?.ticket == route.ticket)
+  })
+}
+
+fn rest(most_ms: Int) { _ = tasks.sleep(1ms * Sim.below(most_ms)) }
+
+// Keeps the other saves waiting, as a slow one would, and sometimes breaks the next.
+fn disturb_disk() {
+  while not tasks.is_canceled() {
+    rest(200)
+    semaphore.with_permit(Turns, () => {
+      rest(400)
+      Disk.failing_syncs = Sim.below(2)
+    }) catch _ {}
+  }
+}
+
+// `always` has to see the ledger from outside the crashes, so each run replaces it in place.
+fn Ledger.start_over(edit self, take restored: Ledger) { self = restored }
+
+// One run of the worker, from a power cut until it crashes or is canceled. It's `run`, with the
+// floor in place of the frames.
+fn live(has_bad_disk: Bool) {
+  Disk.restart(Sim.below(9))
+  frames = ["a", "b", "c"].map(name => Frame { name: Name(name), address: "unused:1" })
+  wiring = Plant { frames, ties: samples.ties() }
+  store = Storage { folder: "state" }
+  options = cli.given<Options>() catch e { panic("{e}") }
+  Ties.start_over(restore(wiring, store) catch _ { return })
+  with Turns = Semaphore.new(1), OnDisk = Written {} {
+    _ = tasks.all(() => serve(wiring, options, store), () => if has_bad_disk { disturb_disk() })
+  }
+}
+
+// Returns the worker's reply, or "" if it's down or crashes first, which may leave the line silent.
+fn ask(request: Str) -> Text {
+  peer = settings.parse_peer("127.0.0.1:9400") else panic("it's an address")
+  tasks.limit_waits(10s, () => {
+    var connection = wire.dial(peer)
+    connection.ask(request)
+  }) catch _ {
+    ""
+  }
+}
+
+fn take_tie(owner: Str) -> Grant? {
+  ["GRANT", name, ticket, _, _] = ask("TAKE {owner} a b").words().list() else return none
+  tie = samples.ties().first_where(each => each.name == name) else panic("it's the plant's")
+  if ControlLink.by_hand is some(route) and route.tie == tie {
+    // A route that no poll has shown yet is overrun, which the worker can't help.
+    expect route.known_at is none or route.known_at is some(time) and Sim.now() <= time
+    ControlLink.by_hand = none
+  }
+
+  Grant { tie, ticket: ticket.to_int() else panic("a ticket is a number") }
+}
+
+type Ending = finishes | dies_early | torn_down_by_hand | dawdles
+
+// Returns whether it gave the tie back.
+fn use_tie(grant: Grant, ending: Ending) -> Bool {
+  if ending is :dies_early { return false }
+
+  // A prompt salvo just goes ahead. Any other has to ask whether it still has the tie.
+  granted_at = Clock.monotonic()
+  rest(if ending is :dawdles { 900 } else { 190 })
+  is_late = Clock.monotonic() - granted_at >= pause - 10ms
+  if is_late and ask("RENEW {grant.tie.name} {grant.ticket}") != "OK" { return true }
+
+  ControlLink.on_air.push(grant)
+  rest(700)
+  ControlLink.on_air.retain(route => route != grant)
+  if ending is :torn_down_by_hand { return false }
+  expect ask("RELEASE {grant.tie.name} {grant.ticket}") != "LOST"
+  true
+}
+
+fn run_panel(panel: Int) {
+  for salvo in 0..20 {
+    rest(200)
+    owner = "panel{panel}-{salvo}"
+    grant = take_tie(owner) else continue
+    ControlLink.granted.push(grant)
+    if not use_tie(grant, sim.one_of(Ending.all)) { ControlLink.abandoned.push(owner) }
+    ControlLink.granted.retain(other => other != grant)
+  }
+}
+
+// Builds routes on ties that no salvo is using, without asking the worker.
+fn run_engineer() {
+  for _ in 0..8 {
+    rest(300)
+    tie = sim.one_of(samples.ties()[..2])
+    if ControlLink.granted.any(grant => grant.tie == tie) { continue }
+    ControlLink.by_hand = HandBuilt { tie, built_at: Sim.now() }
+    rest(1500)
+    ControlLink.by_hand = none
+  }
+}
+
+fn run_shift() {
+  _ = tasks.all(() => tasks.each_index(3, run_panel), run_engineer)
+}
+
+test "through failed saves and restarts, no route shares or loses its tie, and all come back" {
+  sim.set_max_delay(0ms)
+  io.make_folders("state")
+  always(
+    plant_is_sound,
+    () => simulate(
+      only: [:crash, :error],
+      () => tasks.cancel_when(
+        () => sim.with_crashes(() => while not tasks.is_canceled() { live(has_bad_disk: true) }),
+        run_shift,
+      ),
+    ),
+  )
+
+  Disk.failing_syncs = 0
+  tasks.cancel_when(
+    () => live(has_bad_disk: false),
+    () => {
+      _ = tasks.sleep(10s)
+      expect Ties.counts().taken == 0
+      expect take_tie("news") is not none and take_tie("sport") is not none
+    },
+  )
+
+  log = Log.lines.join("\n")
+  expect ControlLink.abandoned.all(owner => log.contains("owner=\"{owner}\""))
+}
