@@ -3,8 +3,9 @@ import concurrency_check { Call, Timing }
 import sim
 import system { FakeLog }
 import tasks
-import ./ledger { Counts, Grant, Poll, Ties }
+import ./ledger { Confirmation, Counts, Grant, Poll, Ties }
 import ./link { ControlLink, Report }
+import ./plant { Tie }
 import ./reconciler { Reconciler }
 import ./samples
 
@@ -25,7 +26,18 @@ OnAir is ControlLink {
   }
 }
 
-with Ties = samples.idle_ledger(), ControlLink = OnAir {}, Log = FakeLog.new()
+// Changes to the frames that no hold backs.
+port ByHand {
+  connect(tie: Tie)
+  clear(tie: Tie)
+}
+
+OnAir is ByHand {
+  fn connect(edit self, tie: Tie) { @routes.push(Grant { tie, ticket: 0 }) }
+  fn clear(edit self, tie: Tie) { @routes.retain(route => route.tie != tie) }
+}
+
+with Ties = samples.idle_ledger(), ControlLink, ByHand = OnAir {}, Log = FakeLog.new()
 
 fn new_reconciler() -> Reconciler { Reconciler { frames: ["a", "b", "c"], timeout: 200ms } }
 
@@ -75,55 +87,133 @@ test "whatever fails, no route shares or loses its tie, and every orphan comes b
   expect Ties.counts() == Counts { free: 3, taken: 0 }
 }
 
-type Step = hand_out | release(Grant) | renew(Grant) | begin_poll | settle(Poll, tie: Text)
+type Step =
+  | hand_out
+  | confirm(Grant)
+  | withdraw(Grant)
+  | release(Grant)
+  | renew(Grant)
+  | connect(Tie)
+  | clear(Tie)
+  | begin_poll
+  | read_frame
+  | settle(Poll, tie: Text)
 
 type Outcome =
   | granted(Grant?)
+  | checked(Confirmation)
   | held(Bool)
   | begun(Poll)
   | passed(reclaimed: List<Text>, heard_both_frames: Bool)
+  | done
 
-// The spec's rules for ties that no crosspoint uses, one change at a time.
-data ModelHold { ticket: Int, polls_in_a_row: Int = 0 }
-data Model { holds: Map<Text, ModelHold> = Map() }
+// What has happened to a tie since the latest poll began.
+data ThisPoll { was_touched: Bool = false, was_released: Bool = false, saw_route: Bool = false }
 
-fn Model.is_held(self, grant: Grant) -> Bool { @holds.get(grant.tie.name)?.ticket == grant.ticket }
+// The rules in SPEC.md and NOTES.md, one change at a time.
+data ModelTie {
+  ticket: Int? = none,
+  has_route: Bool = false,
+  is_withheld: Bool = false,
+  polls_in_a_row: Int = 0,
+  this_poll: ThisPoll = ThisPoll {},
+}
+
+data Model { ties: Map<Text, ModelTie>, frames_read: Int = 0 }
+
+fn ModelTie.is_on_offer(self) -> Bool { @ticket is none and not @is_withheld }
+
+fn ModelTie.start_count_again(edit self) {
+  @polls_in_a_row = 0
+  @this_poll.was_touched = true
+}
+
+// Returns whether the poll reclaims the tie.
+fn ModelTie.settle(edit self, heard_both_frames: Bool) -> Bool {
+  if not heard_both_frames {
+    @polls_in_a_row = 0
+  } else if @this_poll.saw_route {
+    @polls_in_a_row = 0
+    if not @this_poll.was_released { @is_withheld = true }
+  } else if not @this_poll.was_touched {
+    @polls_in_a_row += 1
+    @is_withheld = false
+  }
+
+  is_due = @ticket is not none and @polls_in_a_row >= 2
+  if is_due { @ticket = none }
+  is_due
+}
+
+// Applies a step that names a hold on this tie.
+fn ModelTie.fits(edit self, ticket: Int, step: Step, outcome: Outcome) -> Bool {
+  if @ticket != ticket { return outcome is :held(false) | :checked(:ended) | :done }
+  match step {
+    :confirm(_) if @is_withheld => return outcome is :checked(:in_use)
+    :confirm(_) | :renew(_) => @start_count_again()
+    :withdraw(_) => @ticket = none
+    :release(_) => {
+      @start_count_again()
+      (@ticket, @is_withheld, @this_poll.was_released) = (none, false, true)
+    }
+    else => panic("only those steps name a hold")
+  }
+
+  outcome is :held(true) | :checked(:confirmed) | :done
+}
 
 fn Model.fits(edit self, call: Call<Step, Outcome>) -> Bool {
-  match (call.request, call.result else panic("no caller gives up")) {
-    (:hand_out, :granted(none)) => @holds.has("AB1") and @holds.has("AB2")
-    (:hand_out, :granted(some(grant))) => {
-      was_free = not @holds.has(grant.tie.name)
-      @holds[grant.tie.name] = ModelHold { ticket: grant.ticket }
-      was_free
+  outcome = call.result else panic("no caller gives up")
+  match call.request {
+    :hand_out => {
+      :granted(some(grant)) = outcome else return not @ties.any((_, tie) => tie.is_on_offer())
+      edit tie = @ties[grant.tie.name]
+      if not tie.is_on_offer() { return false }
+      tie.ticket = grant.ticket
+      tie.start_count_again()
     }
-    (:release(grant) | :renew(grant), :held(false)) => not @is_held(grant)
-    (:release(grant), :held(true)) =>
-      @is_held(grant) and @holds.swap_remove(grant.tie.name) is not none
-    (:renew(grant), :held(true)) => {
-      was_held = @is_held(grant)
-      @holds[grant.tie.name] = ModelHold { ticket: grant.ticket }
-      was_held
+    :confirm(grant) | :withdraw(grant) | :release(grant) | :renew(grant) =>
+      return @ties[grant.tie.name].fits(grant.ticket, call.request, outcome)
+    :connect(tie) => @ties[tie.name].has_route = true
+    :clear(tie) => @ties[tie.name].has_route = false
+    :begin_poll => {
+      @frames_read = 0
+      for name in @ties.keys() { @ties[name].this_poll = ThisPoll {} }
     }
-    (:begin_poll, _) => {
-      for name in @holds.keys() { @holds[name].polls_in_a_row += 1 }
-      true
+    :read_frame => {
+      @frames_read += 1
+      for name in @ties.keys() {
+        if @ties[name].has_route { @ties[name].this_poll.saw_route = true }
+      }
     }
-    (:settle(_, tie), :passed(reclaimed, heard_both_frames)) => {
-      if not heard_both_frames and @holds.has(tie) { @holds[tie].polls_in_a_row = 0 }
-      is_due = @holds.get(tie) is some(hold) and hold.polls_in_a_row >= 2
-      if is_due { _ = @holds.swap_remove(tie) }
-      reclaimed.has(tie) == is_due
+    :settle(_, name) => {
+      :passed(reclaimed, heard_both_frames) = outcome else return false
+      return @frames_read == 2 and reclaimed.has(name) == @ties[name].settle(heard_both_frames)
     }
-    else => false
   }
+
+  true
 }
 
 fn carry_out(step: Step) -> Outcome {
   match step {
     :hand_out => :granted(Ties.hand_out("news", "a", "b"))
+    :confirm(grant) => :checked(Ties.confirm(grant.tie.name, grant.ticket))
+    :withdraw(grant) => {
+      Ties.withdraw(grant.tie.name, grant.ticket)
+      :done
+    }
     :release(grant) => :held(Ties.release(grant.tie.name, grant.ticket))
     :renew(grant) => :held(Ties.renew(grant.tie.name, grant.ticket))
+    :connect(tie) => {
+      ByHand.connect(tie)
+      :done
+    }
+    :clear(tie) => {
+      ByHand.clear(tie)
+      :done
+    }
+    :read_frame => panic("it's only a part of a pass")
     :begin_poll => :begun(Ties.begin_poll(Clock.now()))
     :settle(poll, _) => {
       logged_before = Log.lines.size
@@ -141,10 +231,17 @@ fn carry_out(step: Step) -> Outcome {
 
 fn panel_calls() -> List<Call<Step, Outcome>> {
   var calls = List<Call<Step, Outcome>>(), steps: List<Step> = [:hand_out]
-  for _ in 0..8 {
+  for _ in 0..12 {
     call = concurrency_check.call(sim.one_of(steps), Timing { gaps: [0ms, 20ms, 150ms] }, carry_out)
     if call.result is some(:granted(some(grant))) {
-      steps = [:hand_out, :release(grant), :renew(grant)]
+      steps = [
+        :hand_out,
+        :hand_out,
+        :confirm(grant),
+        :withdraw(grant),
+        :release(grant),
+        :renew(grant),
+      ]
     }
 
     calls.push(call)
@@ -159,8 +256,9 @@ fn reconciler_calls() -> List<Call<Step, Outcome>> {
     start = concurrency_check.call(Step.begin_poll, Timing { gaps: [10ms] }, carry_out)
     some(:begun(poll)) = start.result else panic("a poll always begins")
 
-    // The rest of the pass is one call, which settles each tie in a step of its own.
-    steps: [Step] = [:settle(poll, "AB1"), :settle(poll, "AB2")]
+    // The rest of the pass is one call, in which each frame is read and each tie settled in a step
+    // of its own.
+    steps: [Step] = [:settle(poll, "AB1"), :settle(poll, "AB2"), :read_frame, :read_frame]
     calls.push(start)
     calls.append(concurrency_check.call(steps[0], Timing {}, carry_out).split(steps))
   }
@@ -168,15 +266,26 @@ fn reconciler_calls() -> List<Call<Step, Outcome>> {
   calls
 }
 
+// Makes and clears crosspoints on both ties, whoever holds them.
+fn crosspoint_calls() -> List<Call<Step, Outcome>> {
+  List.filled_by(8, _ => {
+    tie = sim.one_of(samples.ties()[..2])
+    steps: [Step] = [:connect(tie), :clear(tie)]
+    concurrency_check.call(sim.one_of(steps), Timing { gaps: [0ms, 20ms, 150ms] }, carry_out)
+  })
+}
+
 test "concurrent salvos and reclaims match some sequential order of tie changes" {
+  has_crosspoints = each(false, true)
   calls = simulate(
     only: [],
-    () => concurrency_check.merge(tasks.map_index(4, caller => if caller == 0 {
-      reconciler_calls()
-    } else {
-      panel_calls()
+    () => concurrency_check.merge(tasks.map_index(5, caller => match caller {
+      0 => reconciler_calls()
+      1 => if has_crosspoints { crosspoint_calls() } else { [] }
+      else => panel_calls()
     })),
   )
 
-  expect concurrency_check.find_violation(Model {}, calls, Model.fits) is none
+  start = Model { ties: Map.of_pairs([("AB1", ModelTie {}), ("AB2", ModelTie {})]) }
+  expect concurrency_check.find_violation(start, calls, Model.fits) is none
 }
