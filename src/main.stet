@@ -18,9 +18,13 @@ import ./worker
 // The claims on these functions cover the whole program, since there's no way around them.
 claim never uses Ledger.hand_out except [desk.hand_out]
 claim never uses desk.announce except [desk.hand_out]
-claim never uses Ledger.reclaim except [reconciler.settle]
 claim never uses files except [files.read, Storage.lock, Storage.save]
 claim never uses Written.set except [Storage.save]
+
+// A hold ends only by a reclaim, a panel's release, or a TAKE that's refused.
+claim never uses Ledger.reclaim except [reconciler.settle]
+claim never uses Ledger.release except [desk.answer]
+claim never uses Ledger.withdraw except [desk.hand_out]
 
 // A save reads the ledger during its turn, so it can't replace a newer one.
 claim before io.save(_, _, _) inside semaphore.with_permit { Ledger.holdings called }
