@@ -42,17 +42,32 @@ A salvo has to make its first crosspoint within `--pause` of its grant or its la
 | `CONNECT OUTPUT INPUT`, `CLEAR OUTPUT` | `OK`. The worker never sends these |
 
 ## What's proved
-- The ledger hands out only a tie that's free and runs between the frames asked for, under a new ticket, and changes no other tie. Only that ticket can release or renew it.
-- Free ties plus taken ties equal the ledger's ties, which are the ones that it was started with.
-- The ledger calls a tie an orphan only if this poll and the one before found it unused, and both began after it was last taken or renewed. A poll begins before it asks any frame.
-- A poll finds a tie unused only if it has reports from both its frames, and neither shows a crosspoint on it. If a report is missing, the ledger's record of that tie doesn't change.
-- The reconciler logs after each reclaim, and never reclaims when it's set to a dry run.
-- A grant is announced only after a save has succeeded.
+**The plant**
+- A plant that passes its check has no two ties with one name or on one connector.
+- Free ties plus taken ties equal the ledger's ties, which are the plant's.
 
-That the tie is still an orphan is checked at run time, at every reclaim.
+**Taking a tie**
+- The ledger hands out a tie whenever one is on offer between the frames asked for, and only then. The tie was free, its ticket is new, and no other tie changes. Only that ticket can release or renew it.
+- A grant is announced only after that very hold is in a save, and the ledger has then confirmed that the hold stands and that the tie isn't withheld. The save comes after the take, and that it has the hold is checked on every `TAKE`.
+- A free tie is withheld from the start, and whenever a poll that began after its last release sees a route on it. A `TAKE` that's refused doesn't lift that.
+- A tie is on offer again once it's released or reclaimed. So is a free one that a poll finds unused, if that poll began after a panel last touched it.
+
+**Reclaiming**
+- A poll begins before it asks any frame. It finds a tie unused only if both that tie's frames answered during it, and neither report has a crosspoint on the tie. If one didn't answer, the poll's findings don't change the ledger's record of that tie.
+- The ledger calls a taken tie an orphan only if this poll and the one before found it unused, and both began after it was last taken or renewed.
+- A tie is reclaimed only if the ledger calls it an orphan, and then it always is, except that nothing is under `--dry-run`. That it's still an orphan is also checked at run time.
+- Each reclaim is followed by one log line, with that tie, its last owner, and the numbers and times of the first and the latest of the polls in a row that found it unused.
+
+**Saving**
+- A save that succeeds has written exactly the ledger's holds and its next ticket, or has found that the latest write was of the same. Nothing else writes the state file.
+- If the file has what a save wrote, a restart gives each of the plant's ties the hold that it had there.
+
+The proofs stop at the reports that a control link returns, and at the calls that write the file and the log. Each is about one step. That the steps keep the rules when they overlap is only tested.
 
 ## What's only tested
-- The code that joins those parts: reading the options and the plant file, both protocols, the timeouts, passing each frame's report on to the right ties, and the log's wording.
-- What the state file holds, and that holds outlast a kill, a power cut and a failing disk.
-- Salvos and reclaims at the same time. Simulations check that they match some sequential order, and that at every step the counts add up and no route on air shares or loses its tie.
+- The code at the edges: reading the options and the plant file, both protocols, the timeouts, the pause between polls, and the log's wording and field names.
+- That the polls keep coming and use every answer, so that an orphan is reclaimed at its second poll and a valid `TAKE` is granted.
+- That saves take turns, and that holds outlast a kill, a power cut and a failing disk.
+- Salvos, crosspoints and reclaims at the same time. src/races.tests checks that the ledger's steps match some sequential order.
+- The whole worker, with panels on connections, hand-built routes, failed saves and power cuts. src/worker.tests checks at every step that the counts add up and that no salvo on air shares or loses its tie. It also checks that no tie is granted under a hand-built route that a poll has seen, and that every tie left behind comes back and is logged. A route that no poll has seen yet can still be overrun.
 - The simulators. test/run.sh runs them with the built worker, on up to 65,535 ties.
