@@ -69,5 +69,5 @@ The proofs stop at the reports that a control link returns, and at the calls tha
 - That the polls keep coming and use every answer, so that an orphan is reclaimed at its second poll and a valid `TAKE` is granted.
 - That saves take turns, and that holds outlast a kill, a power cut and a failing disk.
 - Salvos, crosspoints and reclaims at the same time. src/races.tests checks that the ledger's steps match some sequential order.
-- The whole worker, with panels on connections, hand-built routes, failed saves and power cuts. src/worker.tests checks at every step that the counts add up and that no salvo on air shares or loses its tie. It also checks that no tie is granted under a hand-built route that a poll has seen, and that every tie left behind comes back and is logged. A route that no poll has seen yet can still be overrun.
+- The whole worker, with panels on connections, hand-built routes, failed saves and power cuts. src/worker.tests checks at every step that the counts add up and that no salvo on air shares or loses its tie. It also checks that no tie is granted under a hand-built route that a poll has seen, and that every tie left behind comes back and is logged. A route that no poll has seen yet can still be overrun. A usual run tries only a sample of the places where it could crash, and `stet test src/worker.tests --for 2m` tries far more.
 - The simulators. test/run.sh runs them with the built worker, on up to 65,535 ties.
