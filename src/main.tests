@@ -160,6 +160,31 @@ test "a tie isn't handed out if it has a hand-built route, or has never been see
   })
 }
 
+test "a route at one end withholds a tie, though the frame at its other end is down"
+    with scenarios {
+  with_plant(() => {
+    studio = start_frames("studio")
+    _ = start_frames("core playout")
+    _ = start_worker()
+    studio.signal(:kill)
+    expect send("core", "CONNECT 9 61") == "OK\n"
+    wait(1m)
+    expect ask("TAKE news studio core") == "GRANT SC2 1 32 62"
+    expect ask("LIST").starts_with("TIE SC1 free withheld\n")
+  })
+}
+
+test "a route withholds a tie while the poll that saw it waits for another frame" with scenarios {
+  with_plant(() => {
+    _ = start_frames("studio core")
+    _ = start_worker("--pause 1s --timeout 1m")
+    _hung_frame = net.listen("127.0.0.1", 9403)
+    expect send("studio", "CONNECT 31 4") == "OK\n" and send("core", "CONNECT 9 61") == "OK\n"
+    wait(30s)
+    expect ask("TAKE news studio core") == "GRANT SC2 1 32 62"
+  })
+}
+
 test "a bad request is refused, and takes nothing" with scenarios {
   bad_line =
     each("TAKE news studio", "TAKE caf\u{e9} studio core", "RELEASE SC1 x", "", "x".repeat(600))
