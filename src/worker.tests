@@ -22,25 +22,23 @@ shared type Floor {
   granted: List<Grant> = [],  // Grants whose salvos are still running.
   on_air: List<Grant> = [],
   by_hand: HandBuilt? = none,
-  answered_at: Map<Text, Int> = Map(),
   abandoned: List<Text> = [],  // The owners who left a tie behind.
 }
 
 Floor is ControlLink {
   fn poll(edit self, frame: Str) -> ControlLink.poll {
-    Sim.delay(Sim.below(timeout_ms))
+    delay_ms = Sim.below(timeout_ms)
+    Sim.delay(delay_ms)
     if Sim.below(12) == 0 { return :failed("refused") }
 
     now = Sim.now()
-    @answered_at[frame] = now
     var ties = @on_air.map(route => route.tie)
     if edit @by_hand is some(route) {
       ties.push(route.tie)
 
-      // Once both its frames have shown the route to one poll, the worker has no excuse.
-      is_seen = [route.tie.from, route.tie.to].all(end => @answered_at.get(end) == now)
-      if is_seen and now > route.built_at and route.known_at is none {
-        route.known_at = now + timeout_ms
+      // Once one report of the route has arrived, the worker has no excuse.
+      if (frame == route.tie.from or frame == route.tie.to) and now > route.built_at {
+        route.known_at = min(now + delay_ms, route.known_at else Int.max_value())
       }
     }
 
@@ -115,7 +113,7 @@ fn take_tie(owner: Str) -> Grant? {
   ["GRANT", name, ticket, _, _] = ask("TAKE {owner} a b").words().list() else return none
   tie = samples.ties().first_where(each => each.name == name) else panic("it's the plant's")
   if ControlLink.by_hand is some(route) and route.tie == tie {
-    // A route that no poll has shown yet is overrun, which the worker can't help.
+    // A route that no frame has reported yet is overrun, which the worker can't help.
     expect route.known_at is none or route.known_at is some(time) and Sim.now() <= time
     ControlLink.by_hand = none
   }
