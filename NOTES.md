@@ -14,11 +14,11 @@
 7. A dry run reclaims nothing.
 
 ## Other rules
-- A free tie isn't handed out until a poll has found it unused since the worker started, nor while the polls show a route on it that someone built by hand. It's listed as withheld, and still counts as free.
+- A free tie isn't handed out until a poll has found it unused since the worker started, nor from the moment that either of its frames reports a route on it until a poll finds it unused again. It's listed as withheld, and still counts as free.
 - A `TAKE` gets `ERROR` if its hold can't be saved, or if a poll sees a route on the tie before it has been. The tie is then free again, and withheld if a route was seen. The panel may ask again.
 - A released tie is on offer at once, so a panel has to clear its crosspoints first.
 - A poll that one of a tie's frames didn't answer isn't one of the two in a row, and the count starts again.
-- A silent frame's free ties stay on offer, if they were before.
+- A silent frame's free ties stay on offer, if they were before, unless the frame at the other end reports a route on one.
 - A report that's late, cut short, damaged or under another frame's name counts as no answer.
 - A tie is granted only once its hold is on the disk. A release or a reclaim that a crash loses leaves an orphan, so that tie is reclaimed and logged again.
 - Polls are numbered from 1 in each run of the worker, and the count of two starts again.

@@ -49,11 +49,11 @@ A salvo has to make its first crosspoint within `--pause` of its grant or its la
 **Taking a tie**
 - The ledger hands out a tie whenever one is on offer between the frames asked for, and only then. The tie was free, its ticket is new, and no other tie changes. Only that ticket can release or renew it.
 - A grant is announced only after that very hold is in a save, and the ledger has then confirmed that the hold stands and that the tie isn't withheld. The save comes after the take, and that it has the hold is checked on every `TAKE`.
-- A free tie is withheld from the start, and whenever a poll that began after its last release sees a route on it. A `TAKE` that's refused doesn't lift that.
+- A free tie is withheld from the start, and whenever either of its frames reports a route on it to a poll that began after its last release. A `TAKE` that's refused doesn't lift that.
 - A tie is on offer again once it's released or reclaimed. So is a free one that a poll finds unused, if that poll began after a panel last touched it.
 
 **Reclaiming**
-- A poll begins before it asks any frame. It finds a tie unused only if both that tie's frames answered during it, and neither report has a crosspoint on the tie. If one didn't answer, the poll's findings don't change the ledger's record of that tie.
+- A poll begins before it asks any frame. It finds a tie unused only if both that tie's frames answered during it, and neither report has a crosspoint on the tie. If one didn't answer, the poll doesn't reclaim that tie or put it on offer.
 - The ledger calls a taken tie an orphan only if this poll and the one before found it unused, and both began after it was last taken or renewed.
 - A tie is reclaimed only if the ledger calls it an orphan, and then it always is, except that nothing is under `--dry-run`. That it's still an orphan is also checked at run time.
 - Each reclaim is followed by one log line, with that tie, its last owner, and the numbers and times of the first and the latest of the polls in a row that found it unused.
@@ -69,5 +69,5 @@ The proofs stop at the reports that a control link returns, and at the calls tha
 - That the polls keep coming and use every answer, so that an orphan is reclaimed at its second poll and a valid `TAKE` is granted.
 - That saves take turns, and that holds outlast a kill, a power cut and a failing disk.
 - Salvos, crosspoints and reclaims at the same time. src/races.tests checks that the ledger's steps match some sequential order.
-- The whole worker, with panels on connections, hand-built routes, failed saves and power cuts. src/worker.tests checks at every step that the counts add up and that no salvo on air shares or loses its tie. It also checks that no tie is granted under a hand-built route that a poll has seen, and that every tie left behind comes back and is logged. A route that no poll has seen yet can still be overrun. A usual run tries only a sample of the places where it could crash, and `stet test src/worker.tests --for 2m` tries far more.
+- The whole worker, with panels on connections, hand-built routes, failed saves and power cuts. src/worker.tests checks at every step that the counts add up and that no salvo on air shares or loses its tie. It also checks that no tie is granted once a report of a hand-built route on it has arrived, and that every tie left behind comes back and is logged. A route that no frame has reported yet can still be overrun. A usual run tries only a sample of the places where it could crash, and `stet test src/worker.tests --for 2m` tries far more.
 - The simulators. test/run.sh runs them with the built worker, on up to 65,535 ties.

@@ -1,5 +1,6 @@
 // The record of who holds each tie. Every change to a tie is a method here, and none of them waits.
 import json { Json }
+import ./link { Report }
 import ./plant { Name, Tie, are_named_apart }
 
 // Each hold has a ticket of its own, so a message about an old hold can't affect a later one.
@@ -95,6 +96,7 @@ pub shared port Ties = Ledger {
   release,
   withdraw,
   begin_poll,
+  heed,
   observe,
   orphan,
   reclaim,
@@ -277,6 +279,42 @@ pub fn Ledger.begin_poll(edit self, now: Moment) -> Poll {
 
   @polls_begun += 1
   Poll { number: @polls_begun, began_at: now }
+}
+
+// Whether `report`, which came from `frame`, has a crosspoint on that frame's end of the tie.
+spec fn shows_route(frame: Str, report: Report, tie: Tie) -> Bool {
+  (tie.from == frame and report.outputs.has(tie.output))
+    or (tie.to == frame and report.inputs.has(tie.input))
+}
+
+// Withholds the ties that one frame's report has a route on. Call this as the report arrives, since
+// it takes both ends to show that a tie is unused, but only one to show that it's in use.
+pub fn Ledger.heed(edit self, poll: Poll, frame: Str, report: Report) {
+  claim every at, before in old @lines {
+    @lines[at]
+      == if shows_route(frame, report, before.tie) and poll.number > before.polls_before_release {
+        Line { ..before, unused: none, is_clear: false }
+      } else {
+        before
+      }
+  }
+
+  // No salvo can now be handed a tie that the report has a route on, unless that report may be
+  // older than the tie's release.
+  claim every line in @lines {
+    if is_on_offer(line) and shows_route(frame, report, line.tie) {
+      line.polls_before_release >= poll.number
+    }
+  }
+
+  for at in 0..@lines.size {
+    if @lines[at].has_route_in(frame, report) { @observe(at, poll, :used) }
+  }
+}
+
+fn Line.has_route_in(self, frame: Str, report: Report) -> Bool {
+  (@tie.from == frame and report.outputs.has(@tie.output))
+    or (@tie.to == frame and report.inputs.has(@tie.input))
 }
 
 // Records what a poll learned about the tie at `at`. Any touch since the poll began outdates its

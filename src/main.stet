@@ -8,6 +8,7 @@ import settings
 import system
 import ./desk
 import ./ledger { Ledger }
+import ./link { ControlLink }
 import ./plant { Plant }
 import ./reconciler
 import ./simulator/frames
@@ -19,6 +20,7 @@ import ./worker
 claim never uses Ledger.hand_out except [desk.hand_out]
 claim never uses desk.announce except [desk.hand_out]
 claim never uses files except [files.read, Storage.lock, Storage.save]
+claim never uses ControlLink except [reconciler.ask]
 claim never uses Written.set except [Storage.save]
 
 // A hold ends only by a reclaim, a panel's release, or a TAKE that's refused.

@@ -286,12 +286,13 @@ test "a tie isn't granted if a poll sees a route on it while the hold is being s
 
 test "a route is heeded even if the poll that saw it began before the TAKE" with scenarios {
   with_plant(() => {
-    _ = start_frames("studio core")
+    _ = start_frames("studio playout")
+    core = start_frames("core")
     _ = start_worker("--pause 1s")
-    _hung_frame = net.listen("127.0.0.1", 9403)
     expect send("core", "CONNECT 9 61") == "OK\n"
-    wait(1s)  // The poll now has core's report, and waits for playout's.
-    expect take_on_slow_disk(() => {})
+    core.signal(:stop)
+    wait(1s)  // The poll has begun, and waits for core's report.
+    expect take_on_slow_disk(() => core.signal(:cont))
       == "ERROR a route was seen on the tie while the hold was being saved"
   })
 }

@@ -96,7 +96,8 @@ type Step =
   | connect(Tie)
   | clear(Tie)
   | begin_poll
-  | read_frame
+  | read_frame(Text)
+  | hear_frame(Text)
   | settle(Poll, tie: Text)
 
 type Outcome =
@@ -104,11 +105,11 @@ type Outcome =
   | checked(Confirmation)
   | held(Bool)
   | begun(Poll)
-  | passed(reclaimed: List<Text>, heard_both_frames: Bool)
+  | passed(reclaimed: List<Text>, silent: List<Text>)
   | done
 
 // What has happened to a tie since the latest poll began.
-data ThisPoll { was_touched: Bool = false, was_released: Bool = false, saw_route: Bool = false }
+data ThisPoll { was_touched: Bool = false, was_released: Bool = false, shown_by: List<Text> = [] }
 
 // The rules in SPEC.md and NOTES.md, one change at a time.
 data ModelTie {
@@ -119,7 +120,7 @@ data ModelTie {
   this_poll: ThisPoll = ThisPoll {},
 }
 
-data Model { ties: Map<Text, ModelTie>, frames_read: Int = 0 }
+data Model { ties: Map<Text, ModelTie>, frames_read: List<Text> = [], frames_heard: Int = 0 }
 
 fn ModelTie.is_on_offer(self) -> Bool { @ticket is none and not @is_withheld }
 
@@ -128,13 +129,14 @@ fn ModelTie.start_count_again(edit self) {
   @this_poll.was_touched = true
 }
 
+fn ModelTie.hear(edit self, frame: Str) {
+  if @this_poll.shown_by.has(frame) and not @this_poll.was_released { @is_withheld = true }
+}
+
 // Returns whether the poll reclaims the tie.
 fn ModelTie.settle(edit self, heard_both_frames: Bool) -> Bool {
-  if not heard_both_frames {
+  if not heard_both_frames or not @this_poll.shown_by.is_empty() {
     @polls_in_a_row = 0
-  } else if @this_poll.saw_route {
-    @polls_in_a_row = 0
-    if not @this_poll.was_released { @is_withheld = true }
   } else if not @this_poll.was_touched {
     @polls_in_a_row += 1
     @is_withheld = false
@@ -177,18 +179,26 @@ fn Model.fits(edit self, call: Call<Step, Outcome>) -> Bool {
     :connect(tie) => @ties[tie.name].has_route = true
     :clear(tie) => @ties[tie.name].has_route = false
     :begin_poll => {
-      @frames_read = 0
+      (@frames_read, @frames_heard) = ([], 0)
       for name in @ties.keys() { @ties[name].this_poll = ThisPoll {} }
     }
-    :read_frame => {
-      @frames_read += 1
+    :read_frame(frame) => {
+      @frames_read.push(frame)
       for name in @ties.keys() {
-        if @ties[name].has_route { @ties[name].this_poll.saw_route = true }
+        if @ties[name].has_route { @ties[name].this_poll.shown_by.push(frame) }
+      }
+    }
+    :hear_frame(frame) => {
+      :passed(_, silent) = outcome else return false
+      if not @frames_read.has(frame) { return false }
+      @frames_heard += 1
+      if not silent.has(frame) {
+        for name in @ties.keys() { @ties[name].hear(frame) }
       }
     }
     :settle(_, name) => {
-      :passed(reclaimed, heard_both_frames) = outcome else return false
-      return @frames_read == 2 and reclaimed.has(name) == @ties[name].settle(heard_both_frames)
+      :passed(reclaimed, silent) = outcome else return false
+      return @frames_heard == 2 and reclaimed.has(name) == @ties[name].settle(silent.is_empty())
     }
   }
 
@@ -213,7 +223,7 @@ fn carry_out(step: Step) -> Outcome {
       ByHand.clear(tie)
       :done
     }
-    :read_frame => panic("it's only a part of a pass")
+    :read_frame(_) | :hear_frame(_) => panic("it's only a part of a pass")
     :begin_poll => :begun(Ties.begin_poll(Clock.now()))
     :settle(poll, _) => {
       logged_before = Log.lines.size
@@ -223,7 +233,7 @@ fn carry_out(step: Step) -> Outcome {
       ties: List<Text> = ["AB1", "AB2"]
       :passed(
         ties.filter(tie => logged.contains("reclaimed tie=\"{tie}\"")),
-        not worker.silent_frames.has("a") and not worker.silent_frames.has("b"),
+        worker.silent_frames.keys().filter(frame => frame != "c"),
       )
     }
   }
@@ -256,9 +266,16 @@ fn reconciler_calls() -> List<Call<Step, Outcome>> {
     start = concurrency_check.call(Step.begin_poll, Timing { gaps: [10ms] }, carry_out)
     some(:begun(poll)) = start.result else panic("a poll always begins")
 
-    // The rest of the pass is one call, in which each frame is read and each tie settled in a step
-    // of its own.
-    steps: [Step] = [:settle(poll, "AB1"), :settle(poll, "AB2"), :read_frame, :read_frame]
+    // The rest of the pass is one call, in which each frame is read, each answer arrives and each
+    // tie is settled in a step of its own.
+    steps: [Step] = [
+      :settle(poll, "AB1"),
+      :settle(poll, "AB2"),
+      :read_frame("a"),
+      :read_frame("b"),
+      :hear_frame("a"),
+      :hear_frame("b"),
+    ]
     calls.push(start)
     calls.append(concurrency_check.call(steps[0], Timing {}, carry_out).split(steps))
   }

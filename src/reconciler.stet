@@ -34,6 +34,7 @@ pub fn Reconciler.run_pass(edit self) {
 
 pub fn Reconciler.finish_pass(edit self, poll: Poll) {
   claim if old @is_dry_run { Ties.reclaim never called }
+  claim before ask(_, during, _) { during == poll }
 
   // The ties are judged only on what the frames said during this poll, each under its own name.
   claim before settle_all(during, reports, _) {
@@ -44,13 +45,13 @@ pub fn Reconciler.finish_pass(edit self, poll: Poll) {
     }
   }
 
-  answers = ask_all(@frames, @timeout)
+  answers = ask_all(@frames, poll, @timeout)
   if tasks.is_canceled() { return }
   reports = @sort_out(answers)
   settle_all(poll, reports, @is_dry_run)
 }
 
-fn ask_all(frames: [Name], timeout: Duration) -> List<ControlLink.poll> {
+fn ask_all(frames: [Name], poll: Poll, timeout: Duration) -> List<ControlLink.poll> {
   claim result.size == frames.size
   claim every at in 0..frames.size {
     any ControlLink.poll(asked) returned answer {
@@ -58,7 +59,20 @@ fn ask_all(frames: [Name], timeout: Duration) -> List<ControlLink.poll> {
     }
   }
 
-  tasks.map(frames, frame => tasks.limit_waits(timeout, () => ControlLink.poll(frame)))
+  tasks.map(frames, frame => ask(frame, poll, timeout))
+}
+
+fn ask(frame: Str, poll: Poll, timeout: Duration) -> ControlLink.poll {
+  // The routes in a report are heeded as it arrives, whatever becomes of the other frames.
+  claim after ControlLink.poll(_) returned :answered(given) {
+    any Ties.heed(during, heard, report) returned _ {
+      during == poll and heard == frame and identical(report, given)
+    }
+  }
+
+  answer = tasks.limit_waits(timeout, () => ControlLink.poll(frame))
+  if answer is :answered(report) { Ties.heed(poll, frame, report) }
+  answer
 }
 
 // Files each report under its frame's name, and notes which frames were silent.
