@@ -60,7 +60,7 @@ A salvo has to make its first crosspoint within `--pause` of its grant or its la
 
 **Saving**
 - A save that succeeds has written exactly the ledger's holds and its next ticket, or has found that the latest write was of the same. Nothing else writes the state file.
-- If the file has what a save wrote, a restart gives each of the plant's ties the hold that it had there.
+- If the file has what a save wrote, a restart gives each of the plant's ties the hold that it had there. If it's there but can't be read or parsed, the worker doesn't start afresh.
 
 The proofs stop at the reports that a control link returns, and at the calls that write the file and the log. Each is about one step. That the steps keep the rules when they overlap is only tested.
 

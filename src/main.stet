@@ -10,7 +10,7 @@ import ./desk
 import ./ledger { Ledger }
 import ./link { ControlLink }
 import ./plant { Plant }
-import ./reconciler
+import ./reconciler { Reconciler }
 import ./simulator/frames
 import ./simulator/panels
 import ./storage { Storage, Written }
@@ -27,6 +27,11 @@ claim never uses Written.set except [Storage.save]
 claim never uses Ledger.reclaim except [reconciler.settle]
 claim never uses Ledger.release except [desk.answer]
 claim never uses Ledger.withdraw except [desk.hand_out]
+
+// All that the ledger knows comes from the state file, the panels and the frames' reports.
+claim never uses Ledger.new except [worker.restore]
+claim never uses Ledger.begin_poll except [Reconciler.run_pass]
+claim never uses Ledger.observe except [reconciler.ask, reconciler.settle]
 
 // A save reads the ledger during its turn, so it can't replace a newer one.
 claim before io.save(_, _, _) inside semaphore.with_permit { Ledger.holdings called }

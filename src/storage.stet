@@ -30,6 +30,8 @@ fn Storage.file(self) -> Path { "{@folder}/holds.json" }
 
 // Creates the folder, and keeps other workers out of it for as long as the result lives.
 pub fn Storage.lock(self) -> io.Lock {
+  claim never uses files except [io.make_folders, io.lock]
+
   io.make_folders(@folder)
   io.lock("{@folder}/lock", 0s)
 }
@@ -38,6 +40,7 @@ pub fn Storage.load(self) -> Holdings {
   // It starts afresh only if the file is missing, and otherwise returns what was written there.
   claim every io.read(_, _) failed problem { problem.reason is :missing or fails }
   claim if succeeds { io.read(@file()) called }
+  claim if succeeds { io.read failed _ or json.decode_saved<Holdings> returned _ }
   claim every io.read(_, _) returned contents {
     every saved: Holdings {
       if json.spells(contents, saved) { succeeds and result == saved }

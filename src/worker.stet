@@ -29,6 +29,8 @@ pub Options is cli.Cli { state as "--state FOLDER" }
 pub fn run(wiring: Plant, options: Options) -> Bool {
   proved require are_named_apart(wiring.ties)
 
+  claim if options.dry_run { Ties.reclaim never called }
+
   store = Storage { folder: options.state.path() }
   _lock = store.lock() catch io.Error { reason: :busy, .. } {
     fail error.other("another worker is using it")
