@@ -48,6 +48,7 @@ A salvo has to make its first crosspoint within `--pause` of its grant or its la
 
 **Taking a tie**
 - The ledger hands out a tie whenever one is on offer between the frames asked for, and only then. The tie was free, its ticket is new, and no other tie changes. Only that ticket can release or renew it.
+- A `RENEW` gets `OK` just when the ledger has renewed that hold. A hold is released only by a `RELEASE` that names it.
 - A grant is announced only after that very hold is in a save, and the ledger has then confirmed that the hold stands and that the tie isn't withheld. The save comes after the take, and that it has the hold is checked on every `TAKE`.
 - A free tie is withheld from the start, and whenever either of its frames reports a route on it to a poll that began after its last release. A `TAKE` that's refused doesn't lift that.
 - A tie is on offer again once it's released or reclaimed. So is a free one that a poll finds unused, if that poll began after a panel last touched it.

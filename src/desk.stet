@@ -38,6 +38,14 @@ pub fn handle_connection(edit connection: listener.Connection, ties: [Tie], stor
 }
 
 fn answer(request: Request, ties: [Tie], storage: Storage) -> Text {
+  // A slow salvo goes on air on the strength of this OK.
+  claim if request is :renew(tie, ticket) {
+    Ties.renew(tie, ticket) called and (result == "OK") == (Ties.renew(tie, ticket) returned true)
+  }
+
+  // No other request releases a hold, and this one releases only the hold that it names.
+  claim before Ties.release(tie, ticket) { request == :release(tie, ticket) }
+
   match request {
     :hand_out(owner, from, to) => {
       if not ties.any(tie => tie.from == from and tie.to == to) {
