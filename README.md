@@ -15,6 +15,8 @@ Some of the salvos leave their ties behind, and the worker logs each reclaim on 
 
     info: reclaimed tie="SC2" owner="panel2-1" first_poll=3 first_poll_at=2027-01-07T09:37:32.949034Z second_poll=4 second_poll_at=2027-01-07T09:37:33.950792Z
 
+To keep every line, send standard error to a file. A pipe loses lines if its reader falls far behind.
+
 | Command | What it does |
 |-|-|
 | `run` | The worker. It keeps the holds in the `--state` folder, waits `--pause` (5s) between polls, and gives each frame `--timeout` (2s) to answer. With `--dry-run` it logs `would reclaim`, and reclaims nothing |
@@ -51,24 +53,24 @@ A salvo has to make its first crosspoint within `--pause` of its grant or its la
 - A `RENEW` gets `OK` just when the ledger has renewed that hold. A hold is released only by a `RELEASE` that names it.
 - A grant is announced only after that very hold is in a save, and the ledger has then confirmed that the hold stands and that the tie isn't withheld. The save comes after the take, and that it has the hold is checked on every `TAKE`.
 - A free tie is withheld from the start, and whenever either of its frames reports a route on it to a poll that began after its last release. A `TAKE` that's refused doesn't lift that.
-- A tie is on offer again once it's released or reclaimed. So is a free one that a poll finds unused, if that poll began after a panel last touched it.
+- A tie is on offer again once it's reclaimed, or released, even with a route still on it. So is a free one that a poll finds unused, if that poll began after a panel last touched it.
 
 **Reclaiming**
 - A poll begins before it asks any frame. It finds a tie unused only if both that tie's frames answered during it, and neither report has a crosspoint on the tie. If one didn't answer, the poll doesn't reclaim that tie or put it on offer.
 - The ledger calls a taken tie an orphan only if this poll and the one before found it unused, and both began after it was last taken or renewed.
 - A tie is reclaimed only if the ledger calls it an orphan, and then it always is, except that nothing is under `--dry-run`. That it's still an orphan is also checked at run time.
-- Each reclaim is followed by one log line, with that tie, its last owner, and the numbers and times of the first and the latest of the polls in a row that found it unused.
+- Each reclaim hands the log one line, with that tie, its last owner, and the numbers and times of the first and the latest of the polls in a row that found it unused.
 
 **Saving**
 - A save that succeeds has written exactly the ledger's holds and its next ticket, or has found that the latest write was of the same. Nothing else writes the state file.
 - If the file has what a save wrote, a restart gives each of the plant's ties the hold that it had there. If it's there but can't be read or parsed, the worker doesn't start afresh.
 
-The proofs stop at the reports that a control link returns, and at the calls that write the file and the log. Each is about one step. That the steps keep the rules when they overlap is only tested.
+The proofs stop at the reports that a control link returns, and at the calls that write the file and the log. Each is about one step. That the steps keep the rules when they overlap is only tested. NOTES.md begins with the cases in which a rule can still be broken.
 
 ## What's only tested
 - The code at the edges: reading the options and the plant file, both protocols, the timeouts, the pause between polls, and the log's wording and field names.
 - That the polls keep coming and use every answer, so that an orphan is reclaimed at its second poll and a valid `TAKE` is granted.
 - That saves take turns, and that holds outlast a kill, a power cut and a failing disk.
 - Salvos, crosspoints and reclaims at the same time. src/races.tests checks that the ledger's steps match some sequential order.
-- The whole worker, with panels on connections, hand-built routes, failed saves and power cuts. src/worker.tests checks at every step that the counts add up and that no salvo on air shares or loses its tie. It also checks that no tie is granted once a report of a hand-built route on it has arrived, and that every tie left behind comes back and is logged. A route that no frame has reported yet can still be overrun. A usual run tries only a sample of the places where it could crash, and `stet test src/worker.tests --for 2m` tries far more.
+- The whole worker, with panels on connections, hand-built routes, failed saves and power cuts. src/worker.tests checks at every step that the counts add up and that no salvo on air shares or loses its tie. It also checks that a tie isn't granted under a hand-built route that a frame has reported, and that every tie left behind comes back and is logged. Its panels always clear a tie before they release it. A route that no frame has reported yet can still be overrun. A usual run tries only a sample of the places where it could crash, and `stet test src/worker.tests --for 2m` tries far more.
 - The simulators. test/run.sh runs them with the built worker, on up to 65,535 ties.

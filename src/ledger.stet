@@ -189,7 +189,7 @@ pub fn Ledger.hand_out(edit self, owner: Name, from: Str, to: Str) -> Grant? {
   Grant { tie: @lines[at].tie, ticket }
 }
 
-// The last check before a grant is announced, since the polls go on while its hold is being saved.
+// The last check before a grant is announced, since a poll may run while its hold is being saved.
 // If the tie is still clear, this renews the hold.
 pub fn Ledger.confirm(edit self, name: Str, ticket: Int) -> Confirmation {
   claim (result is :ended) == not (old @lines).any(line => line.is_held_by(name, ticket))
