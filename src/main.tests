@@ -319,12 +319,65 @@ test "the worker doesn't start on damaged state, or beside another worker" with 
   })
 }
 
-test "a hold on a tie that has left the plant is dropped, with a warning" with scenarios {
+fn stop(process: HostProcess) {
+  process.signal(:term)
+  expect process.wait_for_exit(1m) == 0
+  close("panel")
+}
+
+// Expects the worker to refuse the plant file and leave the state alone, and returns what it said.
+fn refusal(flags: Str = "") -> Text {
+  state = read_file("state/holds.json")
+  process = start_command("{run_worker} {flags}".trim())
+  expect process.wait_for_exit(5s) == 2 and process.stdout() == ""
+  expect read_file("state/holds.json") == state
+  process.stderr()
+}
+
+test "the worker doesn't start if two held ties have swapped names" with scenarios {
   with_plant(() => {
-    write_file("state/holds.json", `{"next_ticket":8,"holds":{"X9":{"owner":"news","ticket":7}}}`)
     _ = start_frames()
-    expect start_worker().stderr().contains(`left the plant tie="X9" owner="news"`)
-    expect ask("TAKE news studio core") == "GRANT SC1 8 31 61"
+    process = start_worker()
+    expect ask("TAKE news studio core") == "GRANT SC1 1 31 61"
+    expect ask("TAKE sport studio core") == "GRANT SC2 2 32 62"
+    stop(process)
+
+    write_file(
+      "plant.json",
+      plant_file.replace("SC1", "X").replace("SC2", "SC1").replace("X", "SC2"),
+    )
+    said = refusal()
+    expect said.contains("SC1, held by news") and said.contains("SC2, held by sport")
+
+    write_file("plant.json", plant_file)
+    _ = start_worker()
+    expect ask("RENEW SC1 1\nRENEW SC2 2") == "OK\nOK"
+  })
+}
+
+// A state file from before the wiring was saved.
+const unwired_state = `{"next_ticket": 8, "holds": {"SC1": {"owner": "news", "ticket": 5}, "SC2": {"owner": "sport", "ticket": 6}}}`
+
+test "the worker doesn't start if a held tie has been renamed, even for a dry run" with scenarios {
+  flags = each("", "--dry-run")
+  with_plant(() => {
+    write_file("state/holds.json", unwired_state)
+    write_file("plant.json", plant_file.replace("SC1", "CAM1"))
+    said = refusal(flags)
+    expect said.contains("SC1, held by news") and not said.contains("sport")
+  })
+}
+
+test "a state file with no wiring takes the plant file's, at its first start only" with scenarios {
+  flags = each("", "--dry-run")
+  with_plant(() => {
+    write_file("state/holds.json", unwired_state)
+    _ = start_worker(flags)
+    expect ask("RENEW SC1 5\nRENEW SC2 6") == "OK\nOK"
+    power_loss()
+
+    write_file("plant.json", plant_file.replace(`"output": 32`, `"output": 33`))
+    expect refusal().contains("SC2, held by sport")
   })
 }
 
