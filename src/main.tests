@@ -1,10 +1,12 @@
 // These tests run the real main on a simulated machine.
+import json
 import net
 import tasks
 import server/scenarios {
   CommandResult, HostProcess, becomes_true, close, connect_to, power_loss, read_file, run_command,
   set_disk_fault, start_command, wait, write_bytes, write_file,
 }
+import ./plant { Name, Tie }
 
 const plant_file: [u8] = embed "../plant.json"
 
@@ -378,6 +380,93 @@ test "a state file with no wiring takes the plant file's, at its first start onl
 
     write_file("plant.json", plant_file.replace(`"output": 32`, `"output": 33`))
     expect refusal().contains("SC2, held by sport")
+  })
+}
+
+type Slot = Int where 0 <= it < 4
+
+type PlantEdit =
+  | rename(Slot)
+  | swap_names(Slot, Slot)
+  | change_from(Slot)
+  | change_output(Slot)
+  | change_to(Slot)
+  | change_input(Slot)
+  | remove(Slot)
+  | reorder(Slot, Slot)
+  | add
+  | move_frame
+
+type PlantEdits = List<PlantEdit> where it.size <= 3
+
+data PlantFile is json.Json { frames: List<FrameEntry>, ties: List<Tie> }
+data FrameEntry { name: Name, address: Text }
+
+// `fresh` is a number that nothing in the file has yet.
+fn PlantFile.apply(edit self, change: PlantEdit, fresh: plant.Connector) {
+  count = @ties.size
+  match change {
+    :rename(slot) => @ties[slot % count].name = "N{fresh}"
+    :swap_names(a, b) => {
+      names = (copy @ties[b % count].name, copy @ties[a % count].name)
+      (@ties[a % count].name, @ties[b % count].name) = names
+    }
+    :change_from(slot) => @ties[slot % count].from = @add_frame(fresh)
+    :change_output(slot) => @ties[slot % count].output = fresh
+    :change_to(slot) => @ties[slot % count].to = @add_frame(fresh)
+    :change_input(slot) => @ties[slot % count].input = fresh
+    :remove(slot) => _ = @ties.remove(slot % count)
+    :reorder(a, b) => @ties.swap(a % count, b % count)
+    :add =>
+      @ties.push(Tie { name: "N{fresh}", from: "studio", output: fresh, to: "core", input: fresh })
+    :move_frame => @frames[0].address = "127.0.0.1:{fresh}"
+  }
+}
+
+fn PlantFile.add_frame(edit self, fresh: Int) -> Name {
+  @frames.push(FrameEntry { name: "F{fresh}", address: "127.0.0.1:{fresh}" })
+  "F{fresh}"
+}
+
+// Takes every tie of the sample plant and gives some back, and returns the rest by their tickets.
+fn hold_ties(ties: [Tie], is_kept: [Bool]) -> Map<Int, Tie> {
+  var held = Map<Int, Tie>()
+  for at, tie in ties {
+    expect ask("TAKE p{at + 1} {tie.from} {tie.to}").starts_with("GRANT {tie.name} {at + 1} ")
+    held[at + 1] = tie
+  }
+
+  held.retain((ticket, _) => is_kept[ticket - 1])
+  for at, tie in ties {
+    if not is_kept[at] { expect ask("RELEASE {tie.name} {at + 1}") == "OK" }
+  }
+
+  held
+}
+
+test "however the plant file is edited, the worker starts just if every hold keeps its cable" (
+  is_kept: [Bool; 4],
+  changes: PlantEdits,
+) with scenarios {
+  with_plant(() => {
+    var file = json.decode<PlantFile>(plant_file)
+    _ = start_frames()
+    process = start_worker("--pause 24h")
+    held = hold_ties(file.ties, is_kept)
+    stop(process)
+
+    for at, change in changes { file.apply(change, 9500 + at) }
+    write_file("plant.json", json.encode(file))
+    if held.all((_, tie) => file.ties.has(tie)) {
+      _ = start_worker()
+      for ticket, tie in held { expect ask("RENEW {tie.name} {ticket}") == "OK" }
+      expect ask("LIST").ends_with(" {held.size} taken")
+    } else {
+      said = refusal()
+      for ticket, tie in held {
+        expect said.contains("{tie.name}, held by p{ticket}") == not file.ties.has(tie)
+      }
+    }
   })
 }
 

@@ -59,6 +59,13 @@ fn restore(wiring: Plant, store: Storage) -> Ledger {
     }
   }
 
+  // No saved hold is left out.
+  claim if succeeds {
+    every Storage.load(_) returned saved {
+      every name, _ in saved.holds { any line in result.lines { line.tie.name == name } }
+    }
+  }
+
   saved = store.load()
   names = Set.of(wiring.ties.map(tie => tie.name))
   for name, hold in saved.holds {
