@@ -26,6 +26,11 @@ To keep every line, send standard error to a file. A pipe loses lines if its rea
 
 The exit code is 2 for a bad option or plant file, and 1 for any other failure.
 
+## Changing the plant file
+A hold is *displaced* if its tie is no longer in the plant file under that name, or if the tie's `from`, `output`, `to` or `input` differs from when it was granted. With any displaced hold, the worker names each such tie and its owner, exits with 2, and leaves the state file as it was. To go on, put the ties back as they were.
+
+You may reorder ties, change or add free ones, and change a frame's address. An older state file doesn't record the wiring, so the plant file is trusted for it at the first start.
+
 ## The protocols
 Both are lines of text over TCP. Neither has a sign-in, so keep them on a trusted control network. A name is 1 to 64 ASCII characters with no space, and connectors are numbered from 1 to 65535.
 

@@ -71,7 +71,8 @@ fn hand_out(owner: Name, from: Str, to: Str, storage: Storage) -> Text {
   claim before announce(granted) {
     Ties.hand_out(owner, from, to) returned some(granted)
       and any Storage.save(_) returned saved {
-        saved.holds.get(granted.tie.name) == Hold { owner, ticket: granted.ticket }
+        saved.holds.get(granted.tie.name)
+          == Hold { owner, ticket: granted.ticket, cable: granted.tie.cable() }
       }
   }
 
@@ -100,7 +101,7 @@ fn hand_out(owner: Name, from: Str, to: Str, storage: Storage) -> Text {
     return "ERROR the hold wasn't saved"
   }
 
-  if saved.holds.get(tie) != Hold { owner, ticket } { return hold_ended }
+  if saved.holds.get(tie) != grant.hold(owner) { return hold_ended }
 
   // The salvo's time starts now, however long the save took.
   match Ties.confirm(tie, ticket) {

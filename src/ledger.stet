@@ -1,16 +1,40 @@
 // The record of who holds each tie. Every change to a tie is a method here, and none of them waits.
 import json { Json }
 import ./link { Report }
-import ./plant { Name, Tie, are_named_apart }
+import ./plant { Cable, Name, Tie, are_named_apart }
 
 // Each hold has a ticket of its own, so a message about an old hold can't affect a later one.
-pub data Hold { owner: Name, ticket: Int }
+// `cable` is the one that was granted. Only a hold from an older state file lacks it.
+pub data Hold { owner: Name, ticket: Int, cable: Cable? = none }
 
 // The part of the ledger that outlasts a restart. `holds` is by the tie's name.
 pub data Holdings { next_ticket: Size = 1, holds: Map<Text, Hold> = Map() }
   where every _, hold in holds { hold.ticket < next_ticket }, "a ticket is newer than next_ticket"
 
 pub Holdings is Json { is_saved = true }
+
+// Whether the plant still has the tie that was saved as `name`, on the cable that was granted.
+pub spec fn is_in_place(name: Str, hold: Hold, ties: [Tie]) -> Bool {
+  any tie in ties {
+    tie.name == name and (hold.cable is none or hold.cable == tie.cable())
+  }
+}
+
+// Returns the holds whose ties have been renamed, removed or rewired.
+pub fn Holdings.displaced(self, ties: [Tie]) -> Map<Text, Hold> {
+  proved require are_named_apart(ties)
+
+  claim every name, hold in @holds { result.has(name) == not is_in_place(name, hold, ties) }
+  claim every name, hold in result { @holds.get(name) == hold }
+
+  var displaced = copy @holds
+  for tie in ties {
+    hold = @holds.get(tie.name) else continue
+    if hold.cable is none or hold.cable == tie.cable() { _ = displaced.swap_remove(tie.name) }
+  }
+
+  displaced
+}
 
 // Polls are numbered from 1 as they begin. The time is only for the log, since a clock can jump.
 pub data Poll { number: Int, began_at: Moment }
@@ -37,6 +61,11 @@ pub data Line {
 pub data Orphan { tie: Name, owner: Name, unused: Streak }
 
 pub data Grant { tie: Tie, ticket: Int }
+
+pub fn Grant.hold(self, owner: Name) -> Hold {
+  Hold { owner, ticket: @ticket, cable: @tie.cable() }
+}
+
 pub type Confirmation = confirmed | in_use | ended
 pub data Counts { free: Int, taken: Int }
 
@@ -47,6 +76,11 @@ pub type Ledger {
 }
   claim every line in @lines {
     if line.hold is some(hold) { hold.ticket < @next_ticket }
+  }
+
+  // Every hold says which cable it's on, so a restart can tell whether its tie has moved.
+  claim every line in @lines {
+    if line.hold is some(hold) { hold.cable == line.tie.cable() }
   }
 
   // Holds are saved by the tie's name, so two ties with one name would lose one.
@@ -105,21 +139,30 @@ pub shared port Ties = Ledger {
   snapshot,
 }
 
+// Whether `line` has just the hold that was saved for its tie, on the same cable if that was saved.
+pub spec fn is_restored(line: Line, saved: Holdings) -> Bool {
+  hold = saved.holds.get(line.tie.name) else return line.hold is none
+  line.hold == Hold { ..hold, cable: hold.cable else line.tie.cable() }
+}
+
 pub fn Ledger.new(ties: [Tie], saved: Holdings = Holdings {}) -> Ledger {
   proved require are_named_apart(ties)
+  proved require every name, hold in saved.holds { is_in_place(name, hold, ties) }
 
   claim result.lines.size == ties.size
   claim every at in 0..ties.size { result.lines[at].tie == ties[at] }
   claim every line in result.lines {
-    line.hold == saved.holds.get(line.tie.name) and not line.is_clear and line.unused is none
+    is_restored(line, saved) and not line.is_clear and line.unused is none
   }
 
   claim result.next_ticket == saved.next_ticket
 
-  Ledger {
-    lines: ties.map(tie => Line { tie, hold: saved.holds.get(tie.name) }),
-    next_ticket: saved.next_ticket,
-  }
+  Ledger { lines: ties.map(tie => restore_line(tie, saved)), next_ticket: saved.next_ticket }
+}
+
+fn restore_line(tie: Tie, saved: Holdings) -> Line {
+  hold = saved.holds.get(tie.name) else return Line { tie }
+  Line { tie, hold: Hold { ..hold, cable: tie.cable() } }
 }
 
 // Whether every line but the one at `changed` is as it was.
@@ -174,7 +217,7 @@ pub fn Ledger.hand_out(edit self, owner: Name, from: Str, to: Str) -> Grant? {
       @lines[at].tie == grant.tie
         and is_on_offer((old @lines)[at])
         and is_renewed(
-          Line { ..(old @lines)[at], hold: Hold { owner, ticket: grant.ticket } },
+          Line { ..(old @lines)[at], hold: grant.hold(owner) },
           @lines[at],
           @polls_begun,
         )
@@ -183,10 +226,10 @@ pub fn Ledger.hand_out(edit self, owner: Name, from: Str, to: Str) -> Grant? {
   }
 
   at = try @lines.find_where(line => line.can_carry(from, to))
-  ticket = @next_ticket
+  grant = Grant { tie: @lines[at].tie, ticket: @next_ticket }
   @next_ticket += 1
-  @lines[at].touch(Hold { owner, ticket }, @polls_begun)
-  Grant { tie: @lines[at].tie, ticket }
+  @lines[at].touch(grant.hold(owner), @polls_begun)
+  grant
 }
 
 // The last check before a grant is announced, since a poll may run while its hold is being saved.

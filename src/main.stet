@@ -60,6 +60,25 @@ fn report(exit_code: u8, message: Str) -> u8 {
   io.report(exit_code, "tielines: {system.unquoted_line(message)}")
 }
 
+// This doesn't go by the log, which could lose some of a long list.
+fn report_displaced(displaced: worker.Displaced) -> u8 {
+  var text =
+    "tielines: these ties are held, but the plant file has renamed, removed or rewired them:\n"
+  for name, hold in displaced.holds {
+    text.add("  {name}, held by {hold.owner}")
+    if hold.cable is some(cable) {
+      text.add(
+        ", ran from output {cable.output} of {cable.from} to input {cable.input} of {cable.to}"
+      )
+    }
+
+    text.add("\n")
+  }
+
+  io.print_error(text + "To go on, put them back as they were.")
+  2
+}
+
 fn simulate_frames(wiring: Plant, names: [Text]) -> u8 {
   for name in names {
     if not wiring.frames.any(frame => frame.name == name) {
@@ -78,6 +97,7 @@ fn main() -> u8 {
   match options.command {
     :run(chosen) => {
       has_listened = worker.run(wiring, chosen) catch e {
+        if e is worker.Displaced(displaced) { return report_displaced(displaced) }
         return report(1, "can't use the state in {chosen.state}: {e}")
       }
 

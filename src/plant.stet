@@ -18,6 +18,16 @@ pub fn parse_connector(word: Str) -> Connector? { Connector.of(try word.parse_di
 // A cable that carries one signal from an output of one frame to an input of another.
 pub data Tie { name: Name, from: Name, output: Connector, to: Name, input: Connector }
 
+// Where a tie runs, whatever it's called.
+pub data Cable { from: Name, output: Connector, to: Name, input: Connector }
+
+pub fn Tie.cable(self) -> Cable {
+  claim result.from == @from and result.output == @output
+  claim result.to == @to and result.input == @input
+
+  Cable { from: @from, output: @output, to: @to, input: @input }
+}
+
 // `address` is the HOST:PORT of the frame's control link.
 pub data Frame { name: Name, address: system.Setting }
 

@@ -2,12 +2,11 @@
 import cli
 import error
 import io
-import logging
 import net
 import semaphore { Semaphore }
 import server/listener
 import ./desk
-import ./ledger { Ledger, Ties }
+import ./ledger { Hold, Ledger, Ties, is_in_place, is_restored }
 import ./link { ControlLink, TcpLinks }
 import ./plant { Plant, are_named_apart }
 import ./reconciler { Reconciler }
@@ -25,11 +24,18 @@ pub data Options {
 
 pub Options is cli.Cli { state as "--state FOLDER" }
 
-// Runs until SIGTERM. Returns false if it couldn't listen, and fails if it can't use its folder.
+// The saved holds whose ties have been renamed, removed or rewired, by the names that they had.
+pub data Displaced { holds: Map<Text, Hold> }
+
+// Runs until SIGTERM. Returns false if it couldn't listen. Fails with Displaced, or if it can't use
+// its folder.
 pub fn run(wiring: Plant, options: Options) -> Bool {
   proved require are_named_apart(wiring.ties)
 
   claim if options.dry_run { Ties.reclaim never called }
+
+  // So a start that's refused leaves the state file as it was.
+  claim before Storage.save(_) { restore returned _ }
 
   store = Storage { folder: options.state.path() }
   _lock = store.lock() catch io.Error { reason: :busy, .. } {
@@ -55,25 +61,27 @@ fn restore(wiring: Plant, store: Storage) -> Ledger {
   claim if succeeds {
     any Storage.load(_) returned saved {
       result.next_ticket == saved.next_ticket
-        and every line in result.lines { line.hold == saved.holds.get(line.tie.name) }
+        and every line in result.lines { is_restored(line, saved) }
     }
   }
 
   // No saved hold is left out.
   claim if succeeds {
     every Storage.load(_) returned saved {
-      every name, _ in saved.holds { any line in result.lines { line.tie.name == name } }
+      every name, _ in saved.holds {
+        any line in result.lines { line.tie.name == name }
+      }
     }
+  }
+
+  // It refuses the plant just if some hold is displaced.
+  claim every Storage.load(_) returned saved {
+    succeeds == every name, hold in saved.holds { is_in_place(name, hold, wiring.ties) }
   }
 
   saved = store.load()
-  names = Set.of(wiring.ties.map(tie => tie.name))
-  for name, hold in saved.holds {
-    if not names.has(name) {
-      logging.warn("a held tie has left the plant", [("tie", "{name}"), ("owner", "{hold.owner}")])
-    }
-  }
-
+  displaced = saved.displaced(wiring.ties)
+  if not displaced.is_empty() { fail Displaced { holds: displaced } }
   Ledger.new(wiring.ties, saved)
 }
 
