@@ -17,7 +17,7 @@
 5. A tie is reclaimed when it has looked unused on two polls in a row, and no sooner.
 6. Every reclaim is logged with the tie, its last owner and both polls.
 7. A dry run reclaims nothing.
-8. A restart never ends a saved hold, or moves it to another cable.
+8. A restart never ends a saved hold, or moves it to another cable, unless I named it in `--drop-hold`.
 
 ## Other rules
 - A free tie is withheld when the worker starts, and as soon as either of its frames reports a route on it, until a poll finds it unused. It isn't handed out, and is listed as withheld, but still counts as free.

@@ -27,7 +27,9 @@ To keep every line, send standard error to a file. A pipe loses lines if its rea
 The exit code is 2 for a bad option or plant file, and 1 for any other failure.
 
 ## Changing the plant file
-A hold is *displaced* if its tie is no longer in the plant file under that name, or if the tie's `from`, `output`, `to` or `input` differs from when it was granted. With any displaced hold, the worker names each such tie and its owner, exits with 2, and leaves the state file as it was. To go on, put the ties back as they were.
+A hold is *displaced* if its tie is no longer in the plant file under that name, or if the tie's `from`, `output`, `to` or `input` differs from when it was granted. With any displaced hold, the worker names each such tie and its owner, exits with 2, and leaves the state file as it was. To go on, put the ties back as they were, or give up each displaced hold with `run --drop-hold TIE`, which may be repeated.
+- If every displaced hold is named, the worker starts and logs a warning for each, and their tickets get `LOST`. Otherwise it drops none.
+- `--drop-hold` does nothing to a hold that isn't displaced, and can't be used with `--dry-run`.
 
 You may reorder ties, change or add free ones, and change a frame's address. An older state file doesn't record the wiring, so the plant file is trusted for it at the first start.
 

@@ -75,7 +75,8 @@ fn report_displaced(displaced: worker.Displaced) -> u8 {
     text.add("\n")
   }
 
-  io.print_error(text + "To go on, put them back as they were.")
+  text.add("To go on, put them back as they were, or give up each hold with --drop-hold TIE.")
+  io.print_error(text)
   2
 }
 

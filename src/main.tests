@@ -383,6 +383,49 @@ test "a state file with no wiring takes the plant file's, at its first start onl
   })
 }
 
+test "a displaced hold is dropped only if every one is named" with scenarios {
+  (renamed, flags, owner) = each(
+    ("SC1", "--drop-hold SC2", "SC1, held by news"),
+    ("SC", "--drop-hold SC1", "SC2, held by sport"),
+    ("SC", "--drop-hold SC2", "SC1, held by news"),
+  )
+
+  with_plant(() => {
+    write_file("state/holds.json", unwired_state)
+    write_file("plant.json", plant_file.replace(renamed, renamed.replace("SC", "CAM")))
+    said = refusal(flags)
+    expect said.contains(owner)
+      and said.contains("--drop-hold TIE")
+      and not said.contains("dropped")
+  })
+}
+
+test "a dry run can't drop a hold" with scenarios {
+  with_plant(() => {
+    write_file("state/holds.json", unwired_state)
+    write_file("plant.json", plant_file.replace("SC1", "CAM1"))
+    expect refusal("--drop-hold SC1 --dry-run").contains("--drop-hold can't be used with --dry-run")
+  })
+}
+
+test "a dropped hold stays dropped, and its cable is withheld while its route is up"
+    with scenarios {
+  with_plant(() => {
+    _ = start_frames()
+    expect send("core", "CONNECT 9 61") == "OK\n"
+    write_file("state/holds.json", unwired_state)
+    write_file("plant.json", plant_file.replace("SC1", "CAM1"))
+    process = start_worker("--drop-hold SC1 --drop-hold SC2 --drop-hold X9")
+    expect process.stderr().contains(`warn: dropped a displaced hold tie="SC1" owner="news"`)
+    expect ask("RENEW SC1 5\nRELEASE CAM1 5\nRENEW SC2 6") == "LOST\nLOST\nOK"
+    expect ask("TAKE film studio core") == "NONE"
+
+    write_file("plant.json", plant_file)
+    _ = cut_power_and_restart()
+    expect ask("RENEW SC1 5\nTAKE film studio core") == "LOST\nGRANT SC1 8 31 61"
+  })
+}
+
 type Slot = Int where 0 <= it < 4
 
 type PlantEdit =
@@ -444,8 +487,9 @@ fn hold_ties(ties: [Tie], is_kept: [Bool]) -> Map<Int, Tie> {
   held
 }
 
-test "however the plant file is edited, the worker starts just if every hold keeps its cable" (
+test "however the plant file is edited, each hold keeps its cable or was named to be dropped" (
   is_kept: [Bool; 4],
+  is_named: [Bool; 4],
   changes: PlantEdits,
 ) with scenarios {
   with_plant(() => {
@@ -455,14 +499,24 @@ test "however the plant file is edited, the worker starts just if every hold kee
     held = hold_ties(file.ties, is_kept)
     stop(process)
 
+    var flags = ""
+    for at, tie in file.ties {
+      if is_named[at] { flags.add("--drop-hold {tie.name} ") }
+    }
+
     for at, change in changes { file.apply(change, 9500 + at) }
     write_file("plant.json", json.encode(file))
-    if held.all((_, tie) => file.ties.has(tie)) {
-      _ = start_worker()
-      for ticket, tie in held { expect ask("RENEW {tie.name} {ticket}") == "OK" }
-      expect ask("LIST").ends_with(" {held.size} taken")
+    if held.all((ticket, tie) => file.ties.has(tie) or is_named[ticket - 1]) {
+      log = start_worker(flags).stderr()
+      for ticket, tie in held {
+        is_dropped = not file.ties.has(tie)
+        expect ask("RENEW {tie.name} {ticket}") == if is_dropped { "LOST" } else { "OK" }
+        expect log.contains("tie=\"{tie.name}\" owner=\"p{ticket}\"") == is_dropped
+      }
+
+      expect ask("LIST").ends_with(" {held.count((_, tie) => file.ties.has(tie))} taken")
     } else {
-      said = refusal()
+      said = refusal(flags)
       for ticket, tie in held {
         expect said.contains("{tie.name}, held by p{ticket}") == not file.ties.has(tie)
       }

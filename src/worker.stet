@@ -2,6 +2,7 @@
 import cli
 import error
 import io
+import logging
 import net
 import semaphore { Semaphore }
 import server/listener
@@ -15,14 +16,15 @@ import ./storage { OnDisk, Storage, Turns, Written }
 pub type Period = Duration where it > 0s, "must be more than zero"
 
 pub data Options {
-  listen: net.Address,   // where the panels connect
-  state: cli.File,       // the folder that keeps the holds
-  pause: Period = 5s,    // the time between the end of one poll and the start of the next
-  timeout: Period = 2s,  // how long a frame has to answer
-  dry_run: Bool,         // report the orphans, and don't reclaim them
-}
+  listen: net.Address,    // where the panels connect
+  state: cli.File,        // the folder that keeps the holds
+  pause: Period = 5s,     // the time between the end of one poll and the start of the next
+  timeout: Period = 2s,   // how long a frame has to answer
+  dry_run: Bool,          // report the orphans, and don't reclaim them
+  drop_hold: List<Text>,  // give up this tie's hold, if the plant file has displaced it
+} where not dry_run or drop_hold.is_empty(), "--drop-hold can't be used with --dry-run"
 
-pub Options is cli.Cli { state as "--state FOLDER" }
+pub Options is cli.Cli { state as "--state FOLDER", drop_hold as "--drop-hold TIE" }
 
 // The saved holds whose ties have been renamed, removed or rewired, by the names that they had.
 pub data Displaced { holds: Map<Text, Hold> }
@@ -36,13 +38,16 @@ pub fn run(wiring: Plant, options: Options) -> Bool {
 
   // So a start that's refused leaves the state file as it was.
   claim before Storage.save(_) { restore returned _ }
+  claim before restore(given, _, may_drop) {
+    given.ties == wiring.ties and may_drop == options.drop_hold
+  }
 
   store = Storage { folder: options.state.path() }
   _lock = store.lock() catch io.Error { reason: :busy, .. } {
     fail error.other("another worker is using it")
   }
 
-  with Ties = restore(wiring, store),
+  with Ties = restore(wiring, store, options.drop_hold),
       ControlLink = TcpLinks { frames: wiring.frames },
       Turns = Semaphore.new(1),
       OnDisk = Written {} {
@@ -53,35 +58,56 @@ pub fn run(wiring: Plant, options: Options) -> Bool {
   }
 }
 
-fn restore(wiring: Plant, store: Storage) -> Ledger {
+// `may_drop` names the ties whose holds are to be given up if they're displaced.
+fn restore(wiring: Plant, store: Storage, may_drop: [Text]) -> Ledger {
   proved require are_named_apart(wiring.ties)
 
-  // The ledger has the plant's ties, each with the hold that was saved for it.
-  claim if succeeds { result.lines.map(line => line.tie) == wiring.ties }
-  claim if succeeds {
-    any Storage.load(_) returned saved {
-      result.next_ticket == saved.next_ticket
-        and every line in result.lines { is_restored(line, saved) }
+  // It refuses the plant just if a displaced hold wasn't named.
+  claim every Storage.load(_) returned saved {
+    succeeds == every name, hold in saved.holds {
+      is_in_place(name, hold, wiring.ties) or may_drop.has(name)
     }
   }
 
-  // No saved hold is left out.
+  // The ledger has the plant's ties, each with the hold that was saved for it, unless that's
+  // displaced.
+  claim if succeeds { result.lines.map(line => line.tie) == wiring.ties }
   claim if succeeds {
-    every Storage.load(_) returned saved {
-      every name, _ in saved.holds {
-        any line in result.lines { line.tie.name == name }
+    any Storage.load(_) returned saved {
+      result.next_ticket == saved.next_ticket and every line in result.lines {
+        if saved.holds.get(line.tie.name) is some(hold)
+            and not is_in_place(line.tie.name, hold, wiring.ties) {
+          line.hold is none
+        } else {
+          is_restored(line, saved)
+        }
       }
     }
   }
 
-  // It refuses the plant just if some hold is displaced.
-  claim every Storage.load(_) returned saved {
-    succeeds == every name, hold in saved.holds { is_in_place(name, hold, wiring.ties) }
+  // No saved hold ends, or moves to another cable, unless it was named.
+  claim if succeeds {
+    every Storage.load(_) returned saved {
+      every name, hold in saved.holds {
+        may_drop.has(name) or any line in result.lines {
+          line.tie.name == name
+            and line.hold?.ticket == hold.ticket
+            and (hold.cable is none or hold.cable == line.tie.cable())
+        }
+      }
+    }
   }
 
-  saved = store.load()
+  var saved = store.load()
   displaced = saved.displaced(wiring.ties)
-  if not displaced.is_empty() { fail Displaced { holds: displaced } }
+  named = Set.of(may_drop)
+  if displaced.any((name, _) => not named.has(name)) { fail Displaced { holds: displaced } }
+
+  for name, hold in displaced {
+    logging.warn("dropped a displaced hold", [("tie", "{name}"), ("owner", "{hold.owner}")])
+  }
+
+  saved.holds.retain((name, _) => not displaced.has(name))
   Ledger.new(wiring.ties, saved)
 }
 
