@@ -187,6 +187,22 @@ test "a route withholds a tie while the poll that saw it waits for another frame
   })
 }
 
+test "a tie that's released with a crosspoint up isn't granted while another is free"
+    with scenarios {
+  with_plant(() => {
+    _ = start_frames()
+    _ = start_worker()
+    expect ask("TAKE news studio core") == "GRANT SC1 1 31 61"
+    expect send("core", "CONNECT 9 61") == "OK\n"
+    expect ask("RELEASE SC1 1") == "OK"
+    expect ask("LIST").starts_with("TIE SC1 free\nTIE SC2 free\n")
+    expect ask("TAKE sport studio core") == "GRANT SC2 2 32 62"
+
+    // On a full trunk, it's still on offer.
+    expect ask("TAKE film studio core") == "GRANT SC1 3 31 61"
+  })
+}
+
 test "a bad request is refused, and takes nothing" with scenarios {
   bad_line =
     each("TAKE news studio", "TAKE caf\u{e9} studio core", "RELEASE SC1 x", "", "x".repeat(600))
@@ -307,6 +323,23 @@ test "a tie isn't granted if its hold ends while it's being saved" with scenario
     expect take_on_slow_disk(() => { _ = send("second", "RELEASE SC1 1") })
       == "ERROR the hold ended while it was being saved"
     expect ask("LIST").ends_with("END 4 free 0 taken")
+  })
+}
+
+test "a TAKE isn't granted a released tie if a poll frees another while the hold is being saved"
+    with scenarios {
+  with_plant(() => {
+    _ = start_frames("studio playout")
+    core = start_frames("core")
+    expect send("core", "CONNECT 8 62") == "OK\n"
+    _ = start_worker("--pause 2s --timeout 1m")
+    expect ask("TAKE sport studio core") == "GRANT SC1 1 31 61"
+    expect send("core", "CLEAR 8\nCONNECT 9 61") == "OK\nOK\n"
+    core.signal(:stop)
+    wait(2s)  // A poll has begun, which will find SC2 unused.
+    expect ask("RELEASE SC1 1") == "OK"
+    expect take_on_slow_disk(() => core.signal(:cont)) == "GRANT SC2 3 32 62"
+    expect ask("LIST").starts_with("TIE SC1 free\nTIE SC2 taken news\n")
   })
 }
 
