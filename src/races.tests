@@ -116,6 +116,7 @@ data ModelTie {
   ticket: Int? = none,
   has_route: Bool = false,
   is_withheld: Bool = false,
+  is_unchecked: Bool = false,
   polls_in_a_row: Int = 0,
   this_poll: ThisPoll = ThisPoll {},
 }
@@ -142,21 +143,34 @@ fn ModelTie.settle(edit self, heard_both_frames: Bool) -> Bool {
     @is_withheld = false
   }
 
+  if heard_both_frames and @this_poll.shown_by.is_empty() and not @this_poll.was_released {
+    @is_unchecked = false
+  }
+
   is_due = @ticket is not none and @polls_in_a_row >= 2
   if is_due { @ticket = none }
   is_due
 }
 
 // Applies a step that names a hold on this tie.
-fn ModelTie.fits(edit self, ticket: Int, step: Step, outcome: Outcome) -> Bool {
+fn ModelTie.fits(
+  edit self,
+  ticket: Int,
+  step: Step,
+  outcome: Outcome,
+  is_checked_tie_on_offer: Bool,
+) -> Bool {
   if @ticket != ticket { return outcome is :held(false) | :checked(:ended) | :done }
   match step {
     :confirm(_) if @is_withheld => return outcome is :checked(:in_use)
+    :confirm(_) if @is_unchecked and is_checked_tie_on_offer =>
+      return outcome is not :checked(:confirmed)
     :confirm(_) | :renew(_) => @start_count_again()
     :withdraw(_) => @ticket = none
     :release(_) => {
       @start_count_again()
       (@ticket, @is_withheld, @this_poll.was_released) = (none, false, true)
+      @is_unchecked = true
     }
     else => panic("only those steps name a hold")
   }
@@ -164,18 +178,27 @@ fn ModelTie.fits(edit self, ticket: Int, step: Step, outcome: Outcome) -> Bool {
   outcome is :held(true) | :checked(:confirmed) | :done
 }
 
+// The names of the ties on offer that are unchecked, or that aren't, in the plant's order.
+fn Model.on_offer(self, is_unchecked: Bool) -> List<Text> {
+  @ties.keys()
+    .filter(name => @ties[name].is_on_offer() and @ties[name].is_unchecked == is_unchecked)
+}
+
 fn Model.fits(edit self, call: Call<Step, Outcome>) -> Bool {
   outcome = call.result else panic("no caller gives up")
   match call.request {
     :hand_out => {
-      :granted(some(grant)) = outcome else return not @ties.any((_, tie) => tie.is_on_offer())
+      choices = @on_offer(is_unchecked: false) + @on_offer(is_unchecked: true)
+      :granted(some(grant)) = outcome else return choices.is_empty()
+      if choices.first() != grant.tie.name { return false }
       edit tie = @ties[grant.tie.name]
-      if not tie.is_on_offer() { return false }
       tie.ticket = grant.ticket
       tie.start_count_again()
     }
-    :confirm(grant) | :withdraw(grant) | :release(grant) | :renew(grant) =>
-      return @ties[grant.tie.name].fits(grant.ticket, call.request, outcome)
+    :confirm(grant) | :withdraw(grant) | :release(grant) | :renew(grant) => {
+      has_checked = not @on_offer(is_unchecked: false).is_empty()
+      return @ties[grant.tie.name].fits(grant.ticket, call.request, outcome, has_checked)
+    }
     :connect(tie) => @ties[tie.name].has_route = true
     :clear(tie) => @ties[tie.name].has_route = false
     :begin_poll => {
