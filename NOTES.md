@@ -2,7 +2,6 @@
 
 ## Open questions
 - **Should reclaiming stop when the log can't keep up?** Here it goes on, which breaks rule 6. If standard error is a pipe, and its reader has gone or is about 7,000 lines behind, further lines are lost. A reader that catches up is told how many. Waiting for the log would hold up the polls or the salvos instead. Sending standard error to a file avoids the choice.
-- **Should a released tie wait for a poll before it's on offer?** Here it doesn't. So if a panel releases a tie without clearing its crosspoints, the next salvo gets it with that route still up, even if the polls have seen the route. Waiting would prevent that, but a salvo that gives back the last tie and asks again would get `NONE` until the next poll.
 - **Should a `TAKE` ask the tie's frames first?** Here it goes by their latest reports, so it can overrun a route that was built by hand since then. Those reports are usually about one pause old. They're older while a frame is silent, and while the disk stalls, since each poll waits for the save that follows the one before. Asking would narrow the gap, but would slow every `TAKE`, and a silent frame's ties couldn't be taken.
 - **Does a silent frame leave its ties "untouched" if one of them is withheld?** Here a free tie is withheld when the frame at its other end reports a route on it, since the next salvo would cut that route off. It stays withheld until both frames answer. No hold changes.
 - **Should the worker refuse to start without its saved holds?** Here a state file that's missing, or is just `{}`, means a fresh start, with tickets from 1. Ties with live routes are withheld, but one whose salvo has made no crosspoint yet can be granted again. A file that's deleted while the worker runs comes back only at the next change to the holds. Refusing would need a separate step for the first run.
@@ -18,11 +17,12 @@
 6. Every reclaim is logged with the tie, its last owner and both polls.
 7. A dry run reclaims nothing.
 8. A restart never ends a saved hold, or moves it to another cable, unless I named it in `--drop-hold`.
+9. I'm never handed an unchecked tie while a checked one is on offer between the same frames.
 
 ## Other rules
 - A free tie is withheld when the worker starts, and as soon as either of its frames reports a route on it, until a poll finds it unused. It isn't handed out, and is listed as withheld, but still counts as free.
 - A `TAKE` gets `ERROR` if its hold can't be saved, or if a poll sees a route on the tie before it has been. The tie is then free again, and withheld if a route was seen. The panel may ask again.
-- A released tie is on offer at once, so a panel has to clear its crosspoints first.
+- If a checked tie comes on offer while a `TAKE` is saving its hold on an unchecked one, that `TAKE` starts over. The panel just gets a later reply, and a ticket number is skipped.
 - A poll that one of a tie's frames didn't answer isn't one of the two in a row, and the count starts again.
 - A silent frame's free ties stay on offer, if they were before, unless the frame at the other end reports a route on one.
 - A report that's late, cut short, damaged or under another frame's name counts as no answer.

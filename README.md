@@ -45,6 +45,8 @@ Both are lines of text over TCP. Neither has a sign-in, so keep them on a truste
 
 A salvo has to make its first crosspoint within `--pause` of its grant or its latest renewal, and must leave the tie alone after `LOST`.
 
+A `TAKE` gets the first tie on offer, in the plant file's order, that isn't *unchecked*. A tie is unchecked from its release until a poll that began after that finds it unused. If only unchecked ties are on offer, the `TAKE` gets the first of them, even with a route still up, so a panel has to clear its crosspoints before it releases.
+
 | A frame is sent | It replies |
 |-|-|
 | `POLL` | `FRAME NAME`, then `XPT OUTPUT INPUT` for each live crosspoint, then `END` |

@@ -52,7 +52,9 @@ fn answer(request: Request, ties: [Tie], storage: Storage) -> Text {
         return "ERROR no tie runs that way"
       }
 
-      hand_out(owner, from, to, storage)
+      loop {
+        if hand_out(owner, from, to, storage) is some(reply) { return reply }
+      }
     }
     :renew(tie, ticket) => if Ties.renew(tie, ticket) { "OK" } else { "LOST" }
     :release(tie, ticket) => {
@@ -66,7 +68,9 @@ fn answer(request: Request, ties: [Tie], storage: Storage) -> Text {
 
 const hold_ended = "ERROR the hold ended while it was being saved"
 
-fn hand_out(owner: Name, from: Str, to: Str, storage: Storage) -> Text {
+// Returns the reply, or none if a better tie came on offer meanwhile, and the TAKE has to start
+// over.
+fn hand_out(owner: Name, from: Str, to: Str, storage: Storage) -> Text? {
   // What's announced is the ledger's grant for this request, and a save has that very hold in it.
   claim before announce(granted) {
     Ties.hand_out(owner, from, to) returned some(granted)
@@ -86,13 +90,17 @@ fn hand_out(owner: Name, from: Str, to: Str, storage: Storage) -> Text {
 
   // A tie that passes that check is announced, and any other is given back without being put on
   // offer.
-  claim after Ties.confirm(_, _) returned :confirmed { announce returned result }
+  claim after Ties.confirm(_, _) returned :confirmed {
+    result is some(reply) and announce returned reply
+  }
+
   claim after Ties.hand_out(_, _, _) returned some(grant) {
     announce called or result == hold_ended or Ties.withdraw(grant.tie.name, grant.ticket) called
   }
 
   claim Ties.release never called
-  claim announce called or not result.starts_with("GRANT")
+  claim if result is some(reply) { announce called or not reply.starts_with("GRANT") }
+  claim (result is none) == (Ties.confirm returned :outranked)
 
   grant = Ties.hand_out(owner, from, to) else return "NONE"
   (tie, ticket) = (grant.tie.name, grant.ticket)
@@ -109,6 +117,10 @@ fn hand_out(owner: Name, from: Str, to: Str, storage: Storage) -> Text {
     :in_use => {
       Ties.withdraw(tie, ticket)
       "ERROR a route was seen on the tie while the hold was being saved"
+    }
+    :outranked => {
+      Ties.withdraw(tie, ticket)
+      none
     }
     :ended => hold_ended
   }

@@ -56,6 +56,10 @@ pub data Line {
   // A route that was built by hand can use a free tie. So a tie is only handed out if the latest
   // news of it is a poll that found it unused, or its holder's release.
   is_clear: Bool = false,
+
+  // A panel may release a tie and leave a crosspoint up. So it's only a last resort, until a poll
+  // that began after the release finds it unused.
+  is_unchecked: Bool = false,
 }
 
 pub data Orphan { tie: Name, owner: Name, unused: Streak }
@@ -66,7 +70,7 @@ pub fn Grant.hold(self, owner: Name) -> Hold {
   Hold { owner, ticket: @ticket, cable: @tie.cable() }
 }
 
-pub type Confirmation = confirmed | in_use | ended
+pub type Confirmation = confirmed | in_use | outranked | ended
 pub data Counts { free: Int, taken: Int }
 
 pub type Ledger {
@@ -93,9 +97,9 @@ pub type Ledger {
     if line.unused is some(streak) { line.polls_before_touch < streak.first.number }
   }
 
-  // So a tie that's reclaimed, which takes a streak, is on offer again.
+  // So a tie that's reclaimed, which takes a streak, is on offer again, and checked.
   claim every line in @lines {
-    if line.unused is not none { line.is_clear }
+    if line.unused is not none { line.is_clear and not line.is_unchecked }
   }
 
   // So every poll that begins from now on is heeded.
@@ -108,6 +112,15 @@ pub type Ledger {
     every at in 0..@lines.size {
       if @lines[at].hold is some(hold) and (old @lines)[at].hold != hold {
         is_on_offer((old @lines)[at]) and hold.ticket >= old @next_ticket
+      }
+    }
+  }
+
+  // And never an unchecked tie, if a checked one would have done.
+  claim every method {
+    every at in 0..@lines.size {
+      if @lines[at].hold is some(hold) and (old @lines)[at].hold != hold {
+        not is_outranked((old @lines)[at], old @lines)
       }
     }
   }
@@ -175,6 +188,17 @@ spec fn only_changed(before: [Line], after: [Line], changed: Int) -> Bool {
 // The claims use this and not `can_carry`, so that a slip in the code can't change them too.
 spec fn is_on_offer(line: Line) -> Bool { line.hold is none and line.is_clear }
 
+spec fn is_offered_between(line: Line, from: Str, to: Str) -> Bool {
+  is_on_offer(line) and line.tie.from == from and line.tie.to == to
+}
+
+// Whether `line` is unchecked, while a checked tie is on offer between the same frames.
+spec fn is_outranked(line: Line, lines: [Line]) -> Bool {
+  line.is_unchecked and any other in lines {
+    is_offered_between(other, line.tie.from, line.tie.to) and not other.is_unchecked
+  }
+}
+
 // Whether `after` is `before` with its count of unused polls started again.
 spec fn is_renewed(before: Line, after: Line, polls_begun: Int) -> Bool {
   after == Line { ..before, polls_before_touch: polls_begun, unused: none }
@@ -197,11 +221,13 @@ fn Line.touch(edit self, take hold: Hold?, polls_begun: Int) {
   @unused = none
 }
 
+fn Ledger.find_checked(self, from: Str, to: Str) -> Size? {
+  @lines.find_where(line => line.can_carry(from, to) and not line.is_unchecked)
+}
+
 // Gives `owner` a free tie from one frame to the other, or returns none if there isn't one.
 pub fn Ledger.hand_out(edit self, owner: Name, from: Str, to: Str) -> Grant? {
-  claim (result is not none) == any line in old @lines {
-    is_on_offer(line) and line.tie.from == from and line.tie.to == to
-  }
+  claim (result is not none) == any line in old @lines { is_offered_between(line, from, to) }
 
   claim if result is none { self == old self }
   claim if result is some(grant) {
@@ -225,7 +251,20 @@ pub fn Ledger.hand_out(edit self, owner: Name, from: Str, to: Str) -> Grant? {
     }
   }
 
-  at = try @lines.find_where(line => line.can_carry(from, to))
+  // It's the first checked tie on offer, or if there's none, the first unchecked one.
+  claim if result is some(grant) {
+    any at in 0..@lines.size {
+      @lines[at].tie == grant.tie
+        and not is_outranked((old @lines)[at], old @lines)
+        and every earlier in (old @lines)[..at] {
+          if is_offered_between(earlier, from, to) {
+            earlier.is_unchecked and not (old @lines)[at].is_unchecked
+          }
+        }
+    }
+  }
+
+  at = try (@find_checked(from, to) else @lines.find_where(line => line.can_carry(from, to)))
   grant = Grant { tie: @lines[at].tie, ticket: @next_ticket }
   @next_ticket += 1
   @lines[at].touch(grant.hold(owner), @polls_begun)
@@ -233,7 +272,7 @@ pub fn Ledger.hand_out(edit self, owner: Name, from: Str, to: Str) -> Grant? {
 }
 
 // The last check before a grant is announced, since a poll may run while its hold is being saved.
-// If the tie is still clear, this renews the hold.
+// If the tie is still clear, and isn't a last resort that's no longer needed, this renews the hold.
 pub fn Ledger.confirm(edit self, name: Str, ticket: Int) -> Confirmation {
   claim (result is :ended) == not (old @lines).any(line => line.is_held_by(name, ticket))
   claim if result is not :confirmed { self == old self }
@@ -241,18 +280,28 @@ pub fn Ledger.confirm(edit self, name: Str, ticket: Int) -> Confirmation {
     @lines.any(line => line.is_held_by(name, ticket) and not line.is_clear)
   }
 
+  claim if result is :outranked {
+    any line in @lines { line.is_held_by(name, ticket) and is_outranked(line, @lines) }
+  }
+
   claim every at in 0..@lines.size { @lines[at].hold == (old @lines)[at].hold }
   claim if result is :confirmed {
     any at in 0..@lines.size {
       @lines[at].is_held_by(name, ticket)
         and @lines[at].is_clear
+        and not is_outranked((old @lines)[at], old @lines)
         and is_renewed((old @lines)[at], @lines[at], @polls_begun)
         and only_changed(old @lines, @lines, at)
     }
   }
 
   at = @lines.find_where(line => line.is_held_by(name, ticket)) else return :ended
-  if not @lines[at].is_clear { return :in_use }
+  line = @lines[at]
+  if not line.is_clear { return :in_use }
+  if line.is_unchecked and @find_checked(line.tie.from, line.tie.to) is not none {
+    return :outranked
+  }
+
   @lines[at].touch(@lines[at].hold, @polls_begun)
   :confirmed
 }
@@ -276,7 +325,7 @@ pub fn Ledger.renew(edit self, name: Str, ticket: Int) -> Bool {
   true
 }
 
-// Frees the tie, and puts it on offer. Returns false if the ticket doesn't hold it.
+// Frees the tie, and offers it as a last resort. Returns false if the ticket doesn't hold it.
 pub fn Ledger.release(edit self, name: Str, ticket: Int) -> Bool {
   claim result == (old @lines).any(line => line.is_held_by(name, ticket))
   claim if not result { self == old self }
@@ -285,6 +334,7 @@ pub fn Ledger.release(edit self, name: Str, ticket: Int) -> Bool {
       (old @lines)[at].hold?.ticket == ticket
         and @lines[at].tie.name == name
         and is_on_offer(@lines[at])
+        and @lines[at].is_unchecked
         and @lines[at].polls_before_release == @polls_begun
         and only_changed(old @lines, @lines, at)
     }
@@ -294,6 +344,7 @@ pub fn Ledger.release(edit self, name: Str, ticket: Int) -> Bool {
   @lines[at].touch(none, @polls_begun)
   @lines[at].polls_before_release = @polls_begun
   @lines[at].is_clear = true
+  @lines[at].is_unchecked = true
   true
 }
 
@@ -362,7 +413,7 @@ fn Line.has_route_in(self, frame: Str, report: Report) -> Bool {
 
 // Records what a poll learned about the tie at `at`. Any touch since the poll began outdates its
 // word that the tie is unused. Only a release outdates a route that it saw, since nothing else
-// takes a route down.
+// takes a route down, and for the same reason only a release outdates its check of the tie.
 pub fn Ledger.observe(edit self, at: Size, poll: Poll, sighting: Sighting) {
   require at < @lines.size
 
@@ -381,8 +432,9 @@ pub fn Ledger.observe(edit self, at: Size, poll: Poll, sighting: Sighting) {
         poll
       }
 
-      Line { ..before, unused: Streak { first, last: poll }, is_clear: true }
+      Line { ..before, unused: Streak { first, last: poll }, is_clear: true, is_unchecked: false }
     }
+    :unused if poll.number > before.polls_before_release => Line { ..before, is_unchecked: false }
     else => before
   }
 
@@ -398,9 +450,12 @@ pub fn Ledger.observe(edit self, at: Size, poll: Poll, sighting: Sighting) {
       line.unused = none
       line.is_clear = false
     }
-    :unused => if poll.number > line.polls_before_touch {
-      line.unused = Streak { first: line.streak_start(poll), last: poll }
-      line.is_clear = true
+    :unused => {
+      if poll.number > line.polls_before_release { line.is_unchecked = false }
+      if poll.number > line.polls_before_touch {
+        line.unused = Streak { first: line.streak_start(poll), last: poll }
+        line.is_clear = true
+      }
     }
   }
 }
@@ -442,7 +497,8 @@ fn Line.as_orphan(self, poll: Poll) -> Orphan? {
 pub fn Ledger.reclaim(edit self, at: Size, poll: Poll) {
   require at < @lines.size and @lines[at].as_orphan(poll) is not none
 
-  claim is_on_offer(@lines[at]) and only_changed(old @lines, @lines, at)
+  claim is_on_offer(@lines[at]) and not @lines[at].is_unchecked
+  claim only_changed(old @lines, @lines, at)
 
   @lines[at].hold = none
 }

@@ -100,6 +100,35 @@ test "a released tie is on offer at once, even if a poll under way saw the old r
   expect ledger.hand_out("sport", "b", "c") is not none
 }
 
+const ab1: Size = 0
+
+test "a released tie comes last, until a poll that began after the release finds it unused" {
+  var ledger = idle_ledger()
+  expect ledger.hand_out("news", "a", "b")?.ticket == 1
+  overtaken = ledger.begin()
+  expect ledger.release("AB1", 1)
+  ledger.observe(ab1, overtaken, :unused)
+
+  (sighting, granted) = each((Sighting.unknown, "AB2"), (Sighting.unused, "AB1"))
+  later = ledger.begin()
+  ledger.observe(ab1, later, sighting)
+  expect ledger.hand_out("sport", "a", "b")?.tie.name == granted
+}
+
+test "a TAKE that's refused leaves a tie unchecked, and doesn't stop a poll from checking it" {
+  var ledger = idle_ledger()
+  _ = (ledger.hand_out("news", "a", "b"), ledger.hand_out("sport", "a", "b"))
+  expect ledger.release("AB2", 2) and ledger.release("AB1", 1)
+  poll = ledger.begin()
+  expect ledger.hand_out("film", "a", "b") == Grant { tie: samples.ties()[ab1], ticket: 3 }
+  ledger.withdraw("AB1", 3)
+
+  (sighting, granted) = each((Sighting.unknown, "AB2"), (Sighting.unused, "AB1"))
+  ledger.observe(ab1, poll, sighting)
+  ledger.observe(ab1 + 1, poll, :unused)
+  expect ledger.hand_out("film", "a", "b")?.tie.name == granted
+}
+
 test "a renewal starts the count again, but can't bring back a reclaimed tie" {
   var ledger = idle_ledger()
   expect ledger.hand_out("news", "b", "c")?.ticket == 1

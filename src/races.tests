@@ -164,7 +164,7 @@ fn ModelTie.fits(
   match step {
     :confirm(_) if @is_withheld => return outcome is :checked(:in_use)
     :confirm(_) if @is_unchecked and is_checked_tie_on_offer =>
-      return outcome is not :checked(:confirmed)
+      return outcome is :checked(:outranked)
     :confirm(_) | :renew(_) => @start_count_again()
     :withdraw(_) => @ticket = none
     :release(_) => {
