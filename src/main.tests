@@ -354,6 +354,27 @@ test "the worker doesn't start on damaged state, or beside another worker" with 
   })
 }
 
+test "a state file that lacks next_ticket or holds is damaged" with scenarios {
+  damaged = each("\{}", `{"next_ticket":8}`, `{"holds":{}}`, `{"next_ticket":8,"holds":null}`)
+  with_plant(() => {
+    write_file("state/holds.json", damaged)
+    process = start_command(run_worker)
+    expect process.wait_for_exit(5s) == 1 and process.stdout() == ""
+    expect process.stderr().contains("can't use the state")
+    expect read_file("state/holds.json") == damaged
+  })
+}
+
+const fresh_start = "warn: starting with no saved holds\n"
+
+test "the worker warns if its state file is missing, and not if that has no holds" with scenarios {
+  with_plant(() => {
+    _ = start_frames()
+    expect start_worker().stderr().contains(fresh_start)
+    expect not cut_power_and_restart().stderr().contains(fresh_start)
+  })
+}
+
 fn stop(process: HostProcess) {
   process.signal(:term)
   expect process.wait_for_exit(1m) == 0
