@@ -365,6 +365,28 @@ test "a state file that lacks next_ticket or holds is damaged" with scenarios {
   })
 }
 
+// A JSON object with all of `members` but the one named `lost`.
+fn object_without(lost: Str, members: [(Str, Str)]) -> Text {
+  kept = members.filter(((name, _)) => name != lost).map(((name, value)) => "\"{name}\":{value}")
+  "\{" + kept.join(",") + "}"
+}
+
+test "whichever field the state file loses, the worker doesn't start" with scenarios {
+  lost = each("", "next_ticket", "holds", "owner", "ticket", "from", "output", "to", "input")
+  cable = object_without(lost, [
+    ("from", `"studio"`),
+    ("output", "31"),
+    ("to", `"core"`),
+    ("input", "61"),
+  ])
+  hold = object_without(lost, [("owner", `"news"`), ("ticket", "0"), ("cable", cable)])
+  state = object_without(lost, [("next_ticket", "8"), ("holds", "\{\"SC1\":{hold}}")])
+  with_plant(() => {
+    write_file("state/holds.json", state)
+    expect start_command(run_worker).wait_for_exit(5s) == if lost == "" { none } else { 1 }
+  })
+}
+
 const fresh_start = "warn: starting with no saved holds\n"
 
 test "the worker warns if its state file is missing, and not if that has no holds" with scenarios {

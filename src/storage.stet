@@ -47,6 +47,9 @@ pub fn Storage.load(self) -> Holdings {
     }
   }
 
+  // A fresh start is never silent.
+  claim if succeeds { (logging.warn called) == (io.read failed _) }
+
   contents = io.read(@file()) catch io.Error { reason: :missing, .. } { return Holdings {} }
   json.decode_saved<Holdings>(contents)
 }
