@@ -4,7 +4,6 @@
 - **Should reclaiming stop when the log can't keep up?** Here it goes on, which breaks rule 6. If standard error is a pipe, and its reader has gone or is about 7,000 lines behind, further lines are lost. A reader that catches up is told how many. Waiting for the log would hold up the polls or the salvos instead. Sending standard error to a file avoids the choice.
 - **Should a `TAKE` ask the tie's frames first?** Here it goes by their latest reports, so it can overrun a route that was built by hand since then. Those reports are usually about one pause old. They're older while a frame is silent, and while the disk stalls, since each poll waits for the save that follows the one before. Asking would narrow the gap, but would slow every `TAKE`, and a silent frame's ties couldn't be taken.
 - **Does a silent frame leave its ties "untouched" if one of them is withheld?** Here a free tie is withheld when the frame at its other end reports a route on it, since the next salvo would cut that route off. It stays withheld until both frames answer. No hold changes.
-- **Should the worker refuse to start without its saved holds?** Here a state file that's missing, or is just `{}`, means a fresh start, with tickets from 1. Ties with live routes are withheld, but one whose salvo has made no crosspoint yet can be granted again. A file that's deleted while the worker runs comes back only at the next change to the holds. Refusing would need a separate step for the first run.
 - **Is a tie in use if only one of its ends has a crosspoint?** Here it is, since someone may have cut away from that feed for a moment, and taking it from them would be worse than running short. The cost is that a route which was left half built keeps its tie until someone clears the other crosspoint.
 - **How long may a salvo hold a tie before it makes a crosspoint?** Until two polls have found the tie unused, which is never less than the pause between polls. A slower salvo looks just like a failed one, so it has to renew its hold. The frames know nothing of holds, so the worker can't stop a panel that uses a tie after losing it.
 
@@ -29,4 +28,4 @@
 - A tie is granted only once its hold is on the disk. A release or a reclaim that a crash loses leaves an orphan, so that tie is reclaimed and logged again.
 - Polls are numbered from 1 in each run of the worker, and the count of two starts again.
 - A dry run still serves the panels and saves their holds. It reports an orphan when a real run would have reclaimed it, and not again at each later poll that finds it unused.
-- A state file that can't be read or parsed stops the worker from starting.
+- A state file that's deleted while the worker runs comes back only at the next change to the holds.

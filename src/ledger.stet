@@ -7,11 +7,14 @@ import ./plant { Cable, Name, Tie, are_named_apart }
 // `cable` is the one that was granted. Only a hold from an older state file lacks it.
 pub data Hold { owner: Name, ticket: Int, cable: Cable? = none }
 
-// The part of the ledger that outlasts a restart. `holds` is by the tie's name.
-pub data Holdings { next_ticket: Size = 1, holds: Map<Text, Hold> = Map() }
+// The part of the ledger that outlasts a restart. `holds` is by the tie's name. The fields have no
+// defaults, so that a file which lacks one is refused.
+pub data Holdings { next_ticket: Size, holds: Map<Text, Hold> }
   where every _, hold in holds { hold.ticket < next_ticket }, "a ticket is newer than next_ticket"
 
 pub Holdings is Json { is_saved = true }
+
+pub fn Holdings.fresh() -> Holdings { Holdings { next_ticket: 1, holds: Map() } }
 
 // Whether the plant still has the tie that was saved as `name`, on the cable that was granted.
 pub spec fn is_in_place(name: Str, hold: Hold, ties: [Tie]) -> Bool {
@@ -158,7 +161,7 @@ pub spec fn is_restored(line: Line, saved: Holdings) -> Bool {
   line.hold == Hold { ..hold, cable: hold.cable else line.tie.cable() }
 }
 
-pub fn Ledger.new(ties: [Tie], saved: Holdings = Holdings {}) -> Ledger {
+pub fn Ledger.new(ties: [Tie], saved: Holdings = Holdings.fresh()) -> Ledger {
   proved require are_named_apart(ties)
   proved require every name, hold in saved.holds { is_in_place(name, hold, ties) }
 

@@ -393,6 +393,7 @@ test "the worker warns if its state file is missing, and not if that has no hold
   with_plant(() => {
     _ = start_frames()
     expect start_worker().stderr().contains(fresh_start)
+    expect ask("LIST").ends_with("END 4 free 0 taken")
     expect not cut_power_and_restart().stderr().contains(fresh_start)
   })
 }

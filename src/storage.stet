@@ -50,7 +50,11 @@ pub fn Storage.load(self) -> Holdings {
   // A fresh start is never silent.
   claim if succeeds { (logging.warn called) == (io.read failed _) }
 
-  contents = io.read(@file()) catch io.Error { reason: :missing, .. } { return Holdings {} }
+  contents = io.read(@file()) catch io.Error { reason: :missing, .. } {
+    logging.warn("starting with no saved holds")
+    return Holdings.fresh()
+  }
+
   json.decode_saved<Holdings>(contents)
 }
 
