@@ -664,3 +664,37 @@ test "a shutdown in the middle of a poll is quiet" with scenarios {
     expect process.wait_for_exit(5s) == 0 and process.stderr() == logged
   })
 }
+
+// Takes and releases ties without pause until the worker hangs up.
+fn churn(panel: Str) {
+  connect_to(panel, 9400)
+  loop {
+    reply = write_bytes(panel, "TAKE {panel} studio core\n", 1m)
+    if reply.is_closed() { return }
+    ["GRANT", tie, ticket, _, _] = reply.bytes().utf8_lossy().words().list() else continue
+    if write_bytes(panel, "RELEASE {tie} {ticket}\n", 1m).is_closed() { return }
+  }
+}
+
+// Sends SIGTERM to a busy worker whose disk is slow but works, and expects a stop with no error.
+fn expect_quiet_stop(panel_count: Int, sync_time: Duration, pause: Duration, stop_after: Duration) {
+  with_plant(() => {
+    _ = start_frames()
+    process = start_worker("--pause {pause}")
+    set_disk_fault(:slow(sync_time), optional: true)
+    _ = tasks.all(
+      () => tasks.each_index(panel_count, panel => churn("panel-{panel}")),
+      () => {
+        _ = tasks.sleep(stop_after)
+        process.signal(:term)
+      },
+    )
+
+    expect process.wait_for_exit(1m) == 0
+    expect not process.stderr().contains("error:")
+  })
+}
+
+test "a stop under three busy panels doesn't say that the holds weren't saved" with scenarios {
+  expect_quiet_stop(3, sync_time: 700ms, pause: 1m, stop_after: 3s)
+}
