@@ -681,6 +681,7 @@ fn expect_quiet_stop(panel_count: Int, sync_time: Duration, pause: Duration, sto
   with_plant(() => {
     _ = start_frames()
     process = start_worker("--pause {pause}")
+    expect ask("TAKE lost core playout") == "GRANT CP1 1 61 15"  // A poll's save may be under way.
     set_disk_fault(:slow(sync_time), optional: true)
     _ = tasks.all(
       () => tasks.each_index(panel_count, panel => churn("panel-{panel}")),
@@ -697,4 +698,16 @@ fn expect_quiet_stop(panel_count: Int, sync_time: Duration, pause: Duration, sto
 
 test "a stop under three busy panels doesn't say that the holds weren't saved" with scenarios {
   expect_quiet_stop(3, sync_time: 700ms, pause: 1m, stop_after: 3s)
+}
+
+type PanelCount = Int where 0 <= it <= 3
+type Tenths = Int where 1 <= it <= 20
+
+test "whatever a stop interrupts, it logs no error if the disk works" (
+  panel_count: PanelCount,
+  sync_time: Tenths,
+  pause: Tenths,
+  stop_after: Tenths,
+) with scenarios {
+  expect_quiet_stop(panel_count, 100ms * sync_time, 100ms * pause, 200ms * stop_after)
 }
