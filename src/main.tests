@@ -244,9 +244,10 @@ test "holds, releases, reclaims and tickets outlast a power cut" with scenarios 
 test "a tie isn't granted unless its hold is saved" with scenarios {
   with_plant(() => {
     _ = start_frames()
-    _ = start_worker()
+    process = start_worker()
     set_disk_fault(:full)
     expect ask("TAKE news studio core") == "ERROR the hold wasn't saved"
+    expect process.stderr().contains("error: the holds weren't saved")
     expect ask("LIST").ends_with("END 4 free 0 taken")
     set_disk_fault(:ok)
     expect ask("TAKE news studio core") == "GRANT SC1 2 31 61"
@@ -710,4 +711,21 @@ test "whatever a stop interrupts, it logs no error if the disk works" (
   stop_after: Tenths,
 ) with scenarios {
   expect_quiet_stop(panel_count, 100ms * sync_time, 100ms * pause, 200ms * stop_after)
+}
+
+test "a save that a stop cuts short is made again, and the stop fails if that does" with scenarios {
+  disk_breaks = each(false, true)
+  with_plant(() => {
+    _ = start_frames()
+    process = start_worker()
+    expect ask("TAKE news studio core") == "GRANT SC1 1 31 61"
+    set_disk_fault(:slow(4s))
+    expect ask("RELEASE SC1 1") == ""
+    process.signal(:term)
+    if disk_breaks { set_disk_fault(:full) }  // The save under way has already written its bytes.
+
+    expect process.wait_for_exit(1m) == if disk_breaks { 1 } else { 0 }
+    expect process.stderr().contains("can't use the state") == disk_breaks
+    expect (read_file("state/holds.json") else "").contains(`"holds":{}`) == not disk_breaks
+  })
 }

@@ -3,6 +3,7 @@ import io
 import json
 import logging
 import semaphore { Semaphore }
+import tasks
 import ./ledger { Holdings, Ties }
 
 // Saves take turns, or an older one could finish last and replace a newer one.
@@ -92,7 +93,8 @@ pub fn Storage.save(self) -> Holdings {
   })
 }
 
-// Like `save`, but logs a failure and returns none.
+// Like `save`, but returns none for a failure. It logs that, unless a stop cut the save short,
+// since the worker saves again as it stops, and reports it if that fails.
 pub fn Storage.try_save(self) -> Holdings? {
   claim if result is some(holdings) {
     last Storage.save returned saved and identical(saved, holdings)
@@ -101,7 +103,10 @@ pub fn Storage.try_save(self) -> Holdings? {
   }
 
   @save() catch e {
-    logging.error("the holds weren't saved", [("reason", "{e}")])
+    if not tasks.is_canceled() {
+      logging.error("the holds weren't saved", [("reason", "{e}")])
+    }
+
     return none
   }
 }
