@@ -12,7 +12,7 @@ wait_for() {
     sleep 0.1
   done
   echo "still not true: $*"
-  tail log
+  if [ -f log ]; then tail log; fi
   exit 1
 }
 
@@ -26,6 +26,15 @@ write_plant() {
     }
     print "]}"
   }' > plant.json
+}
+
+# write_orphans COUNT: a state file with holds on that many ties.
+write_orphans() {
+  awk -v count="$1" 'BEGIN {
+    printf "{\"next_ticket\":%d,\"holds\":{", count + 1
+    for (i = 1; i <= count; i++) printf "%s\"T%d\":{\"owner\":\"old\",\"ticket\":%d}", (i > 1 ? "," : ""), i, i
+    print "}}"
+  }' > state/holds.json
 }
 
 start_worker() {
@@ -66,12 +75,30 @@ stop_worker
 
 # The most ties that two frames can have between them, and all of them orphans.
 write_plant 65535
-awk 'BEGIN {
-  printf "{\"next_ticket\":65536,\"holds\":{"
-  for (i = 1; i <= 65535; i++) printf "%s\"T%d\":{\"owner\":\"old\",\"ticket\":%d}", (i > 1 ? "," : ""), i, i
-  print "}}"
-}' > state/holds.json
+write_orphans 65535
 start_worker
 wait_for has_lines log reclaimed 65535
 wait_for grep -q '"holds":{}' state/holds.json
 stop_worker
+
+# All but one of that many holds are displaced, and the refusal names each.
+write_plant 1
+write_orphans 65535
+cp state/holds.json before
+status=0
+"$PROGRAM" plant.json run --listen "127.0.0.1:$PORT" --state state 2> log || status=$?
+[ "$status" = 2 ]
+has_lines log 'T[0-9]*, held by old' 65534
+cmp before state/holds.json
+
+# Polls and salvos go on though nobody reads the log.
+write_plant 30000
+write_orphans 30000
+rm log
+mkfifo log
+exec 3<> log
+start_worker
+wait_for grep -q '"holds":{}' state/holds.json
+fire --count 2 --salvos 2 --leak 100
+has_lines fired behind 4
+wait_for grep -q '"holds":{}' state/holds.json
