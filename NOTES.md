@@ -1,22 +1,22 @@
 # Notes
 
 ## Open questions
-- **Should reclaiming stop when the log can't keep up?** Here it goes on, which breaks rule 6. If standard error is a pipe, and its reader has gone or is about 7,000 lines behind, further lines are lost. A reader that catches up is told how many. Waiting for the log would hold up the polls or the salvos instead. Sending standard error to a file avoids the choice.
-- **Should a `TAKE` ask the tie's frames first?** Here it goes by their latest reports, so it can overrun a route that was built by hand since then. Those reports are usually about one pause old. They're older while a frame is silent, and while the disk stalls, since each poll waits for the save that follows the one before. Asking would narrow the gap, but would slow every `TAKE`, and a silent frame's ties couldn't be taken.
-- **Does a silent frame leave its ties "untouched" if one of them is withheld?** Here a free tie is withheld when the frame at its other end reports a route on it, since the next salvo would cut that route off. It stays withheld until both frames answer. No hold changes.
-- **Is a tie in use if only one of its ends has a crosspoint?** Here it is, since someone may have cut away from that feed for a moment, and taking it from them would be worse than running short. The cost is that a route which was left half built keeps its tie until someone clears the other crosspoint.
-- **How long may a salvo hold a tie before it makes a crosspoint?** Until two polls have found the tie unused, which is never less than the pause between polls. A slower salvo looks just like a failed one, so it has to renew its hold. The frames know nothing of holds, so the worker can't stop a panel that uses a tie after losing it.
+None.
 
 ## Rules that must always hold
 1. A tie that my salvo took after a poll began is never reclaimed on the word of that poll.
-2. No tie is held by two routes at once, even across a restart of the worker, and the tie that I'm handed was free at that moment.
+2. No tie is held by two routes at once, even across a restart of the worker, and the tie that I'm handed was free at that moment. The worker can only keep this for the holds that it knows of, so not for one that was named in `--drop-hold` or lost with the state file.
 3. Free ties plus taken ties always equal the number that the plant has.
-4. A frame that doesn't answer leaves its ties untouched.
+4. A frame that doesn't answer leaves its ties untouched. That's about holds: a free tie is still withheld if the frame at its other end reports a route on it, and stays so until both frames answer.
 5. A tie is reclaimed when it has looked unused on two polls in a row, and no sooner.
-6. Every reclaim is logged with the tie, its last owner and both polls.
+6. Every reclaim is logged with the tie, its last owner and both polls, so long as the log's reader keeps up (rule 10).
 7. A dry run reclaims nothing.
-8. A restart never ends a saved hold, or moves it to another cable, unless I named it in `--drop-hold`.
+8. A restart never ends a saved hold, or moves it to another cable, unless I named it in `--drop-hold`. A cable is known by its frames' names and its connectors, so a frame's new address is trusted, and so is the plant file for a hold that was saved without its wiring.
 9. I'm never handed an unchecked tie while a checked one is on offer between the same frames.
+10. Polls and salvos never wait for the log's reader. So if standard error is a pipe, and its reader has gone or is about 7,000 lines behind, further lines are lost. A reader that catches up is told how many. This holds once the worker is listening: until then, which includes its first poll, it waits for a full pipe.
+11. A `TAKE` goes by the frames' latest reports, and doesn't ask them. So it can overrun a route that was built by hand since then. The reports are usually about one pause old. They're older while a frame is silent, and while the disk stalls, since each poll waits for the save that follows the one before.
+12. A crosspoint at one end of a tie counts as use. So a route that was left half built keeps its tie until someone clears that crosspoint.
+13. A salvo must make a crosspoint, or renew, within `--pause`. A slower one looks just like a failed one, and may lose its tie. The frames know nothing of holds, so the worker can't stop a panel that uses a tie after losing it.
 
 ## Other rules
 - A free tie is withheld when the worker starts, and as soon as either of its frames reports a route on it, until a poll finds it unused. It isn't handed out, and is listed as withheld, but still counts as free.
@@ -29,3 +29,5 @@
 - Polls are numbered from 1 in each run of the worker, and the count of two starts again.
 - A dry run still serves the panels and saves their holds. It reports an orphan when a real run would have reclaimed it, and not again at each later poll that finds it unused.
 - A state file that's deleted while the worker runs comes back only at the next change to the holds.
+- The worker saves before it listens. So a start that then can't listen has still dropped the holds that were named, or written a fresh state file, and only that start logs the warning.
+- A stop gives busy panels 2 seconds. A `TAKE` whose save it cuts short is refused. The worker then saves once more, and exits with 1 if that fails.

@@ -24,7 +24,7 @@ To keep every line, send standard error to a file. A pipe loses lines if its rea
 | `frames [NAME...]` | Simulates the named frames, or all of them, on 127.0.0.1 |
 | `panels` | Simulates panels that fire salvos. `panels --help` has the options |
 
-The exit code is 2 for a bad option or plant file, and 1 for any other failure.
+The exit code is 2 for a bad option, a bad plant file or a displaced hold, and 1 for any other failure.
 
 ## The state file
 The holds are in holds.json, in the `--state` folder. If that can't be read or parsed, or lacks `next_ticket` or `holds`, the worker exits with 1.
@@ -64,8 +64,9 @@ A `TAKE` gets the first tie on offer, in the plant file's order, that isn't *unc
 
 **Taking a tie**
 - The ledger hands out a tie whenever one is on offer between the frames asked for, and only then. The tie was free, its ticket is new, and no other tie changes. Only that ticket can release or renew it.
+- It's the first checked tie on offer, or if there's none, the first unchecked one. A release makes a tie unchecked, and only a poll that began after that and finds it unused makes it checked again.
 - A `RENEW` gets `OK` just when the ledger has renewed that hold. A hold is released only by a `RELEASE` that names it.
-- A grant is announced only after that very hold is in a save, and the ledger has then confirmed that the hold stands and that the tie isn't withheld. The save comes after the take, and that it has the hold is checked on every `TAKE`.
+- A grant is announced only after that very hold is in a save, and the ledger has then confirmed that the hold stands, that the tie isn't withheld, and that it isn't unchecked while a checked one is on offer between the same frames. The save comes after the take, and that it has the hold is checked on every `TAKE`.
 - A free tie is withheld from the start, and whenever either of its frames reports a route on it to a poll that began after its last release. A `TAKE` that's refused doesn't lift that.
 - A tie is on offer again once it's reclaimed, or released, even with a route still on it. So is a free one that a poll finds unused, if that poll began after a panel last touched it.
 
@@ -76,13 +77,17 @@ A `TAKE` gets the first tie on offer, in the plant file's order, that isn't *unc
 - Each reclaim hands the log one line, with that tie, its last owner, and the numbers and times of the first and the latest of the polls in a row that found it unused.
 
 **Saving**
-- A save that succeeds has written exactly the ledger's holds and its next ticket, or has found that the latest write was of the same. Nothing else writes the state file.
-- If the file has what a save wrote, a restart gives each of the plant's ties the hold that it had there. If it's there but can't be read or parsed, the worker doesn't start afresh.
+- A save that succeeds has written exactly the ledger's holds, each with its tie's cable, and its next ticket, or has found that the latest write was of the same. Nothing else writes the state file.
+- If the file has what a save wrote, a restart keeps each of its holds, on the same tie and cable, and adds none. The one exception is a displaced hold that `--drop-hold` names, which is dropped.
+- Once the file is loaded, the start is refused just if a displaced hold isn't named, and then nothing is saved.
+- If the file is there but can't be read or parsed, the worker doesn't start afresh. When it does start afresh, it logs a warning.
 
-The proofs stop at the reports that a control link returns, and at the calls that write the file and the log. Each is about one step. That the steps keep the rules when they overlap is only tested. NOTES.md begins with the cases in which a rule can still be broken.
+The proofs stop at the reports that a control link returns, and at the calls that write the file and the log. Each is about one step. That the steps keep the rules when they overlap is only tested. NOTES.md gives each rule's limits.
 
 ## What's only tested
 - The code at the edges: reading the options and the plant file, both protocols, the timeouts, the pause between polls, and the log's wording and field names.
+- The exit code and the message for a displaced hold, the warning for a dropped one, and that a state file which lacks a field doesn't parse. src/main.tests draws edits to the plant file.
+- That a stop logs no error while the disk works, and that polls and salvos go on while nobody reads the log.
 - That the polls keep coming and use every answer, so that an orphan is reclaimed at its second poll and a valid `TAKE` is granted.
 - That saves take turns, and that holds outlast a kill, a power cut and a failing disk.
 - Salvos, crosspoints and reclaims at the same time. src/races.tests checks that the ledger's steps match some sequential order.
