@@ -246,7 +246,10 @@ pub fn Ledger.hand_out(edit self, owner: Name, from: Str, to: Str) -> Grant? {
       @lines[at].tie == grant.tie
         and is_on_offer((old @lines)[at])
         and is_renewed(
-          Line { ..(old @lines)[at], hold: grant.hold(owner) },
+          Line {
+            ..(old @lines)[at],
+            hold: Hold { owner, ticket: grant.ticket, cable: grant.tie.cable() },
+          },
           @lines[at],
           @polls_begun,
         )
