@@ -96,6 +96,8 @@ fn main() -> u8 {
   wiring = load_plant() catch e { return report(2, "{e}") }
 
   match options.command {
+    :run(chosen) if chosen.dry_run and not chosen.drop_hold.is_empty() =>
+      cli.report(cli.invalid("tielines", "--drop-hold can't be used with --dry-run"))
     :run(chosen) => {
       has_listened = worker.run(wiring, chosen) catch e {
         if e is worker.Displaced(displaced) { return report_displaced(displaced) }

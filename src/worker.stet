@@ -22,7 +22,7 @@ pub data Options {
   timeout: Period = 2s,   // how long a frame has to answer
   dry_run: Bool,          // report the orphans, and don't reclaim them
   drop_hold: List<Text>,  // give up this tie's hold, if the plant file has displaced it
-} where not dry_run or drop_hold.is_empty(), "--drop-hold can't be used with --dry-run"
+}
 
 pub Options is cli.Cli { state as "--state FOLDER", drop_hold as "--drop-hold TIE" }
 
@@ -33,6 +33,7 @@ pub data Displaced { holds: Map<Text, Hold> }
 // its folder.
 pub fn run(wiring: Plant, options: Options) -> Bool {
   proved require are_named_apart(wiring.ties)
+  proved require not options.dry_run or options.drop_hold.is_empty()
 
   claim if options.dry_run { Ties.reclaim never called }
 
