@@ -7,16 +7,20 @@ None.
 1. A tie that my salvo took after a poll began is never reclaimed on the word of that poll.
 2. No tie is held by two routes at once, even across a restart of the worker, and the tie that I'm handed was free at that moment. The worker can only keep this for the holds that it knows of, so not for one that was named in `--drop-hold` or lost with the state file.
 3. Free ties plus taken ties always equal the number that the plant has.
-4. A frame that doesn't answer leaves its ties untouched. That's about holds: a free tie is still withheld if the frame at its other end reports a route on it, and stays so until both frames answer.
+4. A frame that doesn't answer a poll leaves its ties untouched. That's about holds: a free tie is still withheld if the frame at its other end reports a route on it, and stays so until both frames answer.
 5. A tie is reclaimed when it has looked unused on two polls in a row, and no sooner.
 6. Every reclaim is logged with the tie, its last owner and both polls, so long as the log's reader keeps up (rule 10).
-7. A dry run reclaims nothing.
+7. A dry run reclaims nothing, and sweeps nothing.
 8. A restart never ends a saved hold, or moves it to another cable, unless I named it in `--drop-hold`. A cable is known by its frames' names and its connectors, so a frame's new address is trusted, and so is the plant file for a hold that was saved without its wiring.
 9. I'm never handed an unchecked tie while a checked one is on offer between the same frames.
 10. Polls and salvos never wait for the log's reader. So if standard error is a pipe, and its reader has gone or is about 7,000 lines behind, further lines are lost. A reader that catches up is told how many. This holds once the worker is listening: until then, which includes its first poll, it waits for a full pipe.
-11. A `TAKE` goes by the frames' latest reports, and doesn't ask them. So it can overrun a route that was built by hand since then. The reports are usually about one pause old. They're older while a frame is silent, and while the disk stalls, since each poll waits for the save that follows the one before.
-12. A crosspoint at one end of a tie counts as use. So a route that was left half built keeps its tie until someone clears that crosspoint.
-13. A salvo must make a crosspoint, or renew, within `--pause`. A slower one looks just like a failed one, and may lose its tie. The frames know nothing of holds, so the worker can't stop a panel that uses a tie after losing it.
+11. A `TAKE` goes by the frames' latest reports, and doesn't ask them. So it can overrun a route that was built by hand since then. The reports are usually about one pause old. They're older while a frame is silent, and while the disk stalls, since each poll waits for the save and the `CLEAR`s that follow the one before.
+12. A crosspoint at one end of a tie counts as use. So a route that was left half built keeps its tie until someone clears that crosspoint, or it's swept. I'm warned once each time that a tie becomes stranded, within rule 10.
+13. A salvo must make a crosspoint, or renew, within `--pause`. A slower one looks just like a failed one, and may lose its tie. With `--sweep`, it must also reach its destination, or renew, before its tie is stranded. The frames know nothing of holds, so the worker can't stop a panel that uses a tie after losing it.
+14. The worker only ever clears the output of a tie that it found stranded at its source, and never while any ticket could still get `OK` for that tie, even after a crash.
+15. A tie is never granted while the worker is clearing it. That ends when the `CLEAR` is answered or given up on, and the worker can't stop a frame from obeying it later.
+16. Without `--sweep`, or in a dry run, the frames are sent nothing but `POLL`.
+17. Panels never wait for a `CLEAR`.
 
 ## Other rules
 - A free tie is withheld when the worker starts, and as soon as either of its frames reports a route on it, until a poll finds it unused. It isn't handed out, and is listed as withheld, but still counts as free.
@@ -31,3 +35,8 @@ None.
 - A state file that's deleted while the worker runs comes back only at the next change to the holds.
 - The worker saves before it listens. So a start that then can't listen has still dropped the holds that were named, or written a fresh state file, and only that start logs the warning.
 - A stop gives busy panels 2 seconds. A `TAKE` whose save it cuts short is refused. The worker then saves once more, and exits with 1 if that fails.
+- `STRANDED` goes by the polls that have finished. A poll that's under way changes nothing in it.
+- The owner in `stranded` and `sweeping` is whoever held the tie as it became stranded. A tie that had been released or swept has none.
+- A sweep of a free tie needs a save too, if the disk is behind, since the file may still have a hold that was released.
+- A poll's `CLEAR`s go to all the frames at once, and to each frame one at a time, in the plant file's order. One that's refused doesn't stop the rest. When a frame's time is up the rest aren't sent, and each logs `sweep failed`.
+- A sweep that a stop cuts short logs `sweep failed`. Neither that nor one that a crash cuts short is resumed: the next run has to find the tie stranded again.
