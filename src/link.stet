@@ -4,8 +4,13 @@ import tasks
 import ./plant { Connector, Frame, parse_connector }
 import ./wire
 
-// The connectors that are part of some live crosspoint.
-pub data Report { outputs: Set<Connector> = Set(), inputs: Set<Connector> = Set() }
+// The connectors that are part of some live crosspoint. Each input has the outputs that it feeds.
+pub data Report { outputs: Set<Connector> = Set(), inputs: Map<Connector, List<Connector>> = Map() }
+
+pub fn Report.add(edit self, output: Connector, input: Connector) {
+  _ = @outputs.add(output)
+  @inputs.get_or_insert(input, []).push(output)
+}
 
 pub port ControlLink {
   poll(frame: Str) within forever -> answered(Report) | failed(reason: Text)
@@ -30,8 +35,7 @@ fn fetch_report(frame: Frame) -> Report {
     line = link.next_line()
     if line == "END" { return report }
     (output, input) = parse_crosspoint(line) else fail error.other("its report has a bad line")
-    _ = report.outputs.add(output)
-    _ = report.inputs.add(input)
+    report.add(output, input)
   }
 }
 

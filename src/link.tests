@@ -24,9 +24,9 @@ fn poll_frame_that_sends(reply: Str, linger: Duration = 0s) -> ControlLink.poll 
   }
 }
 
-test "a whole report lists the connectors in use" {
+test "a whole report lists the connectors in use, and what each input feeds" {
   expect poll_frame_that_sends("FRAME a\r\nXPT 11 1\r\nXPT 12 1\r\nEND\r\n")
-    == :answered(Report { outputs: Set.of([11, 12]), inputs: Set.of([1]) })
+    == :answered(Report { outputs: Set.of([11, 12]), inputs: Map.of_pairs([(1, [11, 12])]) })
 }
 
 test "a report that's cut short, damaged or from another frame is no answer" {

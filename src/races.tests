@@ -4,7 +4,7 @@ import sim
 import system { FakeLog }
 import tasks
 import ./ledger { Confirmation, Counts, Grant, Poll, Ties }
-import ./link { ControlLink, Report }
+import ./link { ControlLink }
 import ./plant { Tie }
 import ./reconciler { Reconciler }
 import ./samples
@@ -19,10 +19,7 @@ OnAir is ControlLink {
     Sim.delay(Sim.below(60))
     if sim.should_fail("frame") { return :failed("refused") }
     ties = @routes.map(route => route.tie)
-    :answered(Report {
-      outputs: Set.of(ties.filter(tie => tie.from == frame).map(tie => tie.output)),
-      inputs: Set.of(ties.filter(tie => tie.to == frame).map(tie => tie.input)),
-    })
+    :answered(samples.report_of(frame, ties, ties))
   }
 }
 

@@ -35,6 +35,10 @@ fn take_tie(owner: Name, from: Str, to: Str) -> Grant {
   Ties.hand_out(owner, from, to) else panic("a tie is free")
 }
 
+fn connect(frame: Str, output: plant.Connector, input: plant.Connector) {
+  ControlLink.live.get_or_insert(frame, Report {}).add(output, input)
+}
+
 fn owners() -> Text {
   Ties.snapshot().lines.map(line => line.hold?.owner else "-").join(" ")
 }
@@ -67,11 +71,7 @@ test "a crosspoint at either end of a tie keeps it, and no other does" {
   crosspoint = each(Crosspoint.all)
   var reconciler = new_reconciler()
   _ = take_tie("news", "a", "b")
-  ControlLink.live[crosspoint.frame] = Report {
-    outputs: Set.of([crosspoint.output]),
-    inputs: Set.of([crosspoint.input]),
-  }
-
+  connect(crosspoint.frame, crosspoint.output, crosspoint.input)
   reconciler.run_passes(3)
   expect owners() == crosspoint.owners_after
 }

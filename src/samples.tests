@@ -1,5 +1,6 @@
 // A small plant that the tests share: two ties from a to b, and one from b to c.
 import ./ledger { Ledger }
+import ./link { Report }
 import ./plant { Tie }
 
 pub fn ties() -> List<Tie> {
@@ -16,4 +17,19 @@ pub fn idle_ledger() -> Ledger {
   poll = idle.begin_poll(Moment.epoch())
   for at in 0..idle.lines.size { idle.observe(at, poll, :unused) }
   idle
+}
+
+// What `frame` reports, given the ties that have a crosspoint at their source, and those that have
+// one at their destination.
+pub fn report_of(frame: Str, at_source: [Tie], at_destination: [Tie]) -> Report {
+  var report = Report {}
+  for tie in at_source {
+    if tie.from == frame { report.add(tie.output, 1) }
+  }
+
+  for tie in at_destination {
+    if tie.to == frame { report.add(1, tie.input) }
+  }
+
+  report
 }

@@ -6,7 +6,6 @@ import sim
 import system { FakeDisk, FakeEnv, FakeLog }
 import tasks
 import ./ledger { Grant }
-import ./link { Report }
 import ./plant { Frame, Name, Tie }
 import ./samples
 import ./wire
@@ -42,10 +41,7 @@ Floor is ControlLink {
       }
     }
 
-    :answered(Report {
-      outputs: Set.of(ties.filter(tie => tie.from == frame).map(tie => tie.output)),
-      inputs: Set.of(ties.filter(tie => tie.to == frame).map(tie => tie.input)),
-    })
+    :answered(samples.report_of(frame, ties, ties))
   }
 }
 
