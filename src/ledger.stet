@@ -1,7 +1,7 @@
 // The record of who holds each tie. Every change to a tie is a method here, and none of them waits.
 import json { Json }
 import ./link { Report }
-import ./plant { Cable, Name, Tie, are_named_apart }
+import ./plant { Cable, Connector, Name, Tie, are_named_apart }
 
 // Each hold has a ticket of its own, so a message about an old hold can't affect a later one.
 // `cable` is the one that was granted. Only a hold from an older state file lacks it.
@@ -42,11 +42,24 @@ pub fn Holdings.displaced(self, ties: [Tie]) -> Map<Text, Hold> {
 // Polls are numbered from 1 as they begin. The time is only for the log, since a clock can jump.
 pub data Poll { number: Int, began_at: Moment }
 
-// What one poll learned about one tie.
-pub type Sighting = used | unused | unknown
+pub type End = source | destination
 
-// A run of polls, with no gap, that all found a tie unused.
+// A route with a crosspoint at only one end of a tie. `outputs` are what to clear at that end.
+pub data HalfRoute { end: End, outputs: List<Connector> }
+
+// What one poll learned about one tie. It's `used` if both its ends have a crosspoint.
+pub type Sighting = used | half_used(HalfRoute) | unused | unknown
+
+// A run of polls, with no gap, that all found a tie in the same state.
 pub data Streak { first: Poll, last: Poll }
+
+// The polls in a row that found a crosspoint at the same end alone, and what the latest one found.
+pub data HalfUse { polls: Streak, route: HalfRoute }
+
+// How many of those polls make a tie stranded.
+pub type PollCount = Int where it >= 2
+
+pub const default_stranded_after: PollCount = 12
 
 // What's known about one tie. It's free if it has no hold.
 pub data Line {
@@ -55,6 +68,7 @@ pub data Line {
   polls_before_touch: Int = 0,    // How many polls had begun when a panel last touched the tie.
   polls_before_release: Int = 0,  // The same, for the last time that a panel released it.
   unused: Streak? = none,
+  half_used: HalfUse? = none,
 
   // A route that was built by hand can use a free tie. So a tie is only handed out if the latest
   // news of it is a poll that found it unused, or its holder's release.
@@ -66,6 +80,8 @@ pub data Line {
 }
 
 pub data Orphan { tie: Name, owner: Name, unused: Streak }
+
+pub data Stranded { tie: Tie, owner: Name?, polls: Streak, route: HalfRoute }
 
 pub data Grant { tie: Tie, ticket: Int }
 
@@ -80,6 +96,7 @@ pub type Ledger {
   pub readonly lines: List<Line>,
   pub readonly next_ticket: Size,
   pub readonly polls_begun: Int = 0,
+  pub readonly stranded_after: PollCount,
 }
   claim every line in @lines {
     if line.hold is some(hold) { hold.ticket < @next_ticket }
@@ -98,6 +115,10 @@ pub type Ledger {
   // Only polls that began after a panel last touched a tie count against it.
   claim every line in @lines {
     if line.unused is some(streak) { line.polls_before_touch < streak.first.number }
+  }
+
+  claim every line in @lines {
+    if line.half_used is some(seen) { line.polls_before_touch < seen.polls.first.number }
   }
 
   // So a tie that's reclaimed, which takes a streak, is on offer again, and checked.
@@ -139,6 +160,8 @@ pub type Ledger {
     @next_ticket >= old @next_ticket and @polls_begun >= old @polls_begun
   }
 
+  claim every method { @stranded_after == old @stranded_after }
+
 pub shared port Ties = Ledger {
   hand_out,
   confirm,
@@ -150,6 +173,7 @@ pub shared port Ties = Ledger {
   observe,
   orphan,
   reclaim,
+  newly_stranded,
   counts,
   holdings,
   snapshot,
@@ -161,19 +185,30 @@ pub spec fn is_restored(line: Line, saved: Holdings) -> Bool {
   line.hold == Hold { ..hold, cable: hold.cable else line.tie.cable() }
 }
 
-pub fn Ledger.new(ties: [Tie], saved: Holdings = Holdings.fresh()) -> Ledger {
+pub fn Ledger.new(
+  ties: [Tie],
+  saved: Holdings = Holdings.fresh(),
+  stranded_after: PollCount = default_stranded_after,
+) -> Ledger {
   proved require are_named_apart(ties)
   proved require every name, hold in saved.holds { is_in_place(name, hold, ties) }
 
   claim result.lines.size == ties.size
   claim every at in 0..ties.size { result.lines[at].tie == ties[at] }
   claim every line in result.lines {
-    is_restored(line, saved) and not line.is_clear and line.unused is none
+    is_restored(line, saved)
+      and not line.is_clear
+      and line.unused is none
+      and line.half_used is none
   }
 
-  claim result.next_ticket == saved.next_ticket
+  claim result.next_ticket == saved.next_ticket and result.stranded_after == stranded_after
 
-  Ledger { lines: ties.map(tie => restore_line(tie, saved)), next_ticket: saved.next_ticket }
+  Ledger {
+    lines: ties.map(tie => restore_line(tie, saved)),
+    next_ticket: saved.next_ticket,
+    stranded_after,
+  }
 }
 
 fn restore_line(tie: Tie, saved: Holdings) -> Line {
@@ -202,9 +237,9 @@ spec fn is_outranked(line: Line, lines: [Line]) -> Bool {
   }
 }
 
-// Whether `after` is `before` with its count of unused polls started again.
+// Whether `after` is `before` with its counts of polls started again.
 spec fn is_renewed(before: Line, after: Line, polls_begun: Int) -> Bool {
-  after == Line { ..before, polls_before_touch: polls_begun, unused: none }
+  after == Line { ..before, polls_before_touch: polls_begun, unused: none, half_used: none }
 }
 
 fn Line.can_carry(self, from: Str, to: Str) -> Bool {
@@ -222,6 +257,7 @@ fn Line.touch(edit self, take hold: Hold?, polls_begun: Int) {
   @hold = hold
   @polls_before_touch = polls_begun
   @unused = none
+  @half_used = none
 }
 
 fn Ledger.find_checked(self, from: Str, to: Str) -> Size? {
@@ -408,7 +444,15 @@ pub fn Ledger.heed(edit self, poll: Poll, frame: Str, report: Report) {
   }
 
   for at in 0..@lines.size {
-    if @lines[at].has_route_in(frame, report) { @observe(at, poll, :used) }
+    if @lines[at].has_route_in(frame, report) { @lines[at].withhold(poll) }
+  }
+}
+
+// Records that `poll` saw a crosspoint on the tie.
+fn Line.withhold(edit self, poll: Poll) {
+  if poll.number > @polls_before_release {
+    @unused = none
+    @is_clear = false
   }
 }
 
@@ -418,15 +462,16 @@ fn Line.has_route_in(self, frame: Str, report: Report) -> Bool {
 }
 
 // Records what a poll learned about the tie at `at`. Any touch since the poll began outdates its
-// word that the tie is unused. Only a release outdates a route that it saw, since nothing else
-// takes a route down, and for the same reason only a release outdates its check of the tie.
+// word that the tie is unused, or half used. Only a release outdates a route that it saw, since
+// nothing else takes a route down, and for the same reason only a release outdates its check of the
+// tie.
 pub fn Ledger.observe(edit self, at: Size, poll: Poll, sighting: Sighting) {
   require at < @lines.size
 
   spec before = old @lines[at]
   claim only_changed(old @lines, @lines, at)
-  claim @lines[at] == match sighting {
-    :used if poll.number > before.polls_before_release => Line {
+  claim Line { ..@lines[at], half_used: before.half_used } == match sighting {
+    :used | :half_used(_) if poll.number > before.polls_before_release => Line {
       ..before,
       unused: none,
       is_clear: false,
@@ -444,34 +489,61 @@ pub fn Ledger.observe(edit self, at: Size, poll: Poll, sighting: Sighting) {
     else => before
   }
 
+  // The count toward stranding goes on only if the poll before found the same end alone.
+  claim @lines[at].half_used
+    == if sighting is :half_used(route) and poll.number > before.polls_before_touch {
+      first = if before.half_used is some(seen)
+          and seen.route.end == route.end
+          and seen.polls.last.number + 1 == poll.number {
+        seen.polls.first
+      } else {
+        poll
+      }
+
+      HalfUse { polls: Streak { first, last: poll }, route }
+    } else {
+      none
+    }
+
   // A free tie comes back on offer as soon as a poll finds it unused.
   claim if before.hold is none and sighting is :unused and poll.number > before.polls_before_touch {
     is_on_offer(@lines[at])
   }
 
   edit line = @lines[at]
+  line.half_used = line.half_use_after(poll, sighting)
   match sighting {
     :unknown => {}  // The gap in the polls' numbers ends any streak.
-    :used => if poll.number > line.polls_before_release {
-      line.unused = none
-      line.is_clear = false
-    }
+    :used | :half_used(_) => line.withhold(poll)
     :unused => {
       if poll.number > line.polls_before_release { line.is_unchecked = false }
       if poll.number > line.polls_before_touch {
-        line.unused = Streak { first: line.streak_start(poll), last: poll }
+        line.unused = extend(line.unused, poll)
         line.is_clear = true
       }
     }
   }
 }
 
-fn Line.streak_start(self, poll: Poll) -> Poll {
-  if @unused is some(streak) and streak.last.number == poll.number - 1 {
-    streak.first
+// Adds `poll` to the streak, or starts a new one if there's a gap.
+fn extend(earlier: Streak?, poll: Poll) -> Streak {
+  if earlier is some(streak) and streak.last.number == poll.number - 1 {
+    Streak { first: streak.first, last: poll }
   } else {
-    poll
+    Streak { first: poll, last: poll }
   }
+}
+
+fn Line.half_use_after(self, poll: Poll, sighting: Sighting) -> HalfUse? {
+  :half_used(route) = sighting else return none
+  if poll.number <= @polls_before_touch { return none }
+  earlier = if @half_used is some(seen) and seen.route.end == route.end {
+    some(seen.polls)
+  } else {
+    none
+  }
+
+  HalfUse { polls: extend(earlier, poll), route }
 }
 
 // Returns the tie at `at` if it's taken, and this poll and the one before both found it unused.
@@ -507,6 +579,51 @@ pub fn Ledger.reclaim(edit self, at: Size, poll: Poll) {
   claim only_changed(old @lines, @lines, at)
 
   @lines[at].hold = none
+}
+
+// Whether `poll` is the one that brought the line's half-used polls up to `stranded_after`.
+spec fn is_stranded_by(line: Line, poll: Poll, stranded_after: Int) -> Bool {
+  line.half_used is some(seen)
+    and seen.polls.last.number == poll.number
+    and seen.polls.first.number + stranded_after == poll.number + 1
+}
+
+spec fn describes(found: Stranded, line: Line) -> Bool {
+  found.tie == line.tie
+    and found.owner == line.hold?.owner
+    and line.half_used == HalfUse { polls: found.polls, route: found.route }
+}
+
+// Returns the ties that `poll` has made stranded, and not those that were already.
+pub fn Ledger.newly_stranded(self, poll: Poll) -> List<Stranded> {
+  claim result.size == @lines.count(line => is_stranded_by(line, poll, @stranded_after))
+  claim every found in result {
+    any line in @lines {
+      is_stranded_by(line, poll, @stranded_after) and describes(found, line)
+    }
+  }
+
+  claim every line in @lines {
+    if is_stranded_by(line, poll, @stranded_after) {
+      any found in result { describes(found, line) }
+    }
+  }
+
+  @lines.filter_map(line => line.as_newly_stranded(poll, @stranded_after))
+}
+
+fn Streak.size(self) -> Int { @last.number - @first.number + 1 }
+
+fn Line.as_stranded(self, stranded_after: Int) -> Stranded? {
+  seen = try @half_used
+  if seen.polls.size() < stranded_after { return none }
+  Stranded { tie: @tie, owner: @hold?.owner, polls: seen.polls, route: seen.route }
+}
+
+fn Line.as_newly_stranded(self, poll: Poll, stranded_after: Int) -> Stranded? {
+  found = try @as_stranded(stranded_after)
+  if found.polls.last.number != poll.number or found.polls.size() > stranded_after { return none }
+  found
 }
 
 pub fn Ledger.counts(self) -> Counts {

@@ -150,3 +150,30 @@ test "a restart keeps a hold that a poll has found unused" {
   expect restarted.watch([:unused]) is none
   expect restarted.hand_out("sport", "b", "c") is none and restarted.renew("BC1", 1)
 }
+
+const at_source: Sighting = :half_used(HalfRoute { end: :source, outputs: [13] })
+const feeds_5: Sighting = :half_used(HalfRoute { end: :destination, outputs: [5] })
+const feeds_7: Sighting = :half_used(HalfRoute { end: :destination, outputs: [7] })
+
+// Returns the positions of the sightings at which BC1 becomes stranded, if that takes three polls.
+fn strandings(sightings: [Sighting]) -> List<Int> {
+  var ledger = idle_ledger(stranded_after: 3), found = List<Int>()
+  for at, sighting in sightings {
+    poll = ledger.begin()
+    ledger.observe(bc1, poll, sighting)
+    if not ledger.newly_stranded(poll).is_empty() { found.push(at) }
+  }
+
+  found
+}
+
+test strandings {
+  [at_source, at_source]                                  => []
+  [at_source, at_source, at_source, at_source, at_source] => [2]
+  [feeds_5, feeds_7, feeds_5]                             => [2]
+  [at_source, at_source, feeds_5, feeds_5, feeds_5]       => [4]
+  [at_source, at_source, :used, at_source, at_source]     => []
+  [at_source, at_source, :unused, at_source, at_source]   => []
+  [at_source, at_source, :unknown, at_source, at_source]  => []
+  [feeds_5, feeds_5, feeds_5, :unknown, feeds_5, feeds_5, feeds_5] => [2, 6]
+}

@@ -31,7 +31,8 @@ claim never uses Ledger.withdraw except [desk.hand_out]
 // All that the ledger knows comes from the state file, the panels and the frames' reports.
 claim never uses Ledger.new except [worker.restore]
 claim never uses Ledger.begin_poll except [Reconciler.run_pass]
-claim never uses Ledger.observe except [reconciler.ask, reconciler.settle]
+claim never uses Ledger.heed except [reconciler.ask]
+claim never uses Ledger.observe except [reconciler.settle]
 
 // A save reads the ledger during its turn, so it can't replace a newer one.
 claim before io.save(_, _, _) inside semaphore.with_permit { Ledger.holdings called }

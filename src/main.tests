@@ -729,3 +729,33 @@ test "a save that a stop cuts short is made again, and the stop fails if that do
     expect (read_file("state/holds.json") else "").contains(`"holds":{}`) == not disk_breaks
   })
 }
+
+test "--stranded-after takes only a whole number from 2 up" with scenarios {
+  bad = each("1", "0", "-3", "2.5", "60s", "many")
+  with_plant(() => {
+    result = run_command("{run_worker} --stranded-after {bad}")
+    expect result.exit_code == 2
+      and result.stdout == ""
+      and result.stderr.contains("--stranded-after")
+  })
+}
+
+test "a tie is stranded after 12 polls by default, and a restart starts the count again"
+    with scenarios {
+  with_plant(() => {
+    _ = start_frames()
+    expect send("studio", "CONNECT 31 4") == "OK\n"
+    first = start_worker()
+    wait(52s)
+    first.signal(:term)
+    expect first.wait_for_exit(5s) == 0
+    expect not first.stderr().contains("stranded")
+
+    second = start_worker()
+    wait(52s)
+    expect not second.stderr().contains("stranded")
+    wait(5s)
+    expect second.stderr().contains(`warn: stranded tie="SC1" end="source" first_poll=1 `)
+    expect second.stderr().contains(" last_poll=12 ")
+  })
+}

@@ -1,9 +1,10 @@
 // Polls all the frames at once, and reclaims the ties that no crosspoint uses.
 import logging
 import tasks
-import ./ledger { Orphan, Poll, Sighting, Ties }
+import ./ledger { HalfRoute, Orphan, Poll, Sighting, Ties }
 import ./link { ControlLink, Report }
 import ./plant { Name, Tie }
+import ./sweeper
 
 pub data Reconciler {
   frames: List<Name>,
@@ -49,6 +50,7 @@ pub fn Reconciler.finish_pass(edit self, poll: Poll) {
   if tasks.is_canceled() { return }
   reports = @sort_out(answers)
   settle_all(poll, reports, @is_dry_run)
+  sweeper.run(poll)
 }
 
 fn ask_all(frames: [Name], poll: Poll, timeout: Duration) -> List<ControlLink.poll> {
@@ -127,9 +129,30 @@ fn sighting_of(tie: Tie, reports: Map<Text, Report>) -> Sighting {
       and not reports[tie.to].inputs.has(tie.input))
   claim (result is :unknown) == not (reports.has(tie.from) and reports.has(tie.to))
 
+  // It only looks half used if both answered, and just one has a crosspoint on it.
+  claim (result is :half_used(_))
+    == (reports.has(tie.from)
+      and reports.has(tie.to)
+      and reports[tie.from].outputs.has(tie.output) != reports[tie.to].inputs.has(tie.input))
+  claim if result is :half_used(route) {
+    (route.end is :source) == reports[tie.from].outputs.has(tie.output)
+  }
+
   source = reports.get(tie.from) else return :unknown
   destination = reports.get(tie.to) else return :unknown
-  if source.outputs.has(tie.output) or destination.inputs.has(tie.input) { :used } else { :unused }
+  is_fed = source.outputs.has(tie.output)
+  feeds = destination.inputs.get(tie.input) else {
+    return if is_fed {
+      :half_used(HalfRoute { end: :source, outputs: [tie.output] })
+    } else {
+      :unused
+    }
+  }
+
+  if is_fed { return :used }
+  var outputs = feeds.sorted()
+  outputs.dedup()  // A report may repeat a line.
+  :half_used(HalfRoute { end: :destination, outputs })
 }
 
 // Records what the poll saw of one tie, and reclaims the tie if that makes it an orphan.

@@ -18,7 +18,7 @@ FakeFrames is ControlLink {
   }
 }
 
-with Ties = samples.idle_ledger(), ControlLink = FakeFrames {}, Log = FakeLog.new()
+with Ties = samples.idle_ledger(stranded_after: 3), ControlLink = FakeFrames {}, Log = FakeLog.new()
 
 fn new_reconciler(is_dry_run: Bool = false) -> Reconciler {
   Reconciler { frames: ["a", "b", "c"], timeout: 1s, is_dry_run }
@@ -139,4 +139,32 @@ test "a slow pass doesn't shorten the pause that follows it" {
   tasks.limit_waits(4s, () => new_reconciler().keep_running(1s, () => {}))
   expect Log.lines is [line]
     and line.ends_with("first_poll_at={began + 1s} second_poll=3 second_poll_at={began + 2900ms}")
+}
+
+test "a stranded tie is logged once, with its owner if it has one, the end and both polls" {
+  sim.set_max_delay(0ms)
+  var reconciler = new_reconciler()
+  _ = take_tie("news", "a", "b")
+  connect("a", 11, 1)
+  connect("c", 5, 23)
+  began = Clock.now()
+  reconciler.run_passes(2)
+  expect Log.lines.is_empty()
+
+  reconciler.run_passes(5)
+  polls = "first_poll=2 first_poll_at={began} last_poll=4 last_poll_at={began + 10s}"
+  expect owners() == "news - -"
+    and Log.lines == [
+      `warn: stranded tie="AB1" owner="news" end="source" ` + polls,
+      `warn: stranded tie="BC1" end="destination" ` + polls,
+    ]
+}
+
+test "a tie with a crosspoint at each end, or a silent frame at one, is never stranded" {
+  var reconciler = new_reconciler()
+  connect("a", 11, 1)
+  connect("b", 13, 21)
+  _ = ControlLink.down.add("c")
+  reconciler.run_passes(5)
+  expect not Log.lines.any(line => line.contains("stranded"))
 }

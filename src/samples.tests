@@ -1,5 +1,5 @@
 // A small plant that the tests share: two ties from a to b, and one from b to c.
-import ./ledger { Ledger }
+import ./ledger { Ledger, PollCount }
 import ./link { Report }
 import ./plant { Tie }
 
@@ -12,8 +12,8 @@ pub fn ties() -> List<Tie> {
 }
 
 // A ledger whose first poll has found every tie unused.
-pub fn idle_ledger() -> Ledger {
-  var idle = Ledger.new(ties())
+pub fn idle_ledger(stranded_after: PollCount = 12) -> Ledger {
+  var idle = Ledger.new(ties(), stranded_after: stranded_after)
   poll = idle.begin_poll(Moment.epoch())
   for at in 0..idle.lines.size { idle.observe(at, poll, :unused) }
   idle

@@ -7,7 +7,7 @@ import net
 import semaphore { Semaphore }
 import server/listener
 import ./desk
-import ./ledger { Hold, Ledger, Ties, is_in_place, is_restored }
+import ./ledger { Hold, Ledger, PollCount, Ties, default_stranded_after, is_in_place, is_restored }
 import ./link { ControlLink, TcpLinks }
 import ./plant { Plant, are_named_apart }
 import ./reconciler { Reconciler }
@@ -22,9 +22,13 @@ pub data Options {
   timeout: Period = 2s,   // how long a frame has to answer
   dry_run: Bool,          // report the orphans, and don't reclaim them
   drop_hold: List<Text>,  // give up this tie's hold, if the plant file has displaced it
+  // how many polls in a row make a half-used tie stranded
+  stranded_after: PollCount = default_stranded_after,
 }
 
-pub Options is cli.Cli { state as "--state FOLDER", drop_hold as "--drop-hold TIE" }
+pub Options is cli.Cli {
+  state as "--state FOLDER", drop_hold as "--drop-hold TIE", stranded_after as "--stranded-after N"
+}
 
 // The saved holds whose ties have been renamed, removed or rewired, by the names that they had.
 pub data Displaced { holds: Map<Text, Hold> }
@@ -39,8 +43,10 @@ pub fn run(wiring: Plant, options: Options) -> Bool {
 
   // So a start that's refused leaves the state file as it was.
   claim before Storage.save(_) { restore returned _ }
-  claim before restore(given, _, may_drop) {
-    given.ties == wiring.ties and may_drop == options.drop_hold
+  claim before restore(given, _, may_drop, stranded_after) {
+    given.ties == wiring.ties
+      and may_drop == options.drop_hold
+      and stranded_after == options.stranded_after
   }
 
   store = Storage { folder: options.state.path() }
@@ -48,7 +54,7 @@ pub fn run(wiring: Plant, options: Options) -> Bool {
     fail error.other("another worker is using it")
   }
 
-  with Ties = restore(wiring, store, options.drop_hold),
+  with Ties = restore(wiring, store, options.drop_hold, options.stranded_after),
       ControlLink = TcpLinks { frames: wiring.frames },
       Turns = Semaphore.new(1),
       OnDisk = Written {} {
@@ -60,8 +66,10 @@ pub fn run(wiring: Plant, options: Options) -> Bool {
 }
 
 // `may_drop` names the ties whose holds are to be given up if they're displaced.
-fn restore(wiring: Plant, store: Storage, may_drop: [Text]) -> Ledger {
+fn restore(wiring: Plant, store: Storage, may_drop: [Text], stranded_after: PollCount) -> Ledger {
   proved require are_named_apart(wiring.ties)
+
+  claim if succeeds { result.stranded_after == stranded_after }
 
   // It refuses the plant just if a displaced hold wasn't named.
   claim every Storage.load(_) returned saved {
@@ -109,7 +117,7 @@ fn restore(wiring: Plant, store: Storage, may_drop: [Text]) -> Ledger {
   }
 
   saved.holds.retain((name, _) => not displaced.has(name))
-  Ledger.new(wiring.ties, saved)
+  Ledger.new(wiring.ties, saved, stranded_after)
 }
 
 fn serve(wiring: Plant, options: Options, store: Storage) -> Bool {

@@ -88,7 +88,7 @@ fn live(has_bad_disk: Bool) {
   wiring = Plant { frames, ties: samples.ties() }
   store = Storage { folder: "state" }
   options = cli.given<Options>() catch e { panic("{e}") }
-  Ties.start_over(restore(wiring, store, []) catch _ { return })
+  Ties.start_over(restore(wiring, store, [], options.stranded_after) catch _ { return })
   with Turns = Semaphore.new(1), OnDisk = Written {} {
     _ = tasks.all(() => serve(wiring, options, store), () => if has_bad_disk { disturb_disk() })
   }
