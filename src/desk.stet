@@ -1,7 +1,7 @@
 // Answers the salvo panels, which ask for ties and give them back. README.md has the protocol.
 import net
 import server/listener
-import ./ledger { Grant, Hold, Line, Ties }
+import ./ledger { Grant, Hold, Line, Stranded, Ties }
 import ./plant { Name, Tie }
 import ./storage { Storage }
 import ./wire { max_line_bytes }
@@ -14,6 +14,7 @@ type Request =
   | renew(tie: Text, ticket: Int)
   | release(tie: Text, ticket: Int)
   | list
+  | stranded
 
 fn parse_request(line: [u8]) -> Request? {
   match (try line.utf8()).words().list() {
@@ -21,6 +22,7 @@ fn parse_request(line: [u8]) -> Request? {
     ["RENEW", tie, ticket] => :renew(tie, try ticket.to_int())
     ["RELEASE", tie, ticket] => :release(tie, try ticket.to_int())
     ["LIST"] => :list
+    ["STRANDED"] => :stranded
     else => none
   }
 }
@@ -63,6 +65,10 @@ fn answer(request: Request, ties: [Tie], storage: Storage) -> Text {
       "OK"
     }
     :list => listing()
+    :stranded => {
+      found = Ties.stranded()
+      found.map(describe_stranded).join("") + "END {found.size} stranded"
+    }
   }
 }
 
@@ -139,6 +145,17 @@ fn listing() -> Text {
 fn describe(line: Line) -> Text {
   if line.hold is some(hold) { return "TIE {line.tie.name} taken {hold.owner}\n" }
   "TIE {line.tie.name} {if line.is_clear { "free" } else { "free withheld" }}\n"
+}
+
+fn describe_stranded(found: Stranded) -> Text {
+  frame = match found.route.end {
+    :source => found.tie.from
+    :destination => found.tie.to
+  }
+
+  outputs = found.route.outputs.map(output => "{output}").join(",")
+  state = if found.owner is some(owner) { "taken {owner}" } else { "free" }
+  "TIE {found.tie.name} {found.route.end.name} {frame} {outputs} {state}\n"
 }
 
 pub fn send_goodbye(socket: net.Conn, reason: listener.EndReason) {

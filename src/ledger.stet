@@ -173,6 +173,7 @@ pub shared port Ties = Ledger {
   observe,
   orphan,
   reclaim,
+  stranded,
   newly_stranded,
   counts,
   holdings,
@@ -581,6 +582,11 @@ pub fn Ledger.reclaim(edit self, at: Size, poll: Poll) {
   @lines[at].hold = none
 }
 
+spec fn is_stranded(line: Line, stranded_after: Int) -> Bool {
+  line.half_used is some(seen)
+    and seen.polls.first.number + stranded_after <= seen.polls.last.number + 1
+}
+
 // Whether `poll` is the one that brought the line's half-used polls up to `stranded_after`.
 spec fn is_stranded_by(line: Line, poll: Poll, stranded_after: Int) -> Bool {
   line.half_used is some(seen)
@@ -592,6 +598,24 @@ spec fn describes(found: Stranded, line: Line) -> Bool {
   found.tie == line.tie
     and found.owner == line.hold?.owner
     and line.half_used == HalfUse { polls: found.polls, route: found.route }
+}
+
+// Returns the stranded ties, in the plant's order.
+pub fn Ledger.stranded(self) -> List<Stranded> {
+  claim result.size == @lines.count(line => is_stranded(line, @stranded_after))
+  claim every found in result {
+    any line in @lines {
+      is_stranded(line, @stranded_after) and describes(found, line)
+    }
+  }
+
+  claim every line in @lines {
+    if is_stranded(line, @stranded_after) {
+      any found in result { describes(found, line) }
+    }
+  }
+
+  @lines.filter_map(line => line.as_stranded(@stranded_after))
 }
 
 // Returns the ties that `poll` has made stranded, and not those that were already.

@@ -177,3 +177,57 @@ test strandings {
   [at_source, at_source, :unknown, at_source, at_source]  => []
   [feeds_5, feeds_5, feeds_5, :unknown, feeds_5, feeds_5, feeds_5] => [2, 6]
 }
+
+type Touch = nothing | hand_out | renew | release
+type Seen = both_ends | source | destination | neither | no_answer
+
+// What a panel does before one poll and during it, and what that poll finds on BC1.
+data Round { before: Touch, during: Touch, seen: Seen, times: Times }
+type Times = Int where 1 <= it <= 4
+
+// Returns whether the ledger accepted it.
+fn Ledger.try_touch(edit self, touch: Touch) -> Bool {
+  match touch {
+    :nothing => false
+    :hand_out => @hand_out("news", "b", "c") is not none
+    :renew => @renew("BC1", @next_ticket - 1)
+    :release => @release("BC1", @next_ticket - 1)
+  }
+}
+
+// The ticket's definition, given what the polls that began after the last touch found.
+fn is_stranded_given(polls: [Seen], count: Int) -> Bool {
+  latest = polls.last_items(count)
+  latest.size == count
+    and (latest.all(seen => seen is :source) or latest.all(seen => seen is :destination))
+}
+
+table sighting_for(seen: Seen) -> Sighting {
+  :both_ends   => :used
+  :source      => at_source
+  :destination => feeds_5
+  :neither     => :unused
+  :no_answer   => :unknown
+}
+
+test "a tie is stranded just while its last N polls say so" (rounds: List<Round>, count: Times) {
+  needed = count + 1
+  var ledger = idle_ledger(needed), polls = List<Seen>()
+  for round in rounds {
+    for time in 0..round.times {
+      if time == 0 and ledger.try_touch(round.before) { polls.clear() }
+      poll = ledger.begin()
+      is_outdated = time == 0 and ledger.try_touch(round.during)
+      if is_outdated { polls.clear() }
+      was_stranded = is_stranded_given(polls, needed)
+      expect ledger.stranded().is_empty() == not was_stranded
+
+      ledger.observe(bc1, poll, sighting_for(round.seen))
+      if not is_outdated { polls.push(round.seen) }
+      is_now = is_stranded_given(polls, needed)
+      expect ledger.stranded().is_empty() == not is_now
+      expect ledger.newly_stranded(poll).map(found => (found.polls.first.number, found.polls.last))
+        == if is_now and not was_stranded { [(poll.number - needed + 1, poll)] } else { [] }
+    }
+  }
+}

@@ -759,3 +759,66 @@ test "a tie is stranded after 12 polls by default, and a restart starts the coun
     expect second.stderr().contains(" last_poll=12 ")
   })
 }
+
+// Starts a worker that strands a tie after three polls. Between polls 1 and 2, news takes SC1,
+// connects its source, and dies. Poll N is 5 * (N - 1) seconds after the start.
+fn strand_sc1(flags: Str = "") -> HostProcess {
+  process = start_worker("--stranded-after 3 {flags}")
+  expect ask("TAKE news studio core") == "GRANT SC1 1 31 61"
+  expect send("studio", "CONNECT 31 4") == "OK\n"
+  wait(1s)
+  process
+}
+
+fn wait_for_polls(count: Int) { wait(5s * count) }
+
+test "a stranded tie is listed and logged, until it's renewed" with scenarios {
+  with_plant(() => {
+    _ = start_frames()
+    process = strand_sc1()
+    wait_for_polls(2)
+    expect ask("STRANDED") == "END 0 stranded"
+    wait_for_polls(1)
+    expect ask("STRANDED") == "TIE SC1 source studio 31 taken news\nEND 1 stranded"
+    logged = process.stderr()
+    expect logged.contains(`warn: stranded tie="SC1" owner="news" end="source" first_poll=2 `)
+    expect logged.contains(" last_poll=4 ")
+
+    wait_for_polls(1)
+    expect process.stderr() == logged and ask("STRANDED").ends_with("END 1 stranded")
+    expect ask("RENEW SC1 1\nSTRANDED") == "OK\nEND 0 stranded"
+    wait_for_polls(3)
+    expect process.stderr().count("stranded") == 2
+  })
+}
+
+test "STRANDED gives every output that a tie feeds, ascending, by the latest poll" with scenarios {
+  with_plant(() => {
+    _ = start_frames()
+    process = strand_sc1()
+    expect send("playout", "CONNECT 7 15\nCONNECT 5 15\nCONNECT 6 3").count("OK") == 3
+    wait_for_polls(3)
+    expect ask("STRANDED")
+      == "TIE SC1 source studio 31 taken news\nTIE CP1 destination playout 5,7 free\nEND 2 stranded"
+
+    expect send("playout", "CONNECT 10 15\nCLEAR 5").count("OK") == 2
+    expect send("core", "CONNECT 9 61") == "OK\n"
+    wait_for_polls(1)
+    expect ask("STRANDED") == "TIE CP1 destination playout 7,10 free\nEND 1 stranded"
+    expect process.stderr().count("stranded") == 2
+  })
+}
+
+test "a tie stays stranded during a poll, and not if one of its frames misses it" with scenarios {
+  with_plant(() => {
+    _ = start_frames("studio playout")
+    core = start_frames("core")
+    _ = strand_sc1()
+    wait_for_polls(3)
+    core.signal(:stop)
+    wait_for_polls(1)  // Studio has answered, and core has another second.
+    expect ask("STRANDED").ends_with("END 1 stranded")
+    wait(2s)
+    expect ask("STRANDED") == "END 0 stranded"
+  })
+}

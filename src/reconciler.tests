@@ -168,3 +168,10 @@ test "a tie with a crosspoint at each end, or a silent frame at one, is never st
   reconciler.run_passes(5)
   expect not Log.lines.any(line => line.contains("stranded"))
 }
+
+test "an output that a report repeats is listed once" {
+  var reconciler = new_reconciler()
+  for output in [7, 5, 7] { connect("c", output, 23) }
+  reconciler.run_passes(3)
+  expect Ties.stranded().map(found => found.route.outputs) == [[5, 7]]
+}

@@ -4,7 +4,7 @@ import net
 import settings
 import streams
 
-// No line of the frames' or the panels' protocol comes near this.
+// No line that this program reads, from a frame or a panel or as one, comes near this.
 pub const max_line_bytes = 512
 
 pub type Wire { connection: net.Conn, lines: streams.LineReader }
