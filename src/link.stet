@@ -1,4 +1,4 @@
-// Asks a frame for its live crosspoints, over its control link.
+// Asks a frame for its live crosspoints, or to clear one, over its control link.
 import error
 import tasks
 import ./plant { Connector, Frame, parse_connector }
@@ -14,21 +14,41 @@ pub fn Report.add(edit self, output: Connector, input: Connector) {
 
 pub port ControlLink {
   poll(frame: Str) within forever -> answered(Report) | failed(reason: Text)
+  clear(frame: Str, output: Connector) within forever -> cleared | failed(reason: Text)
 }
 
 pub data TcpLinks { frames: List<Frame> }
 
 pub TcpLinks is ControlLink {
   fn poll(self, name: Str) -> ControlLink.poll {
-    frame = @frames.first_where(each => each.name == name) else panic("the frame is the plant's")
-    :answered(fetch_report(frame)) catch e { :failed("{e}") }
+    :answered(fetch_report(@frame_named(name))) catch e { :failed("{e}") }
   }
+
+  fn clear(self, name: Str, output: Connector) -> ControlLink.clear {
+    reply = send_clear(@frame_named(name), output) catch e { return :failed("{e}") }
+    if reply == "OK" { :cleared } else { :failed("it answered {reply}") }
+  }
+}
+
+fn TcpLinks.frame_named(self, name: Str) -> Frame {
+  claim result.name == name and @frames.has(result)
+
+  @frames.first_where(each => each.name == name) else panic("the frame is the plant's")
+}
+
+// Returns the frame's reply. Each has a new connection, since a frame may hang up as it refuses
+// one.
+fn send_clear(frame: Frame, output: Connector) -> Text {
+  var link = wire.dial(frame.peer())
+  link.ask("CLEAR {output}")
 }
 
 // Anything short of a whole report from the right frame is a failure, because a crosspoint that
 // was left out would make a live tie look unused. Each poll has a new connection, so that a late
 // answer can't be taken for the next poll's.
 fn fetch_report(frame: Frame) -> Report {
+  claim before wire.Wire.ask(_, request) { request == "POLL" }
+
   var link = wire.dial(frame.peer()), report = Report {}
   if link.ask("POLL") != "FRAME {frame.name}" { fail error.other("it didn't give this name") }
   loop {

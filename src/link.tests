@@ -4,24 +4,38 @@ import tasks
 
 with fake_net
 
-// Polls a frame that sends `reply`, and closes the connection after `linger`.
-fn poll_frame_that_sends(reply: Str, linger: Duration = 0s) -> ControlLink.poll {
+// Runs `call` against a frame that expects `request`, sends `reply`, and closes the connection
+// after `linger`.
+fn with_frame<T: Owned>(
+  request: Str,
+  reply: Str,
+  linger: Duration,
+  call: concurrent fn(TcpLinks) -> T,
+) -> T {
   socket = net.listen("127.0.0.1", 9401)
   frames = [Frame { name: "a", address: "127.0.0.1:9401" }]
-  with ControlLink = TcpLinks { frames } {
-    tasks.cancel_when(
-      () => tasks.limit_waits(2s, () => ControlLink.poll("a")),
-      () => {
-        if socket.next_client() is :ok(client) {
-          expect client.next() == copy "POLL\n".bytes
-          if not reply.is_empty() { client.add(reply) }
-          _ = tasks.sleep(linger)
-        }
+  tasks.cancel_when(
+    () => tasks.limit_waits(2s, () => call(TcpLinks { frames })),
+    () => {
+      if socket.next_client() is :ok(client) {
+        expect client.next() == copy request.bytes
+        if not reply.is_empty() { client.add(reply) }
+        _ = tasks.sleep(linger)
+      }
 
-        _ = tasks.sleep(forever)
-      },
-    )
-  }
+      _ = tasks.sleep(forever)
+    },
+  )
+}
+
+fn poll_frame_that_sends(reply: Str, linger: Duration = 0s) -> ControlLink.poll {
+  with_frame("POLL\n", reply, linger, links => with ControlLink = links { ControlLink.poll("a") })
+}
+
+fn clear_on_frame_that_sends(reply: Str, linger: Duration = 0s) -> ControlLink.clear {
+  with_frame("CLEAR 31\n", reply, linger, links => with ControlLink = links {
+    ControlLink.clear("a", 31)
+  })
 }
 
 test "a whole report lists the connectors in use, and what each input feeds" {
@@ -45,4 +59,13 @@ test "a report that's cut short, damaged or from another frame is no answer" {
 
 test "a frame that hangs partway gives no answer" {
   expect poll_frame_that_sends("FRAME a\nXPT 11 1\n", linger: 1h) is :failed(_)
+}
+
+test "a CLEAR succeeds only on an OK" {
+  (reply, linger) = each(("", 0s), ("", 1h), ("OK", 0s), ("OKAY\n", 0s), ("ERROR locked\n", 0s))
+  expect clear_on_frame_that_sends(reply, linger) is :failed(_)
+}
+
+test "a frame's OK to a CLEAR is the end of it" {
+  expect clear_on_frame_that_sends("OK\r\n", linger: 1h) is :cleared
 }

@@ -21,17 +21,21 @@ OnAir is ControlLink {
     ties = @routes.map(route => route.tie)
     :answered(samples.report_of(frame, ties, ties))
   }
+
+  fn clear(self, _frame: Str, _output: plant.Connector) -> ControlLink.clear {
+    panic("nothing sweeps")
+  }
 }
 
 // Changes to the frames that no hold backs.
 port ByHand {
   connect(tie: Tie)
-  clear(tie: Tie)
+  disconnect(tie: Tie)
 }
 
 OnAir is ByHand {
   fn connect(edit self, tie: Tie) { @routes.push(Grant { tie, ticket: 0 }) }
-  fn clear(edit self, tie: Tie) { @routes.retain(route => route.tie != tie) }
+  fn disconnect(edit self, tie: Tie) { @routes.retain(route => route.tie != tie) }
 }
 
 with Ties = samples.idle_ledger(), ControlLink, ByHand = OnAir {}, Log = FakeLog.new()
@@ -240,7 +244,7 @@ fn carry_out(step: Step) -> Outcome {
       :done
     }
     :clear(tie) => {
-      ByHand.clear(tie)
+      ByHand.disconnect(tie)
       :done
     }
     :read_frame(_) | :hear_frame(_) => panic("it's only a part of a pass")

@@ -16,6 +16,10 @@ FakeFrames is ControlLink {
     Sim.delay(@delay_ms)
     if @down.has(frame) { :failed("refused") } else { :answered(@live.get(frame) else Report {}) }
   }
+
+  fn clear(self, _frame: Str, _output: plant.Connector) -> ControlLink.clear {
+    panic("nothing sweeps")
+  }
 }
 
 with Ties = samples.idle_ledger(stranded_after: 3), ControlLink = FakeFrames {}, Log = FakeLog.new()

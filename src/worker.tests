@@ -43,6 +43,10 @@ Floor is ControlLink {
 
     :answered(samples.report_of(frame, ties, ties))
   }
+
+  fn clear(self, _frame: Str, _output: plant.Connector) -> ControlLink.clear {
+    panic("nothing sweeps")
+  }
 }
 
 const flags = "--listen 127.0.0.1:9400 --state state --pause {pause} --timeout {timeout_ms}ms"
