@@ -65,7 +65,7 @@ pub const default_stranded_after: PollCount = 12
 pub data Line {
   tie: Tie,
   hold: Hold? = none,
-  polls_before_touch: Int = 0,    // How many polls had begun when a panel last touched the tie.
+  polls_before_touch: Int = 0,  // How many polls had begun when a panel or a sweep last touched it.
   polls_before_release: Int = 0,  // The same, for the last time that a panel released it.
   unused: Streak? = none,
   half_used: HalfUse? = none,
@@ -175,6 +175,7 @@ pub shared port Ties = Ledger {
   reclaim,
   stranded,
   newly_stranded,
+  sweep,
   counts,
   holdings,
   snapshot,
@@ -253,7 +254,7 @@ fn Line.is_held_by(self, name: Str, ticket: Int) -> Bool {
   @tie.name == name and @hold is some(hold) and hold.ticket == ticket
 }
 
-// Records a panel's change, which outdates every poll that has begun so far.
+// Records a panel's change or a sweep, which outdates every poll that has begun so far.
 fn Line.touch(edit self, take hold: Hold?, polls_begun: Int) {
   @hold = hold
   @polls_before_touch = polls_begun
@@ -648,6 +649,21 @@ fn Line.as_newly_stranded(self, poll: Poll, stranded_after: Int) -> Stranded? {
   found = try @as_stranded(stranded_after)
   if found.polls.last.number != poll.number or found.polls.size() > stranded_after { return none }
   found
+}
+
+// Withholds each tie that `poll` has made stranded at its source, and ends any hold on it. Returns
+// those ties as they were. Finding and ending are one step, so no renewal can come between them.
+pub fn Ledger.sweep(edit self, poll: Poll) -> List<Stranded> {
+  var swept = List<Stranded>()
+  for at in 0..@lines.size {
+    found = @lines[at].as_newly_stranded(poll, @stranded_after) else continue
+    if found.route.end is :destination { continue }
+    @lines[at].touch(none, @polls_begun)
+    @lines[at].is_clear = false
+    swept.push(found)
+  }
+
+  swept
 }
 
 pub fn Ledger.counts(self) -> Counts {

@@ -15,16 +15,21 @@ import ./simulator/frames
 import ./simulator/panels
 import ./storage { Storage, Written }
 import ./worker
+import ./sweeper
 
 // The claims on these functions cover the whole program, since there's no way around them.
 claim never uses Ledger.hand_out except [desk.hand_out]
 claim never uses desk.announce except [desk.hand_out]
 claim never uses files except [files.read, Storage.lock, Storage.save]
-claim never uses ControlLink except [reconciler.ask]
+claim never uses ControlLink except [reconciler.ask, sweeper.clear]
+claim never uses ControlLink.poll except [reconciler.ask]
+claim never uses ControlLink.clear except [sweeper.clear]
+claim never uses sweeper.clear except [sweeper.sweep]
 claim never uses Written.set except [Storage.save]
 
-// A hold ends only by a reclaim, a panel's release, or a TAKE that's refused.
+// A hold ends only by a reclaim, a sweep, a panel's release, or a TAKE that's refused.
 claim never uses Ledger.reclaim except [reconciler.settle]
+claim never uses Ledger.sweep except [sweeper.sweep]
 claim never uses Ledger.release except [desk.answer]
 claim never uses Ledger.withdraw except [desk.hand_out]
 

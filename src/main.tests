@@ -732,8 +732,9 @@ test "a save that a stop cuts short is made again, and the stop fails if that do
 
 test "--stranded-after takes only a whole number from 2 up" with scenarios {
   bad = each("1", "0", "-3", "2.5", "60s", "many")
+  flags = each("", "--sweep ")
   with_plant(() => {
-    result = run_command("{run_worker} --stranded-after {bad}")
+    result = run_command("{run_worker} {flags}--stranded-after {bad}")
     expect result.exit_code == 2
       and result.stdout == ""
       and result.stderr.contains("--stranded-after")
@@ -820,5 +821,150 @@ test "a tie stays stranded during a poll, and not if one of its frames misses it
     expect ask("STRANDED").ends_with("END 1 stranded")
     wait(2s)
     expect ask("STRANDED") == "END 0 stranded"
+  })
+}
+
+fn is_sc1_fed() -> Bool { send("studio", "POLL").contains("XPT 31 ") }
+
+test "a sweep ends the hold, clears the source, and withholds the tie until the next poll"
+    with scenarios {
+  with_plant(() => {
+    _ = start_frames()
+    process = strand_sc1("--sweep")
+    wait_for_polls(2)
+    expect is_sc1_fed()
+    wait_for_polls(1)
+    expect not is_sc1_fed() and ask("RENEW SC1 1\nSTRANDED") == "LOST\nEND 0 stranded"
+    expect ask("LIST").starts_with("TIE SC1 free withheld\n")
+
+    wait_for_polls(1)
+    expect ask("LIST").starts_with("TIE SC1 free\n")
+    wait_for_polls(3)
+    logged = process.stderr()
+    expect logged.contains(`sweeping tie="SC1" owner="news" frame="studio" output=31 first_poll=2 `)
+    expect not logged.contains("reclaimed") and not logged.contains("sweep failed")
+  })
+}
+
+test "without --sweep, or in a dry run, a stranded tie keeps its hold and its crosspoint"
+    with scenarios {
+  (flags, rehearsals) = each(("", 0), ("--dry-run", 0), ("--sweep --dry-run", 1))
+  with_plant(() => {
+    _ = start_frames()
+    process = strand_sc1(flags)
+    wait_for_polls(7)
+    expect is_sc1_fed() and ask("RENEW SC1 1") == "OK"
+    expect process.stderr().count("would sweep") == rehearsals
+    expect not process.stderr().contains("sweeping")
+  })
+}
+
+test "a renewal during poll 4, or a frame that misses it, puts the sweep off until poll 7"
+    with scenarios {
+  renews = each(true, false)
+  with_plant(() => {
+    _ = start_frames("studio playout")
+    core = start_frames("core")
+    process = strand_sc1("--sweep")
+    wait_for_polls(2)
+    core.signal(:stop)
+    wait_for_polls(1)  // Poll 4 waits for core.
+    if renews { expect ask("RENEW SC1 1") == "OK" } else { wait(2s) }
+    core.signal(:cont)
+    wait(1s)
+
+    wait_for_polls(2)
+    expect is_sc1_fed()
+    wait_for_polls(1)
+    expect not is_sc1_fed() and process.stderr().contains("output=31 first_poll=5 ")
+  })
+}
+
+test "no CLEAR is sent while the disk has the hold, even if that was released" with scenarios {
+  is_released = each(false, true)
+  with_plant(() => {
+    _ = start_frames()
+    process = strand_sc1("--sweep")
+    set_disk_fault(:full)
+    if is_released { expect ask("RELEASE SC1 1") == "OK" }
+    wait_for_polls(3)
+    expect process.stderr().contains(`warn: sweep failed tie="SC1" reason="the holds weren't saved`)
+    expect is_sc1_fed() and ask("RENEW SC1 1") == "LOST"
+
+    set_disk_fault(:ok)
+    wait_for_polls(2)
+    expect is_sc1_fed() and ask("LIST").starts_with("TIE SC1 free withheld\n")
+    wait_for_polls(1)
+    expect not is_sc1_fed()
+  })
+}
+
+// A studio frame that always has a crosspoint on SC1 once that's taken, and never answers a CLEAR.
+fn serve_deaf_studio(socket: net.Conn) {
+  var left_waiting = List<net.Conn>()
+  while socket.next_client() is :ok(client) {
+    if client.next() == copy "POLL\n".bytes {
+      has_begun = read_file("state/holds.json")?.contains(`"next_ticket":1`) == false
+      client.add("FRAME studio\n{if has_begun { "XPT 31 4\n" } else { "" }}END\n")
+    } else {
+      left_waiting.push(client)
+    }
+  }
+}
+
+// Runs `scene` from just after poll 4, while the worker waits for studio to answer its CLEAR.
+fn during_unanswered_clear(scene: concurrent fn(HostProcess)) {
+  with_plant(() => {
+    socket = net.listen("127.0.0.1", 9401)
+    _ = start_frames("core playout")
+    tasks.cancel_when(
+      () => {
+        process = start_worker("--stranded-after 3 --sweep")
+        expect ask("TAKE news studio core") == "GRANT SC1 1 31 61"
+        wait(15.5s)
+        expect process.stderr().contains("sweeping") and not process.stderr().contains("failed")
+        scene(process)
+      },
+      () => serve_deaf_studio(socket),
+    )
+  })
+}
+
+test "a CLEAR that's never answered is logged, and the tie is swept again with no owner"
+    with scenarios {
+  during_unanswered_clear(process => {
+    wait(2s)
+    expect process.stderr().contains(`warn: sweep failed tie="SC1" reason=`)
+    wait_for_polls(2)
+    expect ask("LIST").starts_with("TIE SC1 free withheld\n")
+    expect process.stderr().count("sweeping") == 1
+    wait_for_polls(1)
+    expect process.stderr().contains(`sweeping tie="SC1" frame="studio" output=31 first_poll=5 `)
+  })
+}
+
+test "panels are served during a CLEAR, but not with that tie, and a stop doesn't wait for it"
+    with scenarios {
+  during_unanswered_clear(process => {
+    expect ask("TAKE sport studio core\nTAKE film studio core") == "GRANT SC2 2 32 62\nNONE"
+    expect not process.stderr().contains("sweep failed")
+    process.signal(:term)
+    expect process.wait_for_exit(1s) == 0
+    expect process.stderr().contains("sweep failed") and not process.stderr().contains("error:")
+  })
+}
+
+test "a worker that would sweep doesn't start on damaged state or a displaced hold" with scenarios {
+  flags = each("--stranded-after 2", "--sweep --dry-run", "--sweep --stranded-after 3")
+  with_plant(() => {
+    write_file("state/holds.json", "\{}")
+    result = run_command("{run_worker} {flags}")
+    expect result.exit_code == 1 and result.stdout == "" and result.stderr.contains("next_ticket")
+
+    write_file(
+      "state/holds.json",
+      `{"next_ticket": 8, "holds": {"SC1": {"owner": "news", "ticket": 5, "cable": {"from": "studio", "output": 30, "to": "core", "input": 61}}}}`,
+    )
+    expect refusal(flags).contains("SC1, held by news")
   })
 }

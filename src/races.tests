@@ -1,13 +1,15 @@
 // Salvos and the reconciler at the same time, in many orders.
 import concurrency_check { Call, Timing }
+import semaphore { Semaphore }
 import sim
-import system { FakeLog }
+import system { FakeDisk, FakeLog }
 import tasks
 import ./ledger { Confirmation, Counts, Grant, Poll, Ties }
 import ./link { ControlLink }
 import ./plant { Tie }
 import ./reconciler { Reconciler }
 import ./samples
+import ./storage { OnDisk, Storage, Turns, Written }
 
 const pause = 100ms
 
@@ -38,9 +40,16 @@ OnAir is ByHand {
   fn disconnect(edit self, tie: Tie) { @routes.retain(route => route.tie != tie) }
 }
 
-with Ties = samples.idle_ledger(), ControlLink, ByHand = OnAir {}, Log = FakeLog.new()
+with Ties = samples.idle_ledger(),
+  ControlLink, ByHand = OnAir {},
+  Log = FakeLog.new(),
+  Turns = Semaphore.new(1),
+  OnDisk = Written {},
+  Fs, Disk, FileInfo, FileControl = FakeDisk.new()
 
-fn new_reconciler() -> Reconciler { Reconciler { frames: ["a", "b", "c"], timeout: 200ms } }
+fn new_reconciler() -> Reconciler {
+  Reconciler { frames: ["a", "b", "c"], timeout: 200ms, storage: Storage { folder: "." } }
+}
 
 // Every tie is counted once, and each route on air is its tie's only user and its holder.
 fn plant_is_sound() -> Bool {

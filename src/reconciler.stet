@@ -4,12 +4,15 @@ import tasks
 import ./ledger { HalfRoute, Orphan, Poll, Sighting, Ties }
 import ./link { ControlLink, Report }
 import ./plant { Name, Tie }
+import ./storage { Storage }
 import ./sweeper
 
 pub data Reconciler {
   frames: List<Name>,
   timeout: Duration,  // How long a frame has to answer.
+  storage: Storage,
   is_dry_run: Bool = false,
+  should_sweep: Bool = false,
   silent_frames: Set<Text> = Set(),  // So that an outage is logged once, and not at every poll.
 }
 
@@ -50,7 +53,9 @@ pub fn Reconciler.finish_pass(edit self, poll: Poll) {
   if tasks.is_canceled() { return }
   reports = @sort_out(answers)
   settle_all(poll, reports, @is_dry_run)
-  sweeper.run(poll)
+  sweeper.warn(poll)
+  if not @should_sweep { return }
+  if @is_dry_run { sweeper.rehearse(poll) } else { sweeper.sweep(poll, @storage, @timeout) }
 }
 
 fn ask_all(frames: [Name], poll: Poll, timeout: Duration) -> List<ControlLink.poll> {

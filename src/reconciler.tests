@@ -1,14 +1,18 @@
+import semaphore { Semaphore }
 import sim
-import system { FakeLog }
+import system { FakeDisk, FakeLog }
 import tasks
 import ./ledger { Counts, Grant }
 import ./samples
+import ./storage { OnDisk, Turns, Written }
 
 // Each frame reads its crosspoints as it's asked, and its answer takes `delay_ms` to arrive.
 shared type FakeFrames {
   live: Map<Text, Report> = Map(),
   down: Set<Text> = Set(),
   delay_ms: Int = 0,
+  locked: Set<Int> = Set(),  // The outputs that can't be cleared.
+  cleared: List<Text> = [],
 }
 
 FakeFrames is ControlLink {
@@ -17,15 +21,35 @@ FakeFrames is ControlLink {
     if @down.has(frame) { :failed("refused") } else { :answered(@live.get(frame) else Report {}) }
   }
 
-  fn clear(self, _frame: Str, _output: plant.Connector) -> ControlLink.clear {
-    panic("nothing sweeps")
+  fn clear(edit self, frame: Str, output: plant.Connector) -> ControlLink.clear {
+    Sim.delay(@delay_ms)
+    if @locked.has(output) { return :failed("locked") }
+    @cleared.push("{frame} {output}")
+    var rest = Report {}
+    for input, outputs in @live[frame].inputs {
+      for other in outputs.filter(each => each != output) { rest.add(other, input) }
+    }
+
+    @live[frame] = rest
+    :cleared
   }
 }
 
-with Ties = samples.idle_ledger(stranded_after: 3), ControlLink = FakeFrames {}, Log = FakeLog.new()
+with Ties = samples.idle_ledger(stranded_after: 3),
+  ControlLink = FakeFrames {},
+  Log = FakeLog.new(),
+  Turns = Semaphore.new(1),
+  OnDisk = Written {},
+  Fs, Disk, FileInfo, FileControl = FakeDisk.new()
 
-fn new_reconciler(is_dry_run: Bool = false) -> Reconciler {
-  Reconciler { frames: ["a", "b", "c"], timeout: 1s, is_dry_run }
+fn new_reconciler(is_dry_run: Bool = false, should_sweep: Bool = false) -> Reconciler {
+  Reconciler {
+    frames: ["a", "b", "c"],
+    timeout: 1s,
+    storage: Storage { folder: "." },
+    is_dry_run,
+    should_sweep,
+  }
 }
 
 fn Reconciler.run_passes(edit self, count: Int) {
@@ -178,4 +202,65 @@ test "an output that a report repeats is listed once" {
   for output in [7, 5, 7] { connect("c", output, 23) }
   reconciler.run_passes(3)
   expect Ties.stranded().map(found => found.route.outputs) == [[5, 7]]
+}
+
+fn strand_every_tie() {
+  for tie in samples.ties() { connect(tie.from, tie.output, 1) }
+}
+
+fn failed_sweeps() -> List<Text> { Log.lines.filter(line => line.contains("sweep failed")) }
+
+test "a sweep is logged with its owner, frame, output and polls, and a dry run's just once" {
+  sim.set_max_delay(0ms)
+  (is_dry_run, message, owners_after) =
+    each((false, "sweeping", "- - -"), (true, "would sweep", "news - -"))
+  var reconciler = new_reconciler(is_dry_run, should_sweep: true)
+  _ = take_tie("news", "a", "b")
+  connect("a", 11, 1)
+  connect("c", 5, 23)
+  began = Clock.now()
+  reconciler.run_passes(9)
+  expect owners() == owners_after
+  expect ControlLink.cleared == if is_dry_run { [] } else { ["a 11"] }
+  expect Log.lines is [_, _, line]
+    and line
+      == "info: {message} "
+        + `tie="AB1" owner="news" frame="a" output=11 `
+        + "first_poll=2 first_poll_at={began} last_poll=4 last_poll_at={began + 10s}"
+}
+
+test "a route over two ties unwinds from its far end" {
+  var reconciler = new_reconciler(should_sweep: true)
+  _ = (take_tie("news", "a", "b"), take_tie("news", "b", "c"))
+  connect("a", 11, 1)
+  connect("b", 13, 21)
+  reconciler.run_passes(5)
+  expect ControlLink.cleared == ["b 13"] and owners() == "news - -"
+  reconciler.run_passes(1)
+  expect ControlLink.cleared == ["b 13", "a 11"] and owners() == "- - -"
+}
+
+test "the frames are cleared at once, and each has one timeout for all its CLEARs" {
+  sim.set_max_delay(0ms)
+  (delay_ms, sweep_time, failures) = each((400, 800ms, 0), (600, 1s, 1), (1100, 1s, 3))
+  var reconciler = new_reconciler()
+  strand_every_tie()
+  reconciler.run_passes(2)
+  poll = Ties.begin_poll(Clock.now())
+  reconciler.finish_pass(poll)
+
+  ControlLink.delay_ms = delay_ms
+  began = Clock.monotonic()
+  sweeper.sweep(poll, reconciler.storage, reconciler.timeout)
+  expect Clock.monotonic() - began == sweep_time and failed_sweeps().size == failures
+  expect ControlLink.cleared.has("a 12") == (delay_ms < 1000)
+}
+
+test "a CLEAR that's refused doesn't stop the next" {
+  var reconciler = new_reconciler(should_sweep: true)
+  strand_every_tie()
+  _ = ControlLink.locked.add(11)
+  reconciler.run_passes(3)
+  expect ControlLink.cleared.sorted() == ["a 12", "b 13"]
+  expect failed_sweeps() == [`warn: sweep failed tie="AB1" reason="locked"`]
 }

@@ -1,16 +1,72 @@
-// Warns of the ties that are stranded, with a crosspoint at only one end.
+// Warns of the ties that are stranded, and sweeps those that are stranded at their source.
 import logging
+import tasks
 import ./ledger { Poll, Stranded, Ties }
+import ./link { ControlLink }
+import ./plant { Tie }
+import ./storage { Storage }
 
-// Call this once every tie has been settled for `poll`.
-pub fn run(poll: Poll) {
+type LogField = (LogLine, LogLine)
+
+// Warns of each tie that `poll` has made stranded.
+pub fn warn(poll: Poll) {
   for found in Ties.newly_stranded(poll) {
     logging.warn("stranded", log_fields(found, [("end", "{found.route.end.name}")]))
   }
 }
 
-fn log_fields(found: Stranded, details: [(LogLine, LogLine)]) -> List<(LogLine, LogLine)> {
-  var fields: List<(LogLine, LogLine)> = [("tie", "{found.tie.name}")]
+// Logs what `sweep` would do.
+pub fn rehearse(poll: Poll) {
+  for found in Ties.newly_stranded(poll) {
+    if found.route.end is :source { log_sweep("would sweep", found) }
+  }
+}
+
+// Sweeps each tie that `poll` has made stranded at its source. The next poll mustn't begin until
+// this returns, since it could put a tie on offer that's still being cleared.
+pub fn sweep(poll: Poll, storage: Storage, timeout: Duration) {
+  swept = Ties.sweep(poll)
+  if swept.is_empty() { return }
+  for found in swept { log_sweep("sweeping", found) }
+
+  // Even a tie that was free needs this, since the file may still have a hold that was released.
+  _ = storage.save() catch e {
+    for found in swept { log_failure(found.tie, "the holds weren't saved: {e}") }
+    return
+  }
+
+  by_frame = swept.map(found => found.tie).group_by(tie => copy tie.from).values()
+  tasks.each_index(by_frame.size, at => tasks.limit_waits(timeout, () => {
+    for tie in by_frame[at] { clear(tie) }
+  }))
+}
+
+fn clear(tie: Tie) {
+  if tasks.is_canceled() {
+    return log_failure(tie, "there was no time left to send the CLEAR")
+  }
+
+  match ControlLink.clear(tie.from, tie.output) {
+    :cleared => {}
+    :failed(reason) => log_failure(tie, reason)
+    :timed_out | :canceled => log_failure(tie, "it took too long")
+    :malformed => log_failure(tie, "the call broke")
+  }
+}
+
+fn log_sweep(message: LogLine, found: Stranded) {
+  logging.info(message, log_fields(found, [
+    ("frame", "{found.tie.from}"),
+    ("output", "{found.tie.output}"),
+  ]))
+}
+
+fn log_failure(tie: Tie, reason: Str) {
+  logging.warn("sweep failed", [("tie", "{tie.name}"), ("reason", "{reason}")])
+}
+
+fn log_fields(found: Stranded, details: [LogField]) -> List<LogField> {
+  var fields: List<LogField> = [("tie", "{found.tie.name}")]
   if found.owner is some(owner) { fields.push(("owner", "{owner}")) }
   fields.extend(details)
   fields.extend([

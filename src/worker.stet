@@ -20,9 +20,11 @@ pub data Options {
   state: cli.File,        // the folder that keeps the holds
   pause: Period = 5s,     // the time between the end of one poll and the start of the next
   timeout: Period = 2s,   // how long a frame has to answer
-  dry_run: Bool,          // report the orphans, and don't reclaim them
+  dry_run: Bool,          // report what would be reclaimed or swept, and don't do it
   drop_hold: List<Text>,  // give up this tie's hold, if the plant file has displaced it
-  // how many polls in a row make a half-used tie stranded
+  sweep: Bool,            // clear the output of each tie that's stranded at its source
+
+  // how many polls in a row must find a crosspoint at just one end for a tie to be stranded
   stranded_after: PollCount = default_stranded_after,
 }
 
@@ -126,7 +128,9 @@ fn serve(wiring: Plant, options: Options, store: Storage) -> Bool {
   var poller = Reconciler {
     frames: wiring.frames.map(frame => frame.name),
     timeout: options.timeout,
+    storage: store,
     is_dry_run: options.dry_run,
+    should_sweep: options.sweep,
   }
 
   poller.run_pass()  // No tie is on offer until a poll has seen it.
