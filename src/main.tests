@@ -644,13 +644,50 @@ test "just the ties that the simulated panels leave behind are reclaimed" with s
   })
 }
 
+test "just the ties that the simulated panels strand are swept, and every tie comes back"
+    with scenarios {
+  with_plant(() => {
+    _ = start_frames()
+    process = start_worker("--pause 400ms --sweep --stranded-after 3")
+    fired = run_command("{run_panels} --strand 40")
+    expect fired.exit_code == 0
+    wait(3s)
+    expect ask("LIST")
+      == "TIE SC1 free\nTIE SC2 free\nTIE CP1 free\nTIE CP2 free\nEND 4 free 0 taken"
+
+    sweeps = process.stderr().lines().filter(line => line.contains("sweeping")).join("\n")
+    for line in fired.stdout.lines() {
+      expect sweeps.count("owner=\"{line.cut(' ').0}\"")
+        == if line.ends_with("stranded") { 1 } else { 0 }
+    }
+
+    expect ["released it", "behind", "stranded"].all(ending => fired.stdout.contains(ending))
+  })
+}
+
+test "--leak applies only to the salvos that --strand leaves" with scenarios {
+  with_plant(() => {
+    _ = start_frames()
+    _ = start_worker()
+    fired = run_command("{run_panels} --strand 100 --leak 100 --count 2 --salvos 1")
+    expect fired.exit_code == 0 and fired.stdout.count("stranded") == 2
+  })
+}
+
 test "the simulated panels say when they can't run" with scenarios {
   with_plant(() => {
     expect run_command("{run_panels} --count 1 --salvos 1")
       == CommandResult { exit_code: 1, stdout: "panel1-1 stopped: connection refused\n" }
     expect run_command("{run_panels} --count 70000").exit_code == 2
+    too_many = run_command("{run_panels} --strand 101")
+    expect too_many.exit_code == 2
+      and too_many.stdout == ""
+      and too_many.stderr.contains("--strand")
+
     write_file("plant.json", `{"frames":[],"ties":[]}`)
     expect run_command(run_panels).stderr == "tielines: the plant has no ties to route over\n"
+    expect run_command("{run_panels} --strand 100 --leak 100")
+      == CommandResult { exit_code: 2, stderr: "tielines: the plant has no ties to route over\n" }
   })
 }
 

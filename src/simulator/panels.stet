@@ -19,17 +19,19 @@ pub data Options {
   salvos: Count = 10,     // how many salvos each panel fires
   on_air: Stay = 1s,      // how long a route stays up
   leak: Percent = 20,     // the percentage of salvos that leave their tie behind
+  strand: Percent = 0,    // the percentage that die after their source crosspoint, before any leak
 }
 
-pub Options is cli.Cli
+pub Options is cli.Cli { strand as "--strand PERCENT" }
 
 // `connector` is the number of its own source and destination, on every frame.
 data Panel { number: Int, connector: Connector }
 
-type Ending = released | failed_partway | torn_down_by_hand
+type Ending = released | failed_partway | stranded | torn_down_by_hand
 
-fn choose_ending(leak: Percent) -> Ending {
-  if Random.below(100) >= leak { return :released }
+fn choose_ending(options: Options) -> Ending {
+  if Random.below(100) < options.strand { return :stranded }
+  if Random.below(100) >= options.leak { return :released }
   if Random.below(2) == 0 { :failed_partway } else { :torn_down_by_hand }
 }
 
@@ -58,11 +60,15 @@ fn Panel.fire(self, salvo: Str, wiring: Plant, options: Options) -> Text {
   ["GRANT", tie, ticket, output, input] =
     reply.words().list() else fail error.other("TAKE got {reply}")
 
-  ending = choose_ending(options.leak)
+  ending = choose_ending(options)
   if ending is :failed_partway { return "failed partway, and left {tie} behind" }
 
   (source, destination) = (peer_of(wiring, way.from), peer_of(wiring, way.to))
   command(source, "CONNECT {output} {@connector}")
+  if ending is :stranded {
+    return "died after its source crosspoint, and left {tie} stranded"
+  }
+
   command(destination, "CONNECT {@connector} {input}")
   _ = tasks.sleep(options.on_air)
   command(destination, "CLEAR {@connector}")
