@@ -4,7 +4,7 @@ import semaphore { Semaphore }
 import sim
 import system { FakeDisk, FakeLog }
 import tasks
-import ./ledger { Confirmation, Counts, Grant, Poll, Ties }
+import ./ledger { Confirmation, Counts, End, Grant, Poll, Ties }
 import ./link { ControlLink }
 import ./plant { Tie }
 import ./reconciler { Reconciler }
@@ -14,41 +14,59 @@ import ./storage { OnDisk, Storage, Turns, Written }
 const pause = 100ms
 
 // The frames, as the routes that are on air. An answer is up to 60 ms old when it arrives.
-shared type OnAir { routes: List<Grant> = [] }
+shared type OnAir {
+  routes: List<Grant> = [],
+  by_hand: List<(Tie, End)> = [],
+  cleared: List<Text> = [],  // The ties that were sent a CLEAR.
+}
+
+fn OnAir.ties_used_at(self, end: End) -> List<Tie> {
+  @routes.map(route => route.tie) + @by_hand.filter(made => made.1 == end).map(made => made.0)
+}
 
 OnAir is ControlLink {
   fn poll(self, frame: Str) -> ControlLink.poll {
     Sim.delay(Sim.below(60))
     if sim.should_fail("frame") { return :failed("refused") }
-    ties = @routes.map(route => route.tie)
-    :answered(samples.report_of(frame, ties, ties))
+    :answered(samples.report_of(frame, @ties_used_at(:source), @ties_used_at(:destination)))
   }
 
-  fn clear(self, _frame: Str, _output: plant.Connector) -> ControlLink.clear {
-    panic("nothing sweeps")
+  fn clear(edit self, frame: Str, output: plant.Connector) -> ControlLink.clear {
+    Sim.delay(Sim.below(60))
+    tie = samples.tie_at(frame, output)
+    @cleared.push(tie.name)
+    @by_hand.retain(made => made != (tie, End.source))
+    :cleared
   }
 }
 
 // Changes to the frames that no hold backs.
 port ByHand {
-  connect(tie: Tie)
+  connect(tie: Tie, ends: [End])
   disconnect(tie: Tie)
 }
 
 OnAir is ByHand {
-  fn connect(edit self, tie: Tie) { @routes.push(Grant { tie, ticket: 0 }) }
-  fn disconnect(edit self, tie: Tie) { @routes.retain(route => route.tie != tie) }
+  fn connect(edit self, tie: Tie, ends: [End]) { @by_hand.extend(ends.map(end => (tie, end))) }
+  fn disconnect(edit self, tie: Tie) { @by_hand.retain(made => made.0 != tie) }
 }
 
-with Ties = samples.idle_ledger(),
+const stranded_after = 2
+
+with Ties = samples.idle_ledger(stranded_after),
   ControlLink, ByHand = OnAir {},
   Log = FakeLog.new(),
   Turns = Semaphore.new(1),
   OnDisk = Written {},
   Fs, Disk, FileInfo, FileControl = FakeDisk.new()
 
-fn new_reconciler() -> Reconciler {
-  Reconciler { frames: ["a", "b", "c"], timeout: 200ms, storage: Storage { folder: "." } }
+fn new_reconciler(should_sweep: Bool = false) -> Reconciler {
+  Reconciler {
+    frames: ["a", "b", "c"],
+    timeout: 200ms,
+    storage: Storage { folder: "." },
+    should_sweep,
+  }
 }
 
 // Every tie is counted once, and each route on air is its tie's only user and its holder.
@@ -103,31 +121,50 @@ type Step =
   | withdraw(Grant)
   | release(Grant)
   | renew(Grant)
-  | connect(Tie)
+  | list_stranded
+  | connect(Tie, List<End>)
   | clear(Tie)
   | begin_poll
   | read_frame(Text)
   | hear_frame(Text)
-  | settle(Poll, tie: Text)
+  | settle(Poll, should_sweep: Bool, tie: Text)
+  | obey_clear(tie: Text)
 
 type Outcome =
   | granted(Grant?)
   | checked(Confirmation)
   | held(Bool)
   | begun(Poll)
-  | passed(reclaimed: List<Text>, silent: List<Text>)
+  | listed(List<Text>)
+  | passed(Pass)
   | done
 
+// The frames that were silent in a pass, and the ties that it acted on.
+data Pass {
+  silent: List<Text>,
+  reclaimed: List<Text>,
+  stranded: List<Text>,
+  cleared: List<Text>,
+  given_up: List<Text>,
+}
+
 // What has happened to a tie since the latest poll began.
-data ThisPoll { was_touched: Bool = false, was_released: Bool = false, shown_by: List<Text> = [] }
+data ThisPoll {
+  was_touched: Bool = false,
+  was_released: Bool = false,
+  shown_by: List<Text> = [],
+  is_settled: Bool = false,
+  is_swept: Bool = false,
+}
 
 // The rules in SPEC.md and NOTES.md, one change at a time.
 data ModelTie {
   ticket: Int? = none,
-  has_route: Bool = false,
+  crosspoints: Set<Text> = Set(),  // The frames that have one on this tie.
   is_withheld: Bool = false,
   is_unchecked: Bool = false,
   polls_in_a_row: Int = 0,
+  history: List<List<Text>> = [],  // Which frames showed a crosspoint, at each poll since a touch.
   this_poll: ThisPoll = ThisPoll {},
 }
 
@@ -137,7 +174,31 @@ fn ModelTie.is_on_offer(self) -> Bool { @ticket is none and not @is_withheld }
 
 fn ModelTie.start_count_again(edit self) {
   @polls_in_a_row = 0
+  @history.clear()
   @this_poll.was_touched = true
+}
+
+// The frame at which the tie is stranded, if it is.
+fn ModelTie.stranded_at(self) -> Text? {
+  latest = @history.last_items(stranded_after)
+  if latest.size < stranded_after or latest.any(shown_by => shown_by != latest[0]) { return none }
+  if latest[0] is [frame] { frame } else { none }
+}
+
+// Returns whether the poll makes the tie stranded, and sweeps it if that's due.
+fn ModelTie.strand(edit self, heard_both_frames: Bool, should_sweep: Bool) -> Bool {
+  was_stranded = @stranded_at() is not none
+  if not @this_poll.was_touched {
+    @history.push(if heard_both_frames { @this_poll.shown_by } else { [] })
+  }
+
+  if was_stranded or @stranded_at() is none { return false }
+  if should_sweep and @stranded_at() == "a" {
+    @start_count_again()
+    (@ticket, @is_withheld, @this_poll.is_swept) = (none, true, true)
+  }
+
+  true
 }
 
 fn ModelTie.hear(edit self, frame: Str) {
@@ -209,8 +270,11 @@ fn Model.fits(edit self, call: Call<Step, Outcome>) -> Bool {
       has_checked = not @on_offer(is_unchecked: false).is_empty()
       return @ties[grant.tie.name].fits(grant.ticket, call.request, outcome, has_checked)
     }
-    :connect(tie) => @ties[tie.name].has_route = true
-    :clear(tie) => @ties[tie.name].has_route = false
+    :list_stranded =>
+      return outcome == :listed(@ties.keys().filter(name => @ties[name].stranded_at() is not none))
+    :connect(tie, ends) =>
+      @ties[tie.name].crosspoints.extend(ends.map(end => if end is :source { "a" } else { "b" }))
+    :clear(tie) => @ties[tie.name].crosspoints.clear()
     :begin_poll => {
       (@frames_read, @frames_heard) = ([], 0)
       for name in @ties.keys() { @ties[name].this_poll = ThisPoll {} }
@@ -218,20 +282,31 @@ fn Model.fits(edit self, call: Call<Step, Outcome>) -> Bool {
     :read_frame(frame) => {
       @frames_read.push(frame)
       for name in @ties.keys() {
-        if @ties[name].has_route { @ties[name].this_poll.shown_by.push(frame) }
+        if @ties[name].crosspoints.has(frame) { @ties[name].this_poll.shown_by.push(frame) }
       }
     }
     :hear_frame(frame) => {
-      :passed(_, silent) = outcome else return false
+      :passed(pass) = outcome else return false
       if not @frames_read.has(frame) { return false }
       @frames_heard += 1
-      if not silent.has(frame) {
+      if not pass.silent.has(frame) {
         for name in @ties.keys() { @ties[name].hear(frame) }
       }
     }
-    :settle(_, name) => {
-      :passed(reclaimed, silent) = outcome else return false
-      return @frames_heard == 2 and reclaimed.has(name) == @ties[name].settle(silent.is_empty())
+    :settle(_, should_sweep, name) => {
+      :passed(pass) = outcome else return false
+      edit tie = @ties[name]
+      tie.this_poll.is_settled = true
+      return @frames_heard == 2
+        and pass.reclaimed.has(name) == tie.settle(pass.silent.is_empty())
+        and pass.stranded.has(name) == tie.strand(pass.silent.is_empty(), should_sweep)
+        and (pass.cleared.has(name) or pass.given_up.has(name)) == tie.this_poll.is_swept
+    }
+    :obey_clear(name) => {
+      :passed(pass) = outcome else return false
+      edit tie = @ties[name]
+      if pass.cleared.has(name) { _ = tie.crosspoints.swap_remove("a") }
+      return tie.this_poll.is_settled
     }
   }
 
@@ -248,26 +323,30 @@ fn carry_out(step: Step) -> Outcome {
     }
     :release(grant) => :held(Ties.release(grant.tie.name, grant.ticket))
     :renew(grant) => :held(Ties.renew(grant.tie.name, grant.ticket))
-    :connect(tie) => {
-      ByHand.connect(tie)
+    :list_stranded => :listed(Ties.stranded().map(found => found.tie.name))
+    :connect(tie, ends) => {
+      ByHand.connect(tie, ends)
       :done
     }
     :clear(tie) => {
       ByHand.disconnect(tie)
       :done
     }
-    :read_frame(_) | :hear_frame(_) => panic("it's only a part of a pass")
+    :read_frame(_) | :hear_frame(_) | :obey_clear(_) => panic("it's only a part of a pass")
     :begin_poll => :begun(Ties.begin_poll(Clock.now()))
-    :settle(poll, _) => {
-      logged_before = Log.lines.size
-      var worker = new_reconciler()
+    :settle(poll, should_sweep, _) => {
+      (logged_before, cleared_before) = (Log.lines.size, ControlLink.cleared.size)
+      var worker = new_reconciler(should_sweep)
       worker.finish_pass(poll)
       logged = Log.lines[logged_before..].join("\n")
       ties: List<Text> = ["AB1", "AB2"]
-      :passed(
-        ties.filter(tie => logged.contains("reclaimed tie=\"{tie}\"")),
-        worker.silent_frames.keys().filter(frame => frame != "c"),
-      )
+      :passed(Pass {
+        silent: worker.silent_frames.keys().filter(frame => frame != "c"),
+        reclaimed: ties.filter(tie => logged.contains("reclaimed tie=\"{tie}\"")),
+        stranded: ties.filter(tie => logged.contains("stranded tie=\"{tie}\"")),
+        cleared: ControlLink.cleared[cleared_before..],
+        given_up: ties.filter(tie => logged.contains("sweep failed tie=\"{tie}\"")),
+      })
     }
   }
 }
@@ -284,6 +363,7 @@ fn panel_calls() -> List<Call<Step, Outcome>> {
         :withdraw(grant),
         :release(grant),
         :renew(grant),
+        :list_stranded,
       ]
     }
 
@@ -293,17 +373,19 @@ fn panel_calls() -> List<Call<Step, Outcome>> {
   calls
 }
 
-fn reconciler_calls() -> List<Call<Step, Outcome>> {
+fn reconciler_calls(should_sweep: Bool) -> List<Call<Step, Outcome>> {
   var calls = List<Call<Step, Outcome>>()
   for _ in 0..8 {
     start = concurrency_check.call(Step.begin_poll, Timing { gaps: [10ms] }, carry_out)
     some(:begun(poll)) = start.result else panic("a poll always begins")
 
-    // The rest of the pass is one call, in which each frame is read, each answer arrives and each
-    // tie is settled in a step of its own.
+    // The rest of the pass is one call, in which each frame is read, each answer arrives, each
+    // tie is settled and each CLEAR is obeyed in a step of its own.
     steps: [Step] = [
-      :settle(poll, "AB1"),
-      :settle(poll, "AB2"),
+      :settle(poll, should_sweep, "AB1"),
+      :settle(poll, should_sweep, "AB2"),
+      :obey_clear("AB1"),
+      :obey_clear("AB2"),
       :read_frame("a"),
       :read_frame("b"),
       :hear_frame("a"),
@@ -316,22 +398,25 @@ fn reconciler_calls() -> List<Call<Step, Outcome>> {
   calls
 }
 
-// Makes and clears crosspoints on both ties, whoever holds them.
-fn crosspoint_calls() -> List<Call<Step, Outcome>> {
+// Makes and clears crosspoints on both ties, whoever holds them, at the ends that it chooses.
+fn crosspoint_calls(choices: [List<End>]) -> List<Call<Step, Outcome>> {
   List.filled_by(8, _ => {
     tie = sim.one_of(samples.ties()[..2])
-    steps: [Step] = [:connect(tie), :clear(tie)]
+    steps: [Step] = [:connect(tie, sim.one_of(choices)), :clear(tie)]
     concurrency_check.call(sim.one_of(steps), Timing { gaps: [0ms, 20ms, 150ms] }, carry_out)
   })
 }
 
-test "concurrent salvos and reclaims match some sequential order of tie changes" {
-  has_crosspoints = each(false, true)
+test "concurrent salvos, reclaims and sweeps match some sequential order of tie changes" {
+  whole: List<List<End>> = [[:source, :destination]]
+  halves: List<List<End>> = [[:source], [:source], [:destination]]
+  (choices, should_sweep) =
+    each((List<List<End>>(), false), (whole, false), (halves, false), (halves, true))
   calls = simulate(
     only: [],
     () => concurrency_check.merge(tasks.map_index(5, caller => match caller {
-      0 => reconciler_calls()
-      1 => if has_crosspoints { crosspoint_calls() } else { [] }
+      0 => reconciler_calls(should_sweep)
+      1 => if choices.is_empty() { [] } else { crosspoint_calls(choices) }
       else => panel_calls()
     })),
   )

@@ -11,6 +11,11 @@ pub fn ties() -> List<Tie> {
   ]
 }
 
+pub fn tie_at(frame: Str, output: Int) -> Tie {
+  ties().first_where(tie => tie.from == frame and tie.output == output)
+    else panic("it's a tie's output")
+}
+
 // A ledger whose first poll has found every tie unused.
 pub fn idle_ledger(stranded_after: PollCount = 12) -> Ledger {
   var idle = Ledger.new(ties(), stranded_after: stranded_after)
