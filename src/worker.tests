@@ -21,8 +21,14 @@ shared type Floor {
   granted: List<Grant> = [],  // Grants whose salvos are still running.
   on_air: List<Grant> = [],
   by_hand: HandBuilt? = none,
-  abandoned: List<Text> = [],  // The owners who left a tie behind.
+  abandoned: List<Text> = [],              // The owners who left a tie behind.
+  half_built: Set<Text> = Set(),           // The ties that have a crosspoint at their source alone.
+  latest_tickets: Map<Text, Int> = Map(),  // The last that each tie was granted under.
+  clears: Map<Text, Clear> = Map(),        // The last that each tie was sent.
 }
+
+// A CLEAR that a frame was sent, with the tie's latest ticket by then.
+data Clear { ticket: Int, answered_at: Int }
 
 Floor is ControlLink {
   fn poll(edit self, frame: Str) -> ControlLink.poll {
@@ -41,11 +47,24 @@ Floor is ControlLink {
       }
     }
 
-    :answered(samples.report_of(frame, ties, ties))
+    fed = ties + samples.ties().filter(tie => @half_built.has(tie.name))
+    :answered(samples.report_of(frame, fed, ties))
   }
 
-  fn clear(self, _frame: Str, _output: plant.Connector) -> ControlLink.clear {
-    panic("nothing sweeps")
+  fn clear(edit self, frame: Str, output: plant.Connector) -> ControlLink.clear {
+    tie = samples.tie_at(frame, output)
+    if not @half_built.has(tie.name) { panic("{tie.name} wasn't left half built") }
+
+    delay_ms = Sim.below(2 * timeout_ms)
+    Sim.delay(delay_ms)
+    @clears[tie.name] = Clear {
+      ticket: @latest_tickets[tie.name],
+      answered_at: Sim.now() + delay_ms,
+    }
+
+    if Sim.below(4) == 0 { return :failed("refused") }
+    _ = @half_built.swap_remove(tie.name)
+    :cleared
   }
 }
 
@@ -68,6 +87,17 @@ fn plant_is_sound() -> Bool {
   })
 }
 
+// No ticket from before a CLEAR is on the disk or ever holds that tie again, whatever crashes, and
+// the tie isn't on offer until the CLEAR has been answered.
+fn sweeps_are_safe() -> Bool {
+  Ties.snapshot().lines.all(line => {
+    clear = ControlLink.clears.get(line.tie.name) else return true
+    not Fs.files["state/holds.json"].contains("\"ticket\":{clear.ticket},")
+      and (line.hold is none or line.hold is some(hold) and hold.ticket > clear.ticket)
+      and (Sim.now() >= clear.answered_at or line.hold is none and not line.is_clear)
+  })
+}
+
 fn rest(most_ms: Int) { _ = tasks.sleep(1ms * Sim.below(most_ms)) }
 
 // Keeps the other saves waiting, as a slow one would, and sometimes breaks the next.
@@ -86,12 +116,16 @@ fn Ledger.start_over(edit self, take restored: Ledger) { self = restored }
 
 // One run of the worker, from a power cut until it crashes or is canceled. It's `run`, with the
 // floor in place of the frames.
-fn live(has_bad_disk: Bool) {
+fn live(should_sweep: Bool, has_bad_disk: Bool) {
   Disk.restart(Sim.below(9))
+
+  // It's given up on.
+  for name in ControlLink.clears.keys() { ControlLink.clears[name].answered_at = 0 }
   frames = ["a", "b", "c"].map(name => Frame { name: Name(name), address: "unused:1" })
   wiring = Plant { frames, ties: samples.ties() }
   store = Storage { folder: "state" }
-  options = cli.given<Options>() catch e { panic("{e}") }
+  given = cli.given<Options>() catch e { panic("{e}") }
+  options = Options { ..given, sweep: should_sweep, stranded_after: 2 }
   Ties.start_over(restore(wiring, store, [], options.stranded_after) catch _ { return })
   with Turns = Semaphore.new(1), OnDisk = Written {} {
     _ = tasks.all(() => serve(wiring, options, store), () => if has_bad_disk { disturb_disk() })
@@ -118,10 +152,12 @@ fn take_tie(owner: Str) -> Grant? {
     ControlLink.by_hand = none
   }
 
-  Grant { tie, ticket: ticket.to_int() else panic("a ticket is a number") }
+  grant = Grant { tie, ticket: ticket.to_int() else panic("a ticket is a number") }
+  ControlLink.latest_tickets[name] = grant.ticket
+  grant
 }
 
-type Ending = finishes | dies_early | torn_down_by_hand | dawdles
+type Ending = finishes | dies_early | torn_down_by_hand | dawdles | dies_halfway | stands_by
 
 // Returns whether it gave the tie back.
 fn use_tie(grant: Grant, ending: Ending) -> Bool {
@@ -133,6 +169,18 @@ fn use_tie(grant: Grant, ending: Ending) -> Bool {
   is_late = Clock.monotonic() - granted_at >= pause - 10ms
   if is_late and ask("RENEW {grant.tie.name} {grant.ticket}") != "OK" { return true }
 
+  if ending is :dies_halfway | :stands_by { _ = ControlLink.half_built.add(grant.tie.name) }
+  if ending is :dies_halfway { return false }
+  if ending is :stands_by {
+    // Some of these renewals come just in time, and some too late.
+    for _ in 0..3 {
+      rest(700)
+      if ask("RENEW {grant.tie.name} {grant.ticket}") != "OK" { return true }
+    }
+
+    expect ControlLink.half_built.swap_remove(grant.tie.name)
+  }
+
   ControlLink.on_air.push(grant)
   rest(700)
   ControlLink.on_air.retain(route => route != grant)
@@ -141,13 +189,13 @@ fn use_tie(grant: Grant, ending: Ending) -> Bool {
   true
 }
 
-fn run_panel(panel: Int) {
+fn run_panel(panel: Int, endings: [Ending]) {
   for salvo in 0..20 {
     rest(200)
     owner = "panel{panel}-{salvo}"
     grant = take_tie(owner) else continue
     ControlLink.granted.push(grant)
-    if not use_tie(grant, sim.one_of(Ending.all)) { ControlLink.abandoned.push(owner) }
+    if not use_tie(grant, sim.one_of(endings)) { ControlLink.abandoned.push(owner) }
     ControlLink.granted.retain(other => other != grant)
   }
 }
@@ -157,34 +205,42 @@ fn run_engineer() {
   for _ in 0..8 {
     rest(300)
     tie = sim.one_of(samples.ties()[..2])
-    if ControlLink.granted.any(grant => grant.tie == tie) { continue }
+    if ControlLink.granted.any(grant => grant.tie == tie) or ControlLink.half_built.has(tie.name) {
+      continue
+    }
+
     ControlLink.by_hand = HandBuilt { tie, built_at: Sim.now() }
     rest(1500)
     ControlLink.by_hand = none
   }
 }
 
-fn run_shift() {
-  _ = tasks.all(() => tasks.each_index(3, run_panel), run_engineer)
+// Only a sweep gets back a tie that's left half built.
+fn run_shift(should_sweep: Bool) {
+  endings = Ending.all.filter(ending => should_sweep or ending is not :dies_halfway | :stands_by)
+  _ = tasks.all(() => tasks.each_index(3, panel => run_panel(panel, endings)), run_engineer)
 }
 
 test "through failed saves and restarts, no route shares or loses its tie, and all come back" {
   sim.set_max_delay(0ms)
+  should_sweep = each(false, true)
   io.make_folders("state")
   always(
-    plant_is_sound,
+    () => plant_is_sound() and sweeps_are_safe(),
     () => simulate(
       only: [:crash, :error],
       () => tasks.cancel_when(
-        () => sim.with_crashes(() => while not tasks.is_canceled() { live(has_bad_disk: true) }),
-        run_shift,
+        () => sim.with_crashes(
+          () => while not tasks.is_canceled() { live(should_sweep, has_bad_disk: true) }
+        ),
+        () => run_shift(should_sweep),
       ),
     ),
   )
 
   Disk.failing_syncs = 0
   tasks.cancel_when(
-    () => live(has_bad_disk: false),
+    () => live(should_sweep, has_bad_disk: false),
     () => {
       _ = tasks.sleep(10s)
       expect Ties.counts().taken == 0
