@@ -2,7 +2,7 @@
 # Runs the built program, $PROGRAM, as real frames, panels and a worker. It starts in an empty folder.
 set -eu
 
-frames='' worker=''
+frames='' worker='' pause=200ms
 trap 'kill -KILL $frames $worker 2> /dev/null || true' EXIT
 
 # wait_for COMMAND...: waits up to a minute for the command to succeed.
@@ -40,7 +40,7 @@ write_orphans() {
 start_worker() {
   : > ready
   : > log
-  "$PROGRAM" plant.json run --listen "127.0.0.1:$PORT" --state state --pause 200ms "$@" > ready 2> log &
+  "$PROGRAM" plant.json run --listen "127.0.0.1:$PORT" --state state --pause $pause "$@" > ready 2> log &
   worker=$!
   wait_for grep -q listening ready
 }
@@ -48,6 +48,11 @@ start_worker() {
 stop_worker() { kill -TERM "$worker"; wait "$worker"; worker=''; }
 has_lines() { [ "$(grep -c "$2" "$1")" = "$3" ]; }
 fire() { "$PROGRAM" plant.json panels --worker "127.0.0.1:$PORT" --on-air 20ms "$@" > fired; }
+
+# talk PORT COUNT: sends standard input to that port, and prints that many lines of the reply.
+talk() { bash -c 'exec 3<> "/dev/tcp/127.0.0.1/$0" 4<&0; cat <&4 >&3 & head -n "$1" <&3' "$1" "$2"; }
+has_no_crosspoints() { echo POLL | talk "$1" 2 | grep -q END; }
+has_all_on_offer() { echo LIST | talk "$PORT" "$1" > listed; has_lines listed 'free$' "$1"; }
 
 write_plant 20
 : > frames.out
@@ -73,6 +78,18 @@ wait_for has_lines log 'reclaimed tie="T[0-9]*" owner="panel' 12
 wait_for grep -q '"holds":{}' state/holds.json
 stop_worker
 
+# Salvos that die after their source crosspoint are swept, and their ties can be taken again.
+pause=1s  # So that a slow machine still makes that crosspoint in time.
+start_worker --sweep --stranded-after 2
+for total in 20 40; do
+  fire --count 4 --salvos 5 --strand 100
+  wait_for has_lines log 'sweeping tie="T[0-9]*" owner="panel' $total
+  wait_for has_all_on_offer 20
+done
+has_lines log reclaimed 0
+stop_worker
+pause=200ms
+
 # The most ties that two frames can have between them, and all of them orphans.
 write_plant 65535
 write_orphans 65535
@@ -80,6 +97,28 @@ start_worker
 wait_for has_lines log reclaimed 65535
 wait_for grep -q '"holds":{}' state/holds.json
 stop_worker
+
+# All of them are stranded at their source. They're listed, and then swept.
+write_orphans 65535
+seq 65535 | sed 's/.*/CONNECT & 1/' | talk $((PORT + 1)) 65535 > /dev/null
+start_worker --stranded-after 2
+wait_for has_lines log stranded 65535
+echo STRANDED | talk "$PORT" 65536 > listed
+has_lines listed 'source a [0-9]* taken old' 65535
+stop_worker
+start_worker --stranded-after 2 --sweep --timeout 1m
+wait_for has_no_crosspoints $((PORT + 1))
+grep -q '"holds":{}' state/holds.json
+stop_worker
+
+# One tie feeds every output of its destination.
+seq 65535 | sed 's/.*/CONNECT & 1/' | talk $((PORT + 2)) 65535 > /dev/null
+start_worker --stranded-after 2 --sweep
+wait_for has_lines log stranded 1
+echo STRANDED | talk "$PORT" 1 > listed
+echo "TIE T1 destination b $(seq -s, 65535) free" | cmp - listed
+stop_worker
+seq 65535 | sed 's/^/CLEAR /' | talk $((PORT + 2)) 65535 > /dev/null
 
 # All but one of that many holds are displaced, and the refusal names each.
 write_plant 1
