@@ -149,6 +149,16 @@ pub type Ledger {
     }
   }
 
+  // A free tie that's withheld, as a swept one is, comes back only when a poll finds it unused that
+  // began after it was last touched.
+  claim every method {
+    every at, before in old @lines {
+      if before.hold is none and not before.is_clear and @lines[at].is_clear {
+        @lines[at].unused is some(streak) and streak.last.number > before.polls_before_touch
+      }
+    }
+  }
+
   // No tie is ever added, lost or swapped for another.
   claim every method {
     @lines.size == (old @lines).size
@@ -651,9 +661,40 @@ fn Line.as_newly_stranded(self, poll: Poll, stranded_after: Int) -> Stranded? {
   found
 }
 
+spec fn is_due_for_sweep(line: Line, poll: Poll, stranded_after: Int) -> Bool {
+  is_stranded_by(line, poll, stranded_after) and line.half_used?.route.end == :source
+}
+
 // Withholds each tie that `poll` has made stranded at its source, and ends any hold on it. Returns
 // those ties as they were. Finding and ending are one step, so no renewal can come between them.
 pub fn Ledger.sweep(edit self, poll: Poll) -> List<Stranded> {
+  claim every at, before in old @lines {
+    if is_due_for_sweep(before, poll, @stranded_after) {
+      is_renewed(Line { ..before, hold: none, is_clear: false }, @lines[at], @polls_begun)
+    } else {
+      @lines[at] == before
+    }
+  }
+
+  claim result.size == (old @lines).count(line => is_due_for_sweep(line, poll, @stranded_after))
+  claim every found in result {
+    any before in old @lines {
+      is_due_for_sweep(before, poll, @stranded_after) and describes(found, before)
+    }
+  }
+
+  // No ticket holds a tie that's about to be cleared, and no salvo can be handed it.
+  claim every found in result {
+    every line in @lines {
+      if line.tie.name == found.tie.name { line.hold is none and not line.is_clear }
+    }
+  }
+
+  // A salvo never loses a tie that it took or renewed since the first of those polls began.
+  claim every at, before in old @lines {
+    if before.polls_before_touch > poll.number - @stranded_after { @lines[at] == before }
+  }
+
   var swept = List<Stranded>()
   for at in 0..@lines.size {
     found = @lines[at].as_newly_stranded(poll, @stranded_after) else continue

@@ -21,10 +21,14 @@ pub data TcpLinks { frames: List<Frame> }
 
 pub TcpLinks is ControlLink {
   fn poll(self, name: Str) -> ControlLink.poll {
+    claim never uses send_clear
+
     :answered(fetch_report(@frame_named(name))) catch e { :failed("{e}") }
   }
 
   fn clear(self, name: Str, output: Connector) -> ControlLink.clear {
+    claim before send_clear(frame, sent) { frame.name == name and sent == output }
+
     reply = send_clear(@frame_named(name), output) catch e { return :failed("{e}") }
     if reply == "OK" { :cleared } else { :failed("it answered {reply}") }
   }
@@ -39,6 +43,8 @@ fn TcpLinks.frame_named(self, name: Str) -> Frame {
 // Returns the frame's reply. Each has a new connection, since a frame may hang up as it refuses
 // one.
 fn send_clear(frame: Frame, output: Connector) -> Text {
+  claim before wire.Wire.ask(_, request) { request == "CLEAR {output}" }
+
   var link = wire.dial(frame.peer())
   link.ask("CLEAR {output}")
 }

@@ -14,8 +14,8 @@ import ./reconciler { Reconciler }
 import ./simulator/frames
 import ./simulator/panels
 import ./storage { Storage, Written }
-import ./worker
 import ./sweeper
+import ./worker
 
 // The claims on these functions cover the whole program, since there's no way around them.
 claim never uses Ledger.hand_out except [desk.hand_out]
@@ -24,6 +24,7 @@ claim never uses files except [files.read, Storage.lock, Storage.save]
 claim never uses ControlLink except [reconciler.ask, sweeper.clear]
 claim never uses ControlLink.poll except [reconciler.ask]
 claim never uses ControlLink.clear except [sweeper.clear]
+claim never uses link.send_clear except [sweeper.clear]
 claim never uses sweeper.clear except [sweeper.sweep]
 claim never uses Written.set except [Storage.save]
 

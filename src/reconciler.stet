@@ -20,6 +20,7 @@ pub data Reconciler {
 // crosspoint, so it's counted from the end of a pass, and a slow pass can't shorten it.
 pub fn Reconciler.keep_running(take self, pause: Duration, after_pass: fn()) {
   claim if old @is_dry_run { Ties.reclaim never called }
+  claim if old @is_dry_run or not old @should_sweep { sweeper.sweep never called }
 
   while tasks.sleep(pause) is :woke {
     @run_pass()
@@ -30,6 +31,7 @@ pub fn Reconciler.keep_running(take self, pause: Duration, after_pass: fn()) {
 // Polls the frames once, and acts on what they say.
 pub fn Reconciler.run_pass(edit self) {
   claim if old @is_dry_run { Ties.reclaim never called }
+  claim if old @is_dry_run or not old @should_sweep { sweeper.sweep never called }
   claim before ControlLink.poll(_) { Ties.begin_poll called }
   claim before Reconciler.finish_pass(_, poll) { last Ties.begin_poll returned poll }
 
@@ -38,6 +40,7 @@ pub fn Reconciler.run_pass(edit self) {
 
 pub fn Reconciler.finish_pass(edit self, poll: Poll) {
   claim if old @is_dry_run { Ties.reclaim never called }
+  claim if old @is_dry_run or not old @should_sweep { sweeper.sweep never called }
   claim before ask(_, during, _) { during == poll }
 
   // The ties are judged only on what the frames said during this poll, each under its own name.
@@ -47,6 +50,13 @@ pub fn Reconciler.finish_pass(edit self, poll: Poll) {
         asked == frame and identical(given, report)
       }
     }
+  }
+
+  // A sweep goes by this poll, and no tie is settled once it has begun.
+  claim before sweeper.sweep(during, _, _) { during == poll and settle_all returned _ }
+  claim before settle_all(_, _, _) { sweeper.sweep never called }
+  claim after settle_all(_, _, _) returned _ {
+    sweeper.warn(poll) called and (old @is_dry_run or not old @should_sweep or sweeper.sweep called)
   }
 
   answers = ask_all(@frames, poll, @timeout)
@@ -84,7 +94,9 @@ fn ask(frame: Str, poll: Poll, timeout: Duration) -> ControlLink.poll {
 
 // Files each report under its frame's name, and notes which frames were silent.
 fn Reconciler.sort_out(edit self, take answers: List<ControlLink.poll>) -> Map<Text, Report> {
-  claim @frames == old @frames and @is_dry_run == old @is_dry_run
+  claim @frames == old @frames
+    and @is_dry_run == old @is_dry_run
+    and @should_sweep == old @should_sweep
   claim every frame, report in result {
     any at in 0..(old answers).size {
       @frames[at] == frame and (old answers)[at] is :answered(given) and identical(given, report)

@@ -10,6 +10,8 @@ type LogField = (LogLine, LogLine)
 
 // Warns of each tie that `poll` has made stranded.
 pub fn warn(poll: Poll) {
+  claim last Ties.newly_stranded(poll) returned found and logging.warn.calls.size == found.size
+
   for found in Ties.newly_stranded(poll) {
     logging.warn("stranded", log_fields(found, [("end", "{found.route.end.name}")]))
   }
@@ -25,6 +27,22 @@ pub fn rehearse(poll: Poll) {
 // Sweeps each tie that `poll` has made stranded at its source. The next poll mustn't begin until
 // this returns, since it could put a tie on offer that's still being cleared.
 pub fn sweep(poll: Poll, storage: Storage, timeout: Duration) {
+  // It clears only the output of a tie that the ledger has just swept, and only once a save that
+  // began after that has succeeded.
+  claim before ControlLink.clear(frame, output) {
+    any Ties.sweep(during) returned swept {
+      during == poll
+        and any found in swept { found.tie.from == frame and found.tie.output == output }
+    }
+  }
+
+  claim before ControlLink.clear(_, _) { Storage.save returned _ }
+  claim before Storage.save(_) { Ties.sweep returned _ }
+  claim Ties.sweep.calls.size == 1
+
+  // So nothing here puts a tie back on offer.
+  claim never uses Ties except [Ties.sweep, Ties.holdings]
+
   swept = Ties.sweep(poll)
   if swept.is_empty() { return }
   for found in swept { log_sweep("sweeping", found) }

@@ -12,6 +12,8 @@ import ./link { ControlLink, TcpLinks }
 import ./plant { Plant, are_named_apart }
 import ./reconciler { Reconciler }
 import ./storage { OnDisk, Storage, Turns, Written }
+import ./sweeper
+import ./wire
 
 pub type Period = Duration where it > 0s, "must be more than zero"
 
@@ -42,6 +44,8 @@ pub fn run(wiring: Plant, options: Options) -> Bool {
   proved require not options.dry_run or options.drop_hold.is_empty()
 
   claim if options.dry_run { Ties.reclaim never called }
+  claim if options.dry_run or not options.sweep { sweeper.sweep never called }
+  claim never uses wire.dial except [link.fetch_report, link.send_clear]
 
   // So a start that's refused leaves the state file as it was.
   claim before Storage.save(_) { restore returned _ }
@@ -124,6 +128,7 @@ fn restore(wiring: Plant, store: Storage, may_drop: [Text], stranded_after: Poll
 
 fn serve(wiring: Plant, options: Options, store: Storage) -> Bool {
   claim if options.dry_run { Ties.reclaim never called }
+  claim if options.dry_run or not options.sweep { sweeper.sweep never called }
 
   var poller = Reconciler {
     frames: wiring.frames.map(frame => frame.name),
