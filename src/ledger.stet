@@ -390,6 +390,7 @@ pub fn Ledger.release(edit self, name: Str, ticket: Int) -> Bool {
         and is_on_offer(@lines[at])
         and @lines[at].is_unchecked
         and @lines[at].polls_before_release == @polls_begun
+        and @lines[at].half_used is none
         and only_changed(old @lines, @lines, at)
     }
   }
