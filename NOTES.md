@@ -29,7 +29,7 @@ None.
 - A poll that one of a tie's frames didn't answer isn't one of the two in a row, and the count starts again.
 - A silent frame's free ties stay on offer, if they were before, unless the frame at the other end reports a route on one.
 - A report that's late, cut short, damaged or under another frame's name counts as no answer.
-- A tie is granted only once its hold is on the disk. A release or a reclaim that a crash loses leaves an orphan, so that tie is reclaimed and logged again.
+- A tie is granted only once its hold is on the disk. A release or a reclaim that a crash loses leaves an orphan, so that tie is reclaimed and logged again. A crash also brings back a swept hold if no save has succeeded since, but then no `CLEAR` was sent.
 - Polls are numbered from 1 in each run of the worker, and the count of two starts again.
 - A dry run still serves the panels and saves their holds. It reports an orphan when a real run would have reclaimed it, and not again at each later poll that finds it unused.
 - A state file that's deleted while the worker runs comes back only at the next change to the holds.

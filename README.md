@@ -1,5 +1,5 @@
 # Orphan Tie Line Reconciler
-`tielines` is a worker that hands a broadcast plant's tie lines to salvo panels. Meanwhile it polls every router frame at once, and reclaims each taken tie that two polls in a row found unused. It comes with simulated frames and panels.
+`tielines` is a worker that hands a broadcast plant's tie lines to salvo panels. Meanwhile it polls every router frame at once, and reclaims each taken tie that two polls in a row found unused. It also finds the ties that a half-built route has stranded, and can sweep them. It comes with simulated frames and panels.
 
 ## Running it
 `stet build` writes the program to tmp/main. This runs the sample plant in plant.json for about half a minute:
@@ -19,12 +19,32 @@ To keep every line, send standard error to a file. A pipe loses lines if its rea
 
 | Command | What it does |
 |-|-|
-| `run` | The worker. It keeps the holds in the `--state` folder, waits `--pause` (5s) between polls, and gives each frame `--timeout` (2s) to answer. With `--dry-run` it logs `would reclaim`, and reclaims nothing |
+| `run` | The worker. It keeps the holds in the `--state` folder, waits `--pause` (5s) between polls, and gives each frame `--timeout` (2s) to answer. With `--dry-run` it logs `would reclaim`, and reclaims nothing. `--stranded-after` and `--sweep` are described below |
 | `check` | Checks the plant file, which lists each frame's address, and each tie's output on one frame and input on another |
 | `frames [NAME...]` | Simulates the named frames, or all of them, on 127.0.0.1 |
-| `panels` | Simulates panels that fire salvos. `panels --help` has the options |
+| `panels` | Simulates panels that fire salvos. With `--strand PERCENT`, that share of the granted salvos die just after their source crosspoint. `panels --help` has the other options |
 
 The exit code is 2 for a bad option, a bad plant file or a displaced hold, and 1 for any other failure.
+
+## Stranded ties
+A tie, taken or free, is *stranded* while each of the last N polls was answered by both its frames, found a crosspoint at the same one end alone, and began after the tie was last taken, renewed, released or swept. N is `run --stranded-after N`, from 2 up, and 12 by default. The count starts again at a restart. **A panel that keeps a feed on standby has to renew it.**
+
+Each time a tie becomes stranded, the worker logs one warning, and the request `STRANDED` lists the tie for as long as it stays so:
+
+    warn: stranded tie="SC1" owner="news" end="source" first_poll=2 first_poll_at=… last_poll=13 last_poll_at=…
+
+With `run --sweep`, the worker sweeps each tie as it becomes stranded at its source, even a free one whose feed was made by hand:
+1. It ends any hold, so that ticket gets `LOST`, withholds the tie, and logs `sweeping`.
+2. Once the disk no longer has that hold, it sends the source frame a `CLEAR` for the tie's output. Each frame has one `--timeout` for all of a poll's `CLEAR`s.
+3. The tie is on offer again when a later poll finds it unused.
+
+If the save fails, no `CLEAR` is sent. That, or a `CLEAR` without an `OK`, logs the warning `sweep failed`. The hold stays ended, and the tie is swept again if it becomes stranded again. With `--sweep --dry-run`, the worker only logs `would sweep`.
+
+A tie that's stranded at its destination is only reported, since those outputs are somebody's destinations. A route over several ties unwinds from its far end, one tie at a time.
+
+Sweeping has two limits:
+- A sweep can break a route that was finished without a renewal since the last poll began.
+- The worker can't stop a frame from obeying a `CLEAR` after it has timed out.
 
 ## The state file
 The holds are in holds.json, in the `--state` folder. If that can't be read or parsed, or lacks `next_ticket` or `holds`, the worker exits with 1.
@@ -47,6 +67,7 @@ Both are lines of text over TCP. Neither has a sign-in, so keep them on a truste
 | `RENEW TIE TICKET` | `OK`, or `LOST` if that ticket no longer holds the tie |
 | `RELEASE TIE TICKET` | The same |
 | `LIST` | For each tie, `TIE NAME taken OWNER`, `TIE NAME free` or `TIE NAME free withheld` (see NOTES.md). Then `END 3 free 1 taken` |
+| `STRANDED` | For each stranded tie, in the plant file's order, a line like `TIE SC1 source studio 31 taken news` or `TIE CP1 destination playout 5,7 free`, with the frame and the outputs to clear, by the latest poll. Then `END 2 stranded` |
 
 A salvo has to make its first crosspoint within `--pause` of its grant or its latest renewal, and must leave the tie alone after `LOST`.
 
@@ -55,7 +76,7 @@ A `TAKE` gets the first tie on offer, in the plant file's order, that isn't *unc
 | A frame is sent | It replies |
 |-|-|
 | `POLL` | `FRAME NAME`, then `XPT OUTPUT INPUT` for each live crosspoint, then `END` |
-| `CONNECT OUTPUT INPUT`, `CLEAR OUTPUT` | `OK`. The worker never sends these |
+| `CONNECT OUTPUT INPUT`, `CLEAR OUTPUT` | `OK`. The worker never sends `CONNECT`, and sends `CLEAR` only to sweep |
 
 ## What's proved
 **The plant**
@@ -76,6 +97,14 @@ A `TAKE` gets the first tie on offer, in the plant file's order, that isn't *unc
 - A tie is reclaimed only if the ledger calls it an orphan, and then it always is, except that nothing is under `--dry-run`. That it's still an orphan is also checked at run time.
 - Each reclaim hands the log one line, with that tie, its last owner, and the numbers and times of the first and the latest of the polls in a row that found it unused.
 
+**Stranding and sweeping**
+- A poll adds to a tie's count only if both its frames answered, just one has a crosspoint on it, and the poll began after the tie was last taken, renewed, released or swept. Each of those starts the count again, and it goes on only if the poll before found the same end.
+- The ledger lists a tie as stranded just while that count is N or more. A poll logs as many warnings as there are ties whose count it brought to N.
+- A sweep ends the hold of just the ties whose count this poll brought to N at their source, and withholds them. It never touches one that was taken or renewed since the first of those polls began.
+- A `CLEAR` goes only to the source frame of a tie that was just swept, for that tie's output, and only after a save has succeeded that began after the sweep.
+- A swept tie is on offer again only when a poll that began after the sweep finds it unused. A pass settles no tie once its sweep has begun. That the next poll waits for the `CLEAR`s is only tested.
+- Without `--sweep`, or in a dry run, nothing is swept, and the frames are sent nothing but `POLL`.
+
 **Saving**
 - A save that succeeds has written exactly the ledger's holds, each with its tie's cable, and its next ticket, or has found that the latest write was of the same. Nothing else writes the state file.
 - If the file has what a save wrote, a restart keeps each of its holds, on the same tie and cable, and adds none. The one exception is a displaced hold that `--drop-hold` names, which is dropped.
@@ -89,7 +118,9 @@ The proofs stop at the reports that a control link returns, and at the calls tha
 - The exit code and the message for a displaced hold, the warning for a dropped one, and that a state file which lacks a field doesn't parse. src/main.tests draws edits to the plant file.
 - That a stop logs no error while the disk works, and that polls and salvos go on while nobody reads the log.
 - That the polls keep coming and use every answer, so that an orphan is reclaimed at its second poll and a valid `TAKE` is granted.
+- That the count, step by step, comes to the definition of a stranded tie. src/ledger.tests compares them on drawn polls and requests.
+- The order, frames and outputs in `STRANDED`, what the lines about stranding and sweeping say, and that each swept tie gets its `CLEAR` or a `sweep failed`, within one timeout and while panels are served.
 - That saves take turns, and that holds outlast a kill, a power cut and a failing disk.
-- Salvos, crosspoints and reclaims at the same time. src/races.tests checks that the ledger's steps match some sequential order.
-- The whole worker, with panels on connections, hand-built routes, failed saves and power cuts. src/worker.tests checks at every step that the counts add up and that no salvo on air shares or loses its tie. It also checks that a tie isn't granted under a hand-built route that a frame has reported, and that every tie left behind comes back and is logged. Its panels always clear a tie before they release it. A route that no frame has reported yet can still be overrun. A usual run tries only a sample of the places where it could crash, and `stet test src/worker.tests --for 2m` tries far more.
+- Salvos, crosspoints, reclaims and sweeps at the same time. src/races.tests checks that the ledger's steps match some sequential order.
+- The whole worker, with panels on connections, hand-built routes, failed saves and power cuts. src/worker.tests checks at every step that the counts add up and that no salvo on air shares or loses its tie. It also checks that a tie isn't granted under a hand-built route that a frame has reported, and that every tie left behind comes back and is logged. With sweeping on, it checks that only half-built routes are cleared, that no earlier ticket for a cleared tie is on the disk or comes back, and that the tie isn't on offer before the `CLEAR` is answered. Its panels always clear a tie before they release it. A route that no frame has reported yet can still be overrun. A usual run tries only a sample of the places where it could crash, and `stet test src/worker.tests --for 2m` tries far more.
 - The simulators. test/run.sh runs them with the built worker, on up to 65,535 ties.
