@@ -1,7 +1,7 @@
 # Notes
 
 ## Open questions
-None.
+- **Should a `TAKE` get an unchecked ordinary tie, or a checked spare?** Here it gets the spare. The ticket on spares asks for an ordinary tie whenever one is on offer, but doesn't lift rule 9, and a tie that was just released may still have a route up. The cost is a paid use of a spare when every ordinary tie on offer was released too recently for a poll to have checked it. That usually lasts up to one pause, and longer while one of its frames is silent. To save those uses, rule 9 would have to hold only among the ordinary ties, and among the spares.
 
 ## Rules that must always hold
 1. A tie that my salvo took after a poll began is never reclaimed on the word of that poll.
@@ -12,7 +12,7 @@ None.
 6. Every reclaim is logged with the tie, its last owner and both polls, so long as the log's reader keeps up (rule 10).
 7. A dry run reclaims nothing, and sweeps nothing.
 8. A restart never ends a saved hold, or moves it to another cable, unless I named it in `--drop-hold`. A cable is known by its frames' names and its connectors, so a frame's new address is trusted, and so is the plant file for a hold that was saved without its wiring.
-9. I'm never handed an unchecked tie while a checked one is on offer between the same frames.
+9. I'm never handed an unchecked tie while a checked one is on offer between the same frames, even if the checked one is a spare.
 10. Polls and salvos never wait for the log's reader. So if standard error is a pipe, and its reader has gone or is about 7,000 lines behind, further lines are lost. A reader that catches up is told how many. This holds once the worker is listening: until then, which includes its first poll, it waits for a full pipe.
 11. A `TAKE` goes by the frames' latest reports, and doesn't ask them. So it can overrun a route that was built by hand since then. The reports are usually about one pause old. They're older while a frame is silent, and while the disk stalls, since each poll waits for the save and the `CLEAR`s that follow the one before.
 12. A crosspoint at one end of a tie counts as use. So a route that was left half built keeps its tie until someone clears that crosspoint, or it's swept. I'm warned once each time that a tie becomes stranded, within rule 10.
@@ -21,11 +21,16 @@ None.
 15. A tie is never granted while the worker is clearing it. That ends when the `CLEAR` is answered or given up on, and the worker can't stop a frame from obeying it later.
 16. Without `--sweep`, or in a dry run, the frames are sent nothing but `POLL`.
 17. Panels never wait for a `CLEAR`.
+18. I'm never handed a spare while an ordinary tie is on offer between the same frames, except where rule 9 forbids that ordinary tie.
+19. A `TAKE` never gets `NONE` while a spare is on offer between those frames.
+20. Each `TAKE` that's granted a spare logs one warning, within rule 10. Nothing else logs it.
+21. Marking or unmarking a tie as a spare never displaces its hold.
 
 ## Other rules
 - A free tie is withheld when the worker starts, and as soon as either of its frames reports a route on it, until a poll finds it unused. It isn't handed out, and is listed as withheld, but still counts as free.
 - A `TAKE` gets `ERROR` if its hold can't be saved, or if a poll sees a route on the tie before it has been. The tie is then free again, and withheld if a route was seen. The panel may ask again.
-- If a checked tie comes on offer while a `TAKE` is saving its hold on an unchecked one, that `TAKE` starts over. The panel just gets a later reply, and a ticket number is skipped.
+- If a tie that rule 9 or 18 prefers comes on offer while a `TAKE` is saving its hold, that `TAKE` starts over. The panel just gets a later reply, and a ticket number is skipped. A spare that's given back this way isn't logged.
+- `spare granted` is logged just before the reply is sent, so it's logged even if the panel has hung up. A hold that a crash leaves on the disk before that was never granted, so it's reclaimed with no such warning.
 - A poll that one of a tie's frames didn't answer isn't one of the two in a row, and the count starts again.
 - A silent frame's free ties stay on offer, if they were before, unless the frame at the other end reports a route on one.
 - A report that's late, cut short, damaged or under another frame's name counts as no answer.
