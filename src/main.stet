@@ -63,6 +63,12 @@ fn load_plant() -> Plant {
   loaded
 }
 
+fn summarize(wiring: Plant) -> Text {
+  sizes = "{wiring.frames.size.with_noun("frame")}, {wiring.ties.size.with_noun("tie")}"
+  spares = wiring.ties.count(tie => tie.spare)
+  if spares == 0 { sizes } else { "{sizes}, {spares.with_noun("spare")}" }
+}
+
 fn report(exit_code: u8, message: Str) -> u8 {
   io.report(exit_code, "tielines: {system.unquoted_line(message)}")
 }
@@ -114,7 +120,7 @@ fn main() -> u8 {
       if has_listened { 0 } else { 1 }
     }
     :check => {
-      Console.print("{wiring.frames.size.with_noun("frame")}, {wiring.ties.size.with_noun("tie")}")
+      Console.print(summarize(wiring))
       0
     }
     :frames(names) => simulate_frames(wiring, names)

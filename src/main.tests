@@ -515,6 +515,7 @@ type PlantEdit =
   | change_input(Slot)
   | remove(Slot)
   | reorder(Slot, Slot)
+  | mark_or_unmark(Slot)
   | add
   | move_frame
 
@@ -538,6 +539,7 @@ fn PlantFile.apply(edit self, change: PlantEdit, fresh: plant.Connector) {
     :change_input(slot) => @ties[slot % count].input = fresh
     :remove(slot) => _ = @ties.remove(slot % count)
     :reorder(a, b) => @ties.swap(a % count, b % count)
+    :mark_or_unmark(slot) => @ties[slot % count].spare = not @ties[slot % count].spare
     :add =>
       @ties.push(Tie { name: "N{fresh}", from: "studio", output: fresh, to: "core", input: fresh })
     :move_frame => @frames[0].address = "127.0.0.1:{fresh}"
@@ -547,6 +549,11 @@ fn PlantFile.apply(edit self, change: PlantEdit, fresh: plant.Connector) {
 fn PlantFile.add_frame(edit self, fresh: Int) -> Name {
   @frames.push(FrameEntry { name: "F{fresh}", address: "127.0.0.1:{fresh}" })
   "F{fresh}"
+}
+
+// Whether the file has that tie under the same name and on the same cable, as a spare or not.
+fn PlantFile.still_has(self, tie: Tie) -> Bool {
+  @ties.has(Tie { ..tie, spare: false }) or @ties.has(Tie { ..tie, spare: true })
 }
 
 // Takes every tie of the sample plant and gives some back, and returns the rest by their tickets.
@@ -584,19 +591,19 @@ test "however the plant file is edited, each hold keeps its cable or was named t
 
     for at, change in changes { file.apply(change, 9500 + at) }
     write_file("plant.json", json.encode(file))
-    if held.all((ticket, tie) => file.ties.has(tie) or is_named[ticket - 1]) {
+    if held.all((ticket, tie) => file.still_has(tie) or is_named[ticket - 1]) {
       log = start_worker(flags).stderr()
       for ticket, tie in held {
-        is_dropped = not file.ties.has(tie)
+        is_dropped = not file.still_has(tie)
         expect ask("RENEW {tie.name} {ticket}") == if is_dropped { "LOST" } else { "OK" }
         expect log.contains("tie=\"{tie.name}\" owner=\"p{ticket}\"") == is_dropped
       }
 
-      expect ask("LIST").ends_with(" {held.count((_, tie) => file.ties.has(tie))} taken")
+      expect ask("LIST").ends_with(" {held.count((_, tie) => file.still_has(tie))} taken")
     } else {
       said = refusal(flags)
       for ticket, tie in held {
-        expect said.contains("{tie.name}, held by p{ticket}") == not file.ties.has(tie)
+        expect said.contains("{tie.name}, held by p{ticket}") == not file.still_has(tie)
       }
     }
   })
@@ -1003,5 +1010,85 @@ test "a worker that would sweep doesn't start on damaged state or a displaced ho
       `{"next_ticket": 8, "holds": {"SC1": {"owner": "news", "ticket": 5, "cable": {"from": "studio", "output": 30, "to": "core", "input": 61}}}}`,
     )
     expect refusal(flags).contains("SC1, held by news")
+  })
+}
+
+const sc1 = `{"name": "SC1", "from": "studio", "output": 31, "to": "core", "input": 61}`
+const sc2 = `{"name": "SC2", "from": "studio", "output": 32, "to": "core", "input": 62}`
+
+const sp1 =
+  `{"name": "SP1", "from": "studio", "output": 33, "to": "core", "input": 63, "spare": true}`
+
+const sp2 =
+  `{"name": "SP2", "from": "studio", "output": 34, "to": "core", "input": 64, "spare": true}`
+
+// Adds the field `spare` to a tie's JSON.
+fn marked(tie: Str, value: Str) -> Text { tie.replace("}", ", \"spare\": {value}}") }
+
+// Replaces the plant file with one that has just studio, core and these ties.
+fn write_trunk(ties: [Text]) {
+  frames = `[{"name": "studio", "address": "127.0.0.1:9401"}, {"name": "core", "address": "127.0.0.1:9402"}]`
+  write_file("plant.json", "\{\"frames\": {frames}, \"ties\": [{ties.join(", ")}]}")
+}
+
+fn check_trunk(ties: [Text]) -> CommandResult {
+  write_trunk(ties)
+  run_command("plant.json check")
+}
+
+test "check counts the spares, if there are any" with scenarios {
+  with_plant(() => {
+    expect check_trunk([sc1, sc2, sp1]) == CommandResult { stdout: "2 frames, 3 ties, 1 spare\n" }
+    expect check_trunk([sp1, marked(sc1, "false"), sc2, sp2])
+      == CommandResult { stdout: "2 frames, 4 ties, 2 spares\n" }
+    expect check_trunk([marked(sc1, "false"), sc2])
+      == CommandResult { stdout: "2 frames, 2 ties\n" }
+    expect check_trunk([sp1]) == CommandResult { stdout: "2 frames, 1 tie, 1 spare\n" }
+  })
+}
+
+test "spare can only be true or false" with scenarios {
+  value = each(`"yes"`, `"true"`, `""`, "1", "0", "null", "[]", "[true]", `{}`)
+  with_plant(() => {
+    result = check_trunk([sc1, sp1.replace("true", value)])
+    expect result.exit_code == 2 and result.stdout == "" and result.stderr.contains("spare")
+  })
+}
+
+test "a spare can't share a connector with another tie" with scenarios {
+  with_plant(() => {
+    result = check_trunk([sc1, sp1.replace("33", "31")])
+    expect result.exit_code == 2
+      and result.stdout == ""
+      and result.stderr.contains("two ties start at output 31")
+  })
+}
+
+test "a spare's hold is displaced if it's rewired" with scenarios {
+  with_plant(() => {
+    write_trunk([sc1, sp1])
+    write_file(
+      "state/holds.json",
+      `{"next_ticket": 8, "holds": {"SP1": {"owner": "news", "ticket": 5, "cable": {"from": "studio", "output": 39, "to": "core", "input": 63}}}}`,
+    )
+    expect refusal().contains("SP1, held by news")
+  })
+}
+
+test "marking or unmarking a held tie keeps its hold, and leaves the state file as it was"
+    with scenarios {
+  (first, second) = each(("false", "true"), ("true", "false"))
+  with_plant(() => {
+    write_trunk([marked(sc1, first)])
+    _ = start_frames()
+    process = start_worker()
+    expect ask("TAKE news studio core") == "GRANT SC1 1 31 61"
+    stop(process)
+
+    write_trunk([marked(sc1, second)])
+    _ = start_worker()
+    expect ask("RENEW SC1 1") == "OK"
+    expect read_file("state/holds.json")
+      == `{"next_ticket":2,"holds":{"SC1":{"owner":"news","ticket":1,"cable":{"from":"studio","output":31,"to":"core","input":61}}}}`
   })
 }

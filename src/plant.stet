@@ -16,9 +16,16 @@ fn is_name(text: Str) -> Bool {
 pub fn parse_connector(word: Str) -> Connector? { Connector.of(try word.parse_digits(10)) }
 
 // A cable that carries one signal from an output of one frame to an input of another.
-pub data Tie { name: Name, from: Name, output: Connector, to: Name, input: Connector }
+pub data Tie {
+  name: Name,
+  from: Name,
+  output: Connector,
+  to: Name,
+  input: Connector,
+  spare: Bool = false,  // Each use of a spare costs money.
+}
 
-// Where a tie runs, whatever it's called.
+// Where a tie runs, whatever it's called, and whether or not it's a spare.
 pub data Cable { from: Name, output: Connector, to: Name, input: Connector }
 
 pub fn Tie.cable(self) -> Cable {
@@ -72,7 +79,7 @@ pub fn Plant.check(self) {
   }
 
   var tie_names = Set<Text>(), outputs = Set<(Text, Int)>(), inputs = Set<(Text, Int)>()
-  for Tie { name, from, output, to, input } in @ties {
+  for Tie { name, from, output, to, input, spare: _ } in @ties {
     if not tie_names.add(name) { refuse("two ties are named {name}") }
     if not frame_names.has(from) { refuse("tie {name} starts at {from}, which isn't a frame") }
     if not frame_names.has(to) { refuse("tie {name} ends at {to}, which isn't a frame") }
