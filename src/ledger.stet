@@ -140,7 +140,7 @@ pub type Ledger {
     }
   }
 
-  // And never an unchecked tie, if a checked one would have done.
+  // And never a tie that another on offer comes before.
   claim every method {
     every at in 0..@lines.size {
       if @lines[at].hold is some(hold) and (old @lines)[at].hold != hold {
@@ -242,10 +242,16 @@ spec fn is_offered_between(line: Line, from: Str, to: Str) -> Bool {
   is_on_offer(line) and line.tie.from == from and line.tie.to == to
 }
 
-// Whether `line` is unchecked, while a checked tie is on offer between the same frames.
+// A checked tie comes before an unchecked one. Otherwise an ordinary tie comes before a spare.
+spec fn comes_before(line: Line, other: Line) -> Bool {
+  if line.is_unchecked != other.is_unchecked { return other.is_unchecked }
+  other.tie.spare and not line.tie.spare
+}
+
+// Whether a tie that comes before `line` is on offer between the same frames.
 spec fn is_outranked(line: Line, lines: [Line]) -> Bool {
-  line.is_unchecked and any other in lines {
-    is_offered_between(other, line.tie.from, line.tie.to) and not other.is_unchecked
+  any other in lines {
+    is_offered_between(other, line.tie.from, line.tie.to) and comes_before(other, line)
   }
 }
 
@@ -272,8 +278,28 @@ fn Line.touch(edit self, take hold: Hold?, polls_begun: Int) {
   @half_used = none
 }
 
-fn Ledger.find_checked(self, from: Str, to: Str) -> Size? {
-  @lines.find_where(line => line.can_carry(from, to) and not line.is_unchecked)
+// A TAKE gets the lowest rank on offer. A spare only costs money, while an unchecked tie may still
+// carry somebody's route.
+table rank_of(is_unchecked: Bool, is_spare: Bool) -> Int {
+  false | false => 0
+  false | true  => 1
+  true  | false => 2
+  true  | true  => 3
+}
+
+fn Line.rank(self) -> Int { rank_of(@is_unchecked, @tie.spare) }
+
+// Returns the position of the first tie on offer that has the lowest rank.
+fn Ledger.find_best(self, from: Str, to: Str) -> Size? {
+  var best: Size? = none
+  for at, line in @lines {
+    if not line.can_carry(from, to) { continue }
+    if line.rank() == 0 { return at }
+    if best is some(earlier) and @lines[earlier].rank() <= line.rank() { continue }
+    best = at
+  }
+
+  best
 }
 
 // Gives `owner` a free tie from one frame to the other, or returns none if there isn't one.
@@ -305,20 +331,18 @@ pub fn Ledger.hand_out(edit self, owner: Name, from: Str, to: Str) -> Grant? {
     }
   }
 
-  // It's the first checked tie on offer, or if there's none, the first unchecked one.
+  // No tie on offer comes before it, and it's the first of its equals in the plant's order.
   claim if result is some(grant) {
     any at in 0..@lines.size {
       @lines[at].tie == grant.tie
         and not is_outranked((old @lines)[at], old @lines)
         and every earlier in (old @lines)[..at] {
-          if is_offered_between(earlier, from, to) {
-            earlier.is_unchecked and not (old @lines)[at].is_unchecked
-          }
+          if is_offered_between(earlier, from, to) { comes_before((old @lines)[at], earlier) }
         }
     }
   }
 
-  at = try (@find_checked(from, to) else @lines.find_where(line => line.can_carry(from, to)))
+  at = try @find_best(from, to)
   grant = Grant { tie: @lines[at].tie, ticket: @next_ticket }
   @next_ticket += 1
   @lines[at].touch(grant.hold(owner), @polls_begun)
@@ -326,7 +350,7 @@ pub fn Ledger.hand_out(edit self, owner: Name, from: Str, to: Str) -> Grant? {
 }
 
 // The last check before a grant is announced, since a poll may run while its hold is being saved.
-// If the tie is still clear, and isn't a last resort that's no longer needed, this renews the hold.
+// If the tie is still clear, and no better one has come on offer, this renews the hold.
 pub fn Ledger.confirm(edit self, name: Str, ticket: Int) -> Confirmation {
   claim (result is :ended) == not (old @lines).any(line => line.is_held_by(name, ticket))
   claim if result is not :confirmed { self == old self }
@@ -352,7 +376,9 @@ pub fn Ledger.confirm(edit self, name: Str, ticket: Int) -> Confirmation {
   at = @lines.find_where(line => line.is_held_by(name, ticket)) else return :ended
   line = @lines[at]
   if not line.is_clear { return :in_use }
-  if line.is_unchecked and @find_checked(line.tie.from, line.tie.to) is not none {
+  if line.rank() > 0
+      and @find_best(line.tie.from, line.tie.to) is some(best)
+      and @lines[best].rank() < line.rank() {
     return :outranked
   }
 

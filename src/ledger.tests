@@ -231,3 +231,59 @@ test "a tie is stranded just while its last N polls say so" (rounds: List<Round>
     }
   }
 }
+
+type Standing = checked | unchecked | withheld | taken | runs_elsewhere
+
+data TrunkTie { is_spare: Bool, standing: Standing }
+type Trunk = List<TrunkTie> where it.size <= 8
+
+// A ledger whose ties are named by their positions, and run from a to b unless they run elsewhere.
+fn ledger_of(trunk: Trunk) -> Ledger {
+  var lines = List<Line>()
+  for at, TrunkTie { is_spare, standing } in trunk {
+    to: Name = if standing is :runs_elsewhere { "c" } else { "b" }
+    tie = Tie { name: "{at}", from: "a", output: at + 1, to, input: at + 1, spare: is_spare }
+    lines.push(Line {
+      tie,
+      hold: if standing is :taken { Grant { tie, ticket: 0 }.hold("old") } else { none },
+      is_clear: standing is not :withheld,
+      is_unchecked: standing is :unchecked,
+    })
+  }
+
+  Ledger { lines, next_ticket: 1, stranded_after: 2 }
+}
+
+// Takes ties from a to b until it's refused, and returns their positions.
+fn order_of_grants(trunk: Trunk) -> List<Int> {
+  var ledger = ledger_of(trunk), granted = List<Int>()
+  while ledger.hand_out("news", "a", "b") is some(grant) {
+    expect ledger.confirm(grant.tie.name, grant.ticket) is :confirmed
+    granted.push(grant.tie.output - 1)
+  }
+
+  granted
+}
+
+fn ordinary(standing: Standing) -> TrunkTie { TrunkTie { is_spare: false, standing } }
+fn spare(standing: Standing) -> TrunkTie { TrunkTie { is_spare: true, standing } }
+
+test order_of_grants {
+  []                                        => []
+  [spare(:checked), spare(:checked)]        => [0, 1]
+  [spare(:checked), ordinary(:checked)]     => [1, 0]
+  [spare(:unchecked), ordinary(:checked)]   => [1, 0]
+  [spare(:unchecked), ordinary(:unchecked)] => [1, 0]
+  [spare(:unchecked), spare(:checked)]      => [1, 0]
+  [ordinary(:unchecked), spare(:checked)]   => [1, 0]  // NOTES.md's rule 9.
+  [ordinary(:runs_elsewhere), ordinary(:withheld), spare(:unchecked)] => [2]
+  [spare(:withheld), spare(:taken), spare(:runs_elsewhere)] => []
+}
+
+test "every tie on offer is granted, checked ones first, and then ordinary ones first" (
+  trunk: Trunk,
+) {
+  kinds = [ordinary(:checked), spare(:checked), ordinary(:unchecked), spare(:unchecked)]
+  positions = List.filled_by(trunk.size, at => at)
+  expect order_of_grants(trunk) == kinds.flat_map(kind => positions.filter(at => trunk[at] == kind))
+}

@@ -1092,3 +1092,116 @@ test "marking or unmarking a held tie keeps its hold, and leaves the state file 
       == `{"next_ticket":2,"holds":{"SC1":{"owner":"news","ticket":1,"cable":{"from":"studio","output":31,"to":"core","input":61}}}}`
   })
 }
+
+// Starts the frames and the worker, on two ordinary ties that stand between two spares.
+fn start_with_spares() -> HostProcess {
+  write_trunk([sp1, sc1, sc2, sp2])
+  _ = start_frames()
+  start_worker()
+}
+
+// Makes both crosspoints of a route over the tie at that output of studio.
+fn build_route(output: Int) {
+  expect send("studio", "CONNECT {output} 1") == "OK\n"
+  expect send("core", "CONNECT {output} {output + 30}") == "OK\n"
+}
+
+fn clear_route(output: Int) {
+  expect send("studio", "CLEAR {output}") == "OK\n" and send("core", "CLEAR {output}") == "OK\n"
+}
+
+// Takes a tie and builds its route at once. Returns the tie's name, or the refusal.
+fn fire_salvo(owner: Str) -> Text {
+  reply = ask("TAKE {owner} studio core")
+  ["GRANT", tie, _, output, _] = reply.words().list() else return copy reply
+  build_route(output.to_int() else panic("an output is a number"))
+  tie
+}
+
+test "the spares are granted last, and listed in the plant file's order" with scenarios {
+  with_plant(() => {
+    _ = start_with_spares()
+    expect ["a", "b", "c", "d", "e"].map(fire_salvo) == ["SC1", "SC2", "SP1", "SP2", "NONE"]
+    expect ask("LIST")
+      == "TIE SP1 taken c\nTIE SC1 taken a\nTIE SC2 taken b\nTIE SP2 taken d\nEND 0 free 4 taken"
+  })
+}
+
+test "a spare stands in for withheld ties, and is kept when they come free" with scenarios {
+  with_plant(() => {
+    _ = start_with_spares()
+    for output in [31, 32] { build_route(output) }
+    wait_for_polls(1)
+    expect fire_salvo("news") == "SP1"
+
+    for output in [31, 32] { clear_route(output) }
+    wait_for_polls(1)
+    expect fire_salvo("sport") == "SC1" and ask("RENEW SP1 1") == "OK"
+  })
+}
+
+test "a spare is reclaimed at its second poll, and granted again" with scenarios {
+  with_plant(() => {
+    process = start_with_spares()
+    expect fire_salvo("news") == "SC1" and fire_salvo("sport") == "SC2"
+    expect ask("TAKE film studio core") == "GRANT SP1 3 33 63"
+    wait(6s)
+    expect ask("LIST").starts_with("TIE SP1 taken film\n")
+    wait_for_polls(1)
+    expect process.stderr().contains(`reclaimed tie="SP1" owner="film" first_poll=2 `)
+    expect fire_salvo("drama") == "SP1"
+  })
+}
+
+test "a tie that's marked while it's held keeps its hold, and the other ties keep their order"
+    with scenarios {
+  with_plant(() => {
+    first = start_with_spares()
+    expect fire_salvo("news") == "SC1"
+    stop(first)
+
+    write_trunk([sp1, marked(sc1, "true"), sc2, sp2])
+    _ = start_worker()
+    for (name, port) in frame_ports { connect_to(name, port) }  // They hung up while we were idle.
+    expect ask("RENEW SC1 1") == "OK"
+    expect fire_salvo("sport") == "SC2" and fire_salvo("film") == "SP1"
+  })
+}
+
+test "a checked spare comes before a released tie, until a poll has checked that" with scenarios {
+  with_plant(() => {
+    _ = start_with_spares()
+    expect fire_salvo("news") == "SC1" and fire_salvo("sport") == "SC2"
+    expect ask("RELEASE SC1 1") == "OK"  // Its route is still up.
+    expect fire_salvo("film") == "SP1"
+
+    clear_route(31)
+    wait_for_polls(1)
+    expect fire_salvo("drama") == "SC1"
+  })
+}
+
+test "a TAKE isn't granted a spare if a poll frees an ordinary tie while the hold is being saved"
+    with scenarios {
+  with_plant(() => {
+    write_trunk([sp1, sc1, sc2])
+    _ = start_frames()
+    for output in [31, 32] { build_route(output) }
+    _ = start_worker("--pause 2s")
+    expect take_on_slow_disk(() => clear_route(32)) == "GRANT SC2 2 32 62"
+    expect ask("LIST").starts_with("TIE SP1 free\nTIE SC1 free withheld\nTIE SC2 taken news\n")
+  })
+}
+
+test "a spare is stranded and swept like any other tie" with scenarios {
+  with_plant(() => {
+    write_trunk([marked(sc1, "true")])
+    _ = start_frames()
+    process = strand_sc1("--sweep")
+    wait_for_polls(3)
+    expect process.stderr().contains(`warn: stranded tie="SC1" owner="news" end="source" `)
+    expect not is_sc1_fed() and ask("RENEW SC1 1\nTAKE sport studio core") == "LOST\nNONE"
+    wait_for_polls(1)
+    expect fire_salvo("sport") == "SC1"
+  })
+}
