@@ -1,4 +1,5 @@
 // Answers the salvo panels, which ask for ties and give them back. README.md has the protocol.
+import logging
 import net
 import server/listener
 import ./ledger { Grant, Hold, Line, Stranded, Ties }
@@ -119,7 +120,10 @@ fn hand_out(owner: Name, from: Str, to: Str, storage: Storage) -> Text? {
 
   // The salvo's time starts now, however long the save took.
   match Ties.confirm(tie, ticket) {
-    :confirmed => announce(grant)
+    :confirmed => {
+      if grant.tie.spare { warn_of_spare(tie, owner) }
+      announce(grant)
+    }
     :in_use => {
       Ties.withdraw(tie, ticket)
       "ERROR a route was seen on the tie while the hold was being saved"
@@ -134,6 +138,10 @@ fn hand_out(owner: Name, from: Str, to: Str, storage: Storage) -> Text? {
 
 fn announce(grant: Grant) -> Text {
   "GRANT {grant.tie.name} {grant.ticket} {grant.tie.output} {grant.tie.input}"
+}
+
+fn warn_of_spare(tie: Str, owner: Str) {
+  logging.warn("spare granted", [("tie", "{tie}"), ("owner", "{owner}")])
 }
 
 fn listing() -> Text {
