@@ -159,6 +159,7 @@ data ThisPoll {
 
 // The rules in SPEC.md and NOTES.md, one change at a time.
 data ModelTie {
+  is_spare: Bool,
   ticket: Int? = none,
   crosspoints: Set<Text> = Set(),  // The frames that have one on this tie.
   is_withheld: Bool = false,
@@ -229,13 +230,12 @@ fn ModelTie.fits(
   ticket: Int,
   step: Step,
   outcome: Outcome,
-  is_checked_tie_on_offer: Bool,
+  is_passed_over: Bool,
 ) -> Bool {
   if @ticket != ticket { return outcome is :held(false) | :checked(:ended) | :done }
   match step {
     :confirm(_) if @is_withheld => return outcome is :checked(:in_use)
-    :confirm(_) if @is_unchecked and is_checked_tie_on_offer =>
-      return outcome is :checked(:outranked)
+    :confirm(_) if is_passed_over => return outcome is :checked(:outranked)
     :confirm(_) | :renew(_) => @start_count_again()
     :withdraw(_) => @ticket = none
     :release(_) => {
@@ -249,17 +249,22 @@ fn ModelTie.fits(
   outcome is :held(true) | :checked(:confirmed) | :done
 }
 
-// The names of the ties on offer that are unchecked, or that aren't, in the plant's order.
-fn Model.on_offer(self, is_unchecked: Bool) -> List<Text> {
-  @ties.keys()
-    .filter(name => @ties[name].is_on_offer() and @ties[name].is_unchecked == is_unchecked)
+// The ties among `names` that a TAKE may get. Rule 9 is applied first, and then rule 18.
+fn Model.preferred(self, names: List<Text>) -> List<Text> {
+  checked = names.filter(name => not @ties[name].is_unchecked)
+  safest = if checked.is_empty() { names } else { checked }
+  ordinary = safest.filter(name => not @ties[name].is_spare)
+  if ordinary.is_empty() { safest } else { ordinary }
 }
+
+// The names of the ties on offer, in the plant's order.
+fn Model.on_offer(self) -> List<Text> { @ties.keys().filter(name => @ties[name].is_on_offer()) }
 
 fn Model.fits(edit self, call: Call<Step, Outcome>) -> Bool {
   outcome = call.result else panic("no caller gives up")
   match call.request {
     :hand_out => {
-      choices = @on_offer(is_unchecked: false) + @on_offer(is_unchecked: true)
+      choices = @preferred(@on_offer())
       :granted(some(grant)) = outcome else return choices.is_empty()
       if choices.first() != grant.tie.name { return false }
       edit tie = @ties[grant.tie.name]
@@ -267,8 +272,8 @@ fn Model.fits(edit self, call: Call<Step, Outcome>) -> Bool {
       tie.start_count_again()
     }
     :confirm(grant) | :withdraw(grant) | :release(grant) | :renew(grant) => {
-      has_checked = not @on_offer(is_unchecked: false).is_empty()
-      return @ties[grant.tie.name].fits(grant.ticket, call.request, outcome, has_checked)
+      is_passed_over = not @preferred(@on_offer() + [grant.tie.name]).has(grant.tie.name)
+      return @ties[grant.tie.name].fits(grant.ticket, call.request, outcome, is_passed_over)
     }
     :list_stranded =>
       return outcome == :listed(@ties.keys().filter(name => @ties[name].stranded_at() is not none))
@@ -407,7 +412,7 @@ fn crosspoint_calls(choices: [List<End>]) -> List<Call<Step, Outcome>> {
   })
 }
 
-test "concurrent salvos, reclaims and sweeps match some sequential order of tie changes" {
+fn expect_sequential_order(spares: [Text]) {
   whole: List<List<End>> = [[:source, :destination]]
   halves: List<List<End>> = [[:source], [:source], [:destination]]
   (choices, should_sweep) =
@@ -421,6 +426,19 @@ test "concurrent salvos, reclaims and sweeps match some sequential order of tie 
     })),
   )
 
-  start = Model { ties: Map.of_pairs([("AB1", ModelTie {}), ("AB2", ModelTie {})]) }
+  names: List<Text> = ["AB1", "AB2"]
+  start = Model {
+    ties: Map.of(names, name => (copy name, ModelTie { is_spare: spares.has(name) })),
+  }
+
   expect concurrency_check.find_violation(start, calls, Model.fits) is none
+}
+
+test "concurrent salvos, reclaims and sweeps match some sequential order of tie changes" {
+  expect_sequential_order(spares: [])
+}
+
+test "they also match one if the first tie is a spare"
+    with Ties = samples.idle_ledger(stranded_after, spares: ["AB1"]) {
+  expect_sequential_order(spares: ["AB1"])
 }

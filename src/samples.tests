@@ -16,9 +16,10 @@ pub fn tie_at(frame: Str, output: Int) -> Tie {
     else panic("it's a tie's output")
 }
 
-// A ledger whose first poll has found every tie unused.
-pub fn idle_ledger(stranded_after: PollCount = 12) -> Ledger {
-  var idle = Ledger.new(ties(), stranded_after: stranded_after)
+// A ledger whose first poll has found every tie unused. `spares` names the ties to mark.
+pub fn idle_ledger(stranded_after: PollCount = 12, spares: [Text] = []) -> Ledger {
+  marked = ties().map(tie => Tie { ..tie, spare: spares.has(tie.name) })
+  var idle = Ledger.new(marked, stranded_after: stranded_after)
   poll = idle.begin_poll(Moment.epoch())
   for at in 0..idle.lines.size { idle.observe(at, poll, :unused) }
   idle
