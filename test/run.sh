@@ -16,13 +16,14 @@ wait_for() {
   exit 1
 }
 
-# write_plant COUNT: two frames, with that many ties from a to b.
+# write_plant COUNT [SPARES]: two frames, with that many ties from a to b. The spares come first.
 write_plant() {
-  awk -v count="$1" -v port="$PORT" 'BEGIN {
+  awk -v count="$1" -v spares="${2:-0}" -v port="$PORT" 'BEGIN {
     printf "{\"frames\":[{\"name\":\"a\",\"address\":\"127.0.0.1:%d\"},", port + 1
     printf "{\"name\":\"b\",\"address\":\"127.0.0.1:%d\"}],\"ties\":[", port + 2
     for (i = 1; i <= count; i++) {
-      printf "%s{\"name\":\"T%d\",\"from\":\"a\",\"output\":%d,\"to\":\"b\",\"input\":%d}", (i > 1 ? "," : ""), i, i, i
+      printf "%s{\"name\":\"T%d\",\"from\":\"a\",\"output\":%d,\"to\":\"b\",\"input\":%d", (i > 1 ? "," : ""), i, i, i
+      printf "%s}", (i <= spares ? ",\"spare\":true" : "")
     }
     print "]}"
   }' > plant.json
@@ -119,6 +120,16 @@ echo STRANDED | talk "$PORT" 1 > listed
 echo "TIE T1 destination b $(seq -s, 65535) free" | cmp - listed
 stop_worker
 seq 65535 | sed 's/^/CLEAR /' | talk $((PORT + 2)) 65535 > /dev/null
+
+# All but the last of them are spares, and that one is granted first.
+write_plant 65535 65534
+[ "$("$PROGRAM" plant.json check)" = '2 frames, 65,535 ties, 65,534 spares' ]
+write_orphans 0
+start_worker --dry-run
+printf 'TAKE news a b\nTAKE sport a b\n' | talk "$PORT" 2 > granted
+printf 'GRANT T65535 1 65535 65535\nGRANT T1 2 1 1\n' | cmp - granted
+stop_worker
+[ "$(grep spare log)" = 'warn: spare granted tie="T1" owner="sport"' ]
 
 # All but one of that many holds are displaced, and the refusal names each.
 write_plant 1
