@@ -108,6 +108,14 @@ fn hand_out(owner: Name, from: Str, to: Str, storage: Storage) -> Text? {
   claim Ties.release never called
   claim if result is some(reply) { announce called or not reply.starts_with("GRANT") }
   claim (result is none) == (Ties.confirm returned :outranked)
+  claim (result == "NONE") == (Ties.hand_out(owner, from, to) returned none)
+
+  // A spare that's announced gets one warning, with its name and its owner. Nothing else gets any.
+  claim warn_of_spare.calls.size <= 1
+  claim (warn_of_spare called) == any announce(granted) returned _ { granted.tie.spare }
+  claim before warn_of_spare(name, holder) {
+    holder == owner and last Ties.hand_out returned some(granted) and name == granted.tie.name
+  }
 
   grant = Ties.hand_out(owner, from, to) else return "NONE"
   (tie, ticket) = (grant.tie.name, grant.ticket)
@@ -141,6 +149,8 @@ fn announce(grant: Grant) -> Text {
 }
 
 fn warn_of_spare(tie: Str, owner: Str) {
+  claim logging.warn.calls.size == 1
+
   logging.warn("spare granted", [("tie", "{tie}"), ("owner", "{owner}")])
 }
 

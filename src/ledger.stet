@@ -23,6 +23,14 @@ pub spec fn is_in_place(name: Str, hold: Hold, ties: [Tie]) -> Bool {
   }
 }
 
+// Marking or unmarking any ties as spares never displaces a hold.
+pub proof fn marking_displaces_nothing(name: Str, hold: Hold, ties: [Tie], marked: [Tie]) {
+  require marked.size == ties.size
+  require every at in 0..ties.size { marked[at] == Tie { ..ties[at], spare: marked[at].spare } }
+
+  claim is_in_place(name, hold, marked) == is_in_place(name, hold, ties)
+}
+
 // Returns the holds whose ties have been renamed, removed or rewired.
 pub fn Holdings.displaced(self, ties: [Tie]) -> Map<Text, Hold> {
   proved require are_named_apart(ties)
@@ -302,6 +310,15 @@ fn Ledger.find_best(self, from: Str, to: Str) -> Size? {
   best
 }
 
+fn Ledger.offers_better_than(self, line: Line) -> Bool {
+  claim result == is_outranked(line, @lines)
+
+  line.rank() > 0
+    and @lines.any(
+      other => other.can_carry(line.tie.from, line.tie.to) and other.rank() < line.rank()
+    )
+}
+
 // Gives `owner` a free tie from one frame to the other, or returns none if there isn't one.
 pub fn Ledger.hand_out(edit self, owner: Name, from: Str, to: Str) -> Grant? {
   claim (result is not none) == any line in old @lines { is_offered_between(line, from, to) }
@@ -342,6 +359,21 @@ pub fn Ledger.hand_out(edit self, owner: Name, from: Str, to: Str) -> Grant? {
     }
   }
 
+  // Saving a spare never puts a salvo on a tie that may still carry a route. And that risk is the
+  // only reason to pay for a spare while an ordinary tie stands idle.
+  claim if result is some(grant) {
+    every granted in old @lines {
+      every other in old @lines {
+        if granted.tie == grant.tie and is_offered_between(other, from, to) {
+          (other.is_unchecked or not granted.is_unchecked)
+            and (other.tie.spare
+              or not grant.tie.spare
+              or other.is_unchecked and not granted.is_unchecked)
+        }
+      }
+    }
+  }
+
   at = try @find_best(from, to)
   grant = Grant { tie: @lines[at].tie, ticket: @next_ticket }
   @next_ticket += 1
@@ -376,11 +408,7 @@ pub fn Ledger.confirm(edit self, name: Str, ticket: Int) -> Confirmation {
   at = @lines.find_where(line => line.is_held_by(name, ticket)) else return :ended
   line = @lines[at]
   if not line.is_clear { return :in_use }
-  if line.rank() > 0
-      and @find_best(line.tie.from, line.tie.to) is some(best)
-      and @lines[best].rank() < line.rank() {
-    return :outranked
-  }
+  if @offers_better_than(line) { return :outranked }
 
   @lines[at].touch(@lines[at].hold, @polls_begun)
   :confirmed

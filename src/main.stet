@@ -20,6 +20,7 @@ import ./worker
 // The claims on these functions cover the whole program, since there's no way around them.
 claim never uses Ledger.hand_out except [desk.hand_out]
 claim never uses desk.announce except [desk.hand_out]
+claim never uses desk.warn_of_spare except [desk.hand_out]
 claim never uses files except [files.read, Storage.lock, Storage.save]
 claim never uses ControlLink except [reconciler.ask, sweeper.clear]
 claim never uses ControlLink.poll except [reconciler.ask]
