@@ -20,11 +20,20 @@ To keep every line, send standard error to a file. A pipe loses lines if its rea
 | Command | What it does |
 |-|-|
 | `run` | The worker. It keeps the holds in the `--state` folder, waits `--pause` (5s) between polls, and gives each frame `--timeout` (2s) to answer. With `--dry-run` it logs `would reclaim`, and reclaims nothing. `--stranded-after` and `--sweep` are described below |
-| `check` | Checks the plant file, which lists each frame's address, and each tie's output on one frame and input on another |
+| `check` | Checks the plant file, which lists each frame's address, and each tie's output on one frame and input on another. It prints the counts, as in `2 frames, 3 ties, 1 spare` |
 | `frames [NAME...]` | Simulates the named frames, or all of them, on 127.0.0.1 |
 | `panels` | Simulates panels that fire salvos. With `--strand PERCENT`, that share of the granted salvos die just after their source crosspoint. `panels --help` has the other options |
 
 The exit code is 2 for a bad option, a bad plant file or a displaced hold, and 1 for any other failure.
+
+## Spare ties
+A tie with `"spare": true` in the plant file is kept for when the ordinary ties between its frames run out. With `false`, or without the field, it's ordinary, and any other value makes a bad plant file. Each time a `TAKE` is granted a spare, the worker logs one warning:
+
+    warn: spare granted tie="SP1" owner="news"
+
+The salvo keeps its spare when an ordinary tie comes free. In all else a spare is a tie like any other.
+
+**A spare can be granted while an ordinary tie is listed as free,** if that tie was released so recently that no poll has checked it yet. It may still have a route up, so a checked spare comes first. "The protocols" gives the whole order, and NOTES.md has an open question about it.
 
 ## Stranded ties
 A tie, taken or free, is *stranded* while each of the last N polls was answered by both its frames, found a crosspoint at the same one end alone, and began after the tie was last taken, renewed, released or swept. N is `run --stranded-after N`, from 2 up, and 12 by default. The count starts again at a restart. **A panel that keeps a feed on standby has to renew it.**
@@ -56,7 +65,7 @@ A hold is *displaced* if its tie is no longer in the plant file under that name,
 - If every displaced hold is named, the worker starts and logs a warning for each, and their tickets get `LOST`. Otherwise it drops none.
 - `--drop-hold` does nothing to a hold that isn't displaced, and can't be used with `--dry-run`.
 
-You may reorder ties, change or add free ones, and change a frame's address. An older state file doesn't record the wiring, so the plant file is trusted for it at the first start.
+You may reorder ties, change or add free ones, mark or unmark any tie as a spare, and change a frame's address. An older state file doesn't record the wiring, so the plant file is trusted for it at the first start.
 
 ## The protocols
 Both are lines of text over TCP. Neither has a sign-in, so keep them on a trusted control network. A name is 1 to 64 ASCII characters with no space, and connectors are numbered from 1 to 65535.
@@ -71,7 +80,13 @@ Both are lines of text over TCP. Neither has a sign-in, so keep them on a truste
 
 A salvo has to make its first crosspoint within `--pause` of its grant or its latest renewal, and must leave the tie alone after `LOST`.
 
-A `TAKE` gets the first tie on offer, in the plant file's order, that isn't *unchecked*. A tie is unchecked from its release until a poll that began after that finds it unused. If only unchecked ties are on offer, the `TAKE` gets the first of them, even with a route still up, so a panel has to clear its crosspoints before it releases.
+A tie is *unchecked* from its release until a poll that began after that finds it unused. A `TAKE` gets the first tie, in the plant file's order, of the first of these kinds that's on offer:
+1. checked ordinary ties
+2. checked spares
+3. unchecked ordinary ties
+4. unchecked spares
+
+An unchecked tie is granted even with a route still up, so a panel has to clear its crosspoints before it releases.
 
 | A frame is sent | It replies |
 |-|-|
@@ -84,10 +99,11 @@ A `TAKE` gets the first tie on offer, in the plant file's order, that isn't *unc
 - Free ties plus taken ties equal the ledger's ties, which are the plant's.
 
 **Taking a tie**
-- The ledger hands out a tie whenever one is on offer between the frames asked for, and only then. The tie was free, its ticket is new, and no other tie changes. Only that ticket can release or renew it.
-- It's the first checked tie on offer, or if there's none, the first unchecked one. A release makes a tie unchecked, and only a poll that began after that and finds it unused makes it checked again.
+- The ledger hands out a tie whenever one is on offer between the frames asked for, spare or not, and only then. A `TAKE` gets `NONE` only if the ledger had none. The tie was free, its ticket is new, and no other tie changes. Only that ticket can release or renew it.
+- It's the first tie on offer, in the order of the four kinds above. So it's never unchecked while a checked tie is on offer, and it's a spare while an ordinary tie is on offer only if the spare is checked and that tie isn't. A release makes a tie unchecked, and only a poll that began after that and finds it unused makes it checked again.
 - A `RENEW` gets `OK` just when the ledger has renewed that hold. A hold is released only by a `RELEASE` that names it.
-- A grant is announced only after that very hold is in a save, and the ledger has then confirmed that the hold stands, that the tie isn't withheld, and that it isn't unchecked while a checked one is on offer between the same frames. The save comes after the take, and that it has the hold is checked on every `TAKE`.
+- A grant is announced only after that very hold is in a save, and the ledger has then confirmed that the hold stands, that the tie isn't withheld, and that no tie of an earlier kind is on offer between the same frames. The save comes after the take, and that it has the hold is checked on every `TAKE`.
+- A `TAKE` hands the log one warning about a spare if it's granted one, and otherwise none, and no other request or restart does. The warning is made from that tie's name and its owner.
 - A free tie is withheld from the start, and whenever either of its frames reports a route on it to a poll that began after its last release. A `TAKE` that's refused doesn't lift that.
 - A tie is on offer again once it's reclaimed, or released, even with a route still on it. So is a free one that a poll finds unused, if that poll began after a panel last touched it.
 
@@ -108,19 +124,20 @@ A `TAKE` gets the first tie on offer, in the plant file's order, that isn't *unc
 **Saving**
 - A save that succeeds has written exactly the ledger's holds, each with its tie's cable, and its next ticket, or has found that the latest write was of the same. Nothing else writes the state file.
 - If the file has what a save wrote, a restart keeps each of its holds, on the same tie and cable, and adds none. The one exception is a displaced hold that `--drop-hold` names, which is dropped.
+- Marking or unmarking ties as spares doesn't change which holds are displaced.
 - Once the file is loaded, the start is refused just if a displaced hold isn't named, and then nothing is saved.
 - If the file is there but can't be read or parsed, the worker doesn't start afresh. When it does start afresh, it logs a warning.
 
 The proofs stop at the reports that a control link returns, and at the calls that write the file and the log. Each is about one step. That the steps keep the rules when they overlap is only tested. NOTES.md gives each rule's limits.
 
 ## What's only tested
-- The code at the edges: reading the options and the plant file, both protocols, the timeouts, the pause between polls, and the log's wording and field names.
+- The code at the edges: reading the options and the plant file, both protocols, the timeouts, the pause between polls, what `check` prints, and the log's wording and field names.
 - The exit code and the message for a displaced hold, the warning for a dropped one, and that a state file which lacks a field doesn't parse. src/main.tests draws edits to the plant file.
 - That a stop logs no error while the disk works, and that polls and salvos go on while nobody reads the log.
 - That the polls keep coming and use every answer, so that an orphan is reclaimed at its second poll and a valid `TAKE` is granted.
 - That the count, step by step, comes to the definition of a stranded tie. src/ledger.tests compares them on drawn polls and requests.
 - The order, frames and outputs in `STRANDED`, what the lines about stranding and sweeping say, and that each swept tie gets its `CLEAR` or a `sweep failed`, within one timeout and while panels are served.
 - That saves take turns, and that holds outlast a kill, a power cut and a failing disk.
-- Salvos, crosspoints, reclaims and sweeps at the same time. src/races.tests checks that the ledger's steps match some sequential order.
-- The whole worker, with panels on connections, hand-built routes, failed saves and power cuts. src/worker.tests checks at every step that the counts add up and that no salvo on air shares or loses its tie. It also checks that a tie isn't granted under a hand-built route that a frame has reported, and that every tie left behind comes back and is logged. With sweeping on, it checks that only half-built routes are cleared, that no earlier ticket for a cleared tie is on the disk or comes back, and that the tie isn't on offer before the `CLEAR` is answered. Its panels always clear a tie before they release it. A route that no frame has reported yet can still be overrun. A usual run tries only a sample of the places where it could crash, and `stet test src/worker.tests --for 2m` tries far more.
+- Salvos, crosspoints, reclaims and sweeps at the same time. src/races.tests checks that the ledger's steps match some sequential order, with a spare and without.
+- The whole worker, with panels on connections, hand-built routes, failed saves and power cuts. src/worker.tests checks at every step that the counts add up and that no salvo on air shares or loses its tie. It also checks that a tie isn't granted under a hand-built route that a frame has reported, and that every tie left behind comes back and is logged. With sweeping on, it checks that only half-built routes are cleared, that no earlier ticket for a cleared tie is on the disk or comes back, and that the tie isn't on offer before the `CLEAR` is answered. Its plant has no spares, and its panels always clear a tie before they release it. A route that no frame has reported yet can still be overrun. A usual run tries only a sample of the places where it could crash, and `stet test src/worker.tests --for 2m` tries far more.
 - The simulators. test/run.sh runs them with the built worker, on up to 65,535 ties.
