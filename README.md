@@ -103,7 +103,7 @@ An unchecked tie is granted even with a route still up, so a panel has to clear 
 - It's the first tie on offer, in the order of the four kinds above. So it's never unchecked while a checked tie is on offer, and it's a spare while an ordinary tie is on offer only if the spare is checked and that tie isn't. A release makes a tie unchecked, and only a poll that began after that and finds it unused makes it checked again.
 - A `RENEW` gets `OK` just when the ledger has renewed that hold. A hold is released only by a `RELEASE` that names it.
 - A grant is announced only after that very hold is in a save, and the ledger has then confirmed that the hold stands, that the tie isn't withheld, and that no tie of an earlier kind is on offer between the same frames. The save comes after the take, and that it has the hold is checked on every `TAKE`.
-- A `TAKE` hands the log one warning about a spare if it's granted one, and otherwise none, and no other request or restart does. The warning is made from that tie's name and its owner.
+- A `TAKE` hands the log one warning about a spare if it's granted one, and otherwise none, and no other request or restart does. What the warning says is only tested.
 - A free tie is withheld from the start, and whenever either of its frames reports a route on it to a poll that began after its last release. A `TAKE` that's refused doesn't lift that.
 - A tie is on offer again once it's reclaimed, or released, even with a route still on it. So is a free one that a poll finds unused, if that poll began after a panel last touched it.
 

@@ -46,6 +46,11 @@ fn answer(request: Request, ties: [Tie], storage: Storage) -> Text {
     Ties.renew(tie, ticket) called and (result == "OK") == (Ties.renew(tie, ticket) returned true)
   }
 
+  // So a panel is never told NONE while any tie is on offer, even a spare.
+  claim if request is :hand_out(owner, from, to) and result == "NONE" {
+    Ties.hand_out(owner, from, to) returned none
+  }
+
   // No other request releases a hold, and this one releases only the hold that it names.
   claim before Ties.release(tie, ticket) { request == :release(tie, ticket) }
 
