@@ -94,44 +94,48 @@ An unchecked tie is granted even with a route still up, so a panel has to clear 
 | `CONNECT OUTPUT INPUT`, `CLEAR OUTPUT` | `OK`. The worker never sends `CONNECT`, and sends `CLEAR` only to sweep |
 
 ## What's proved
+The *ledger* is the worker's record of who holds each tie. A free tie is *withheld* while a route may be using it, and is otherwise *on offer*.
+
 **The plant**
 - A plant that passes its check has no two ties with one name or on one connector.
 - Free ties plus taken ties equal the ledger's ties, which are the plant's.
 
 **Taking a tie**
-- The ledger hands out a tie whenever one is on offer between the frames asked for, spare or not, and only then. A `TAKE` gets `NONE` only if the ledger had none. The tie was free, its ticket is new, and no other tie changes. Only that ticket can release or renew it.
-- It's the first tie on offer, in the order of the four kinds above. So it's never unchecked while a checked tie is on offer, and it's a spare while an ordinary tie is on offer only if the spare is checked and that tie isn't. A release makes a tie unchecked, and only a poll that began after that and finds it unused makes it checked again.
+- The ledger hands out a tie whenever one is on offer between the frames asked for, spare or not, and only then. A `TAKE` gets `NONE` only if the ledger had none.
+- The tie that's handed out was free, its ticket is new, and no other tie changes. Only that ticket can release or renew it.
+- It's the first tie on offer, in the order of the four kinds above. So an unchecked tie never comes before a checked one. A spare comes before an ordinary tie only if the spare is checked and the ordinary tie isn't.
+- A release makes a tie unchecked. It's checked again only when a poll that began after the release finds it unused.
 - A `RENEW` gets `OK` just when the ledger has renewed that hold. A hold is released only by a `RELEASE` that names it.
-- A grant is announced only after that very hold is in a save, and the ledger has then confirmed that the hold stands, that the tie isn't withheld, and that no tie of an earlier kind is on offer between the same frames. The save comes after the take, and that it has the hold is checked on every `TAKE`.
-- A `TAKE` hands the log one warning about a spare if it's granted one, and otherwise none, and no other request or restart does. What the warning says is only tested.
+- A tie is granted only after its hold is saved, and the ledger has then confirmed that the hold stands, that the tie isn't withheld, and that no tie of an earlier kind is on offer between the same frames. That the save has this very hold is checked on every `TAKE`.
+- Granting a spare hands the log one warning, and granting an ordinary tie or refusing one doesn't. It's only tested that a `TAKE` makes just one grant, that the panel is sent that grant, and that a renewal or a restart logs no such warning.
 - A free tie is withheld from the start, and whenever either of its frames reports a route on it to a poll that began after its last release. A `TAKE` that's refused doesn't lift that.
 - A tie is on offer again once it's reclaimed, or released, even with a route still on it. So is a free one that a poll finds unused, if that poll began after a panel last touched it.
 
 **Reclaiming**
 - A poll begins before it asks any frame. It finds a tie unused only if both that tie's frames answered during it, and neither report has a crosspoint on the tie. If one didn't answer, the poll doesn't reclaim that tie or put it on offer.
-- The ledger calls a taken tie an orphan only if this poll and the one before found it unused, and both began after it was last taken or renewed.
-- A tie is reclaimed only if the ledger calls it an orphan, and then it always is, except that nothing is under `--dry-run`. That it's still an orphan is also checked at run time.
-- Each reclaim hands the log one line, with that tie, its last owner, and the numbers and times of the first and the latest of the polls in a row that found it unused.
+- A taken tie is an *orphan* only if this poll and the one before found it unused, and both began after it was last taken or renewed.
+- Only an orphan is reclaimed, which is also checked at each reclaim. A dry run reclaims nothing. That a real run reclaims every orphan is only tested.
+- Each reclaim hands the log one line, made from that tie, its last owner, and the first and the latest of the polls in a row that found it unused.
 
 **Stranding and sweeping**
-- A poll adds to a tie's count only if both its frames answered, just one has a crosspoint on it, and the poll began after the tie was last taken, renewed, released or swept. Each of those starts the count again, and it goes on only if the poll before found the same end.
-- The ledger lists a tie as stranded just while that count is N or more. A poll logs as many warnings as there are ties whose count it brought to N.
+- Each tie has a count of polls toward being stranded. A poll adds to it only if both its frames answered, just one has a crosspoint on it, and the poll began after the tie was last taken, renewed, released or swept. Each of those starts the count again. So does a poll that finds the crosspoint at the other end, or doesn't add to the count.
+- The ledger lists a tie as stranded just while that count is N or more. A poll hands the log as many warnings as there are ties whose count it brought to N.
 - A sweep ends the hold of just the ties whose count this poll brought to N at their source, and withholds them. It never touches one that was taken or renewed since the first of those polls began.
 - A `CLEAR` goes only to the source frame of a tie that was just swept, for that tie's output, and only after a save has succeeded that began after the sweep.
-- A swept tie is on offer again only when a poll that began after the sweep finds it unused. A pass settles no tie once its sweep has begun. That the next poll waits for the `CLEAR`s is only tested.
+- A swept tie is on offer again only when a poll that began after the sweep finds it unused. The poll that swept it puts no tie on offer once the sweep has begun. That the next poll waits for the `CLEAR`s is only tested.
 - Without `--sweep`, or in a dry run, nothing is swept, and the frames are sent nothing but `POLL`.
 
 **Saving**
-- A save that succeeds has written exactly the ledger's holds, each with its tie's cable, and its next ticket, or has found that the latest write was of the same. Nothing else writes the state file.
+- A save that succeeds writes exactly the ledger's holds, their cables and the next ticket number. It skips the write if the worker's latest write was the same, so it doesn't notice a file that was deleted or replaced since. Nothing else in the worker writes the state file.
 - If the file has what a save wrote, a restart keeps each of its holds, on the same tie and cable, and adds none. The one exception is a displaced hold that `--drop-hold` names, which is dropped.
 - Marking or unmarking ties as spares doesn't change which holds are displaced.
-- Once the file is loaded, the start is refused just if a displaced hold isn't named, and then nothing is saved.
+- The worker refuses the saved holds just when one is displaced and `--drop-hold` doesn't name it. It then saves nothing.
 - If the file is there but can't be read or parsed, the worker doesn't start afresh. When it does start afresh, it logs a warning.
 
 The proofs stop at the reports that a control link returns, and at the calls that write the file and the log. Each is about one step. That the steps keep the rules when they overlap is only tested. NOTES.md gives each rule's limits.
 
 ## What's only tested
-- The code at the edges: reading the options and the plant file, both protocols, the timeouts, the pause between polls, what `check` prints, and the log's wording and field names.
+- The code at the edges: reading the options and the plant file, both protocols, the timeouts, the pause between polls, what `check` prints, and how each log line is worded, including its names, numbers and times.
 - The exit code and the message for a displaced hold, the warning for a dropped one, and that a state file which lacks a field doesn't parse. src/main.tests draws edits to the plant file.
 - That a stop logs no error while the disk works, and that polls and salvos go on while nobody reads the log.
 - That the polls keep coming and use every answer, so that an orphan is reclaimed at its second poll and a valid `TAKE` is granted.
