@@ -1268,3 +1268,56 @@ test "panels that ask at once use up the ordinary ties, and then each spare is l
     expect spare_warnings(process).sorted() == warnings.sorted()
   })
 }
+
+// Sends a line on a connection of its own. Returns the reply, or "" if it couldn't connect.
+fn ask_anew(line: Str) -> Text {
+  connect_to("caller", 9400)
+  reply = send("caller", line)
+  close("caller")
+  copy reply.trim()
+}
+
+// Leaves a panel halfway through a request, so that a stop gives it 2 seconds.
+fn keep_a_panel_busy() {
+  connect_to("busy", 9400)
+  _ = write_bytes("busy", "LI", 0s)
+}
+
+test "a stop doesn't reclaim the tie of a salvo that can no longer get through to renew"
+    with scenarios {
+  with_plant(() => {
+    _ = start_frames()
+    process = start_worker()
+    wait(4.5s)  // The next poll is about to begin.
+    expect ask("TAKE news studio core") == "GRANT SC1 1 31 61"
+    wait(3.6s)
+    keep_a_panel_busy()
+    process.signal(:term)
+    wait(300ms)
+    expect ask_anew("RENEW SC1 1") == ""
+    expect process.wait_for_exit(5s) == 0
+
+    _ = start_worker()
+    expect ask("RENEW SC1 1\nTAKE sport studio core") == "OK\nGRANT SC2 2 32 62"
+  })
+}
+
+test "a stop doesn't sweep a standby feed that was being renewed" with scenarios {
+  flags = "--pause 500ms --sweep --stranded-after 2"
+  with_plant(() => {
+    _ = start_frames()
+    process = start_worker(flags)
+    expect ask("TAKE news studio core") == "GRANT SC1 1 31 61"
+    expect send("studio", "CONNECT 31 4") == "OK\n"
+    keep_a_panel_busy()
+    for _ in 0..10 {
+      wait(100ms)  // A reply takes as long again.
+      expect ask_anew("RENEW SC1 1") == "OK"
+    }
+
+    stop(process)
+    expect not ["stranded", "sweeping", "reclaimed"].any(word => process.stderr().contains(word))
+    _ = start_worker(flags)
+    expect ask("RENEW SC1 1") == "OK" and is_sc1_fed()
+  })
+}
