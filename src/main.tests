@@ -1321,3 +1321,39 @@ test "a stop doesn't sweep a standby feed that was being renewed" with scenarios
     expect ask("RENEW SC1 1") == "OK" and is_sc1_fed()
   })
 }
+
+type Stop = terminated | interrupted | terminated_while_frozen
+
+fn tell_to_stop(process: HostProcess, how: Stop) {
+  if how is :terminated_while_frozen { process.signal(:stop) }
+  process.signal(if how is :interrupted { :int } else { :term })
+  if how is :terminated_while_frozen {
+    wait(3s)  // So it wakes to find both the signal and the end of its pause.
+    process.signal(:cont)
+  }
+}
+
+test "whenever a stop comes, a salvo that was on time keeps its tie and its feed" (
+  pause_tenths: Tenths,
+  lead_tenths: Tenths,
+  silence_tenths: Tenths,
+  has_feed: Bool,
+  how: Stop,
+) with scenarios {
+  pause = 400ms + 100ms * pause_tenths
+  flags = "--pause {pause} --sweep --stranded-after 2"
+  with_plant(() => {
+    _ = start_frames()
+    process = start_worker(flags)
+    keep_a_panel_busy()
+    wait(100ms * lead_tenths)
+    expect ask("TAKE news studio core") == "GRANT SC1 1 31 61"
+    if has_feed { expect send("studio", "CONNECT 31 4") == "OK\n" }
+    wait(min(100ms * silence_tenths, pause - 300ms))
+    tell_to_stop(process, how)
+    expect process.wait_for_exit(5s) == 0
+
+    _ = start_worker("--pause 24h")
+    expect ask("RENEW SC1 1") == "OK" and is_sc1_fed() == has_feed
+  })
+}

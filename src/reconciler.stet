@@ -1,6 +1,7 @@
 // Polls all the frames at once, and reclaims the ties that no crosspoint uses.
 import logging
 import tasks
+import server/listener
 import ./ledger { HalfRoute, Orphan, Poll, Sighting, Ties }
 import ./link { ControlLink, Report }
 import ./plant { Name, Tie }
@@ -34,6 +35,9 @@ pub fn Reconciler.run_pass(edit self) {
   claim if old @is_dry_run or not old @should_sweep { sweeper.sweep never called }
   claim before ControlLink.poll(_) { Ties.begin_poll called }
   claim before Reconciler.finish_pass(_, poll) { last Ties.begin_poll returned poll }
+
+  // A worker that's stopping hears no new renewals, so a poll could only judge salvos unfairly.
+  claim before Ties.begin_poll(_) { last listener.is_stopping returned false }
 
   @finish_pass(Ties.begin_poll(Clock.now()))
 }
