@@ -1318,6 +1318,7 @@ test "a stop doesn't sweep a standby feed that was being renewed" with scenarios
     stop(process)
     expect not ["stranded", "sweeping", "reclaimed"].any(word => process.stderr().contains(word))
     _ = start_worker(flags)
+    connect_to("studio", 9401)  // In a scene, a stop also hangs up the frames' idle connections.
     expect ask("RENEW SC1 1") == "OK" and is_sc1_fed()
   })
 }
@@ -1354,6 +1355,7 @@ test "whenever a stop comes, a salvo that was on time keeps its tie and its feed
     expect process.wait_for_exit(5s) == 0
 
     _ = start_worker("--pause 24h")
+    connect_to("studio", 9401)  // In a scene, a stop also hangs up the frames' idle connections.
     expect ask("RENEW SC1 1") == "OK" and is_sc1_fed() == has_feed
   })
 }

@@ -29,16 +29,17 @@ pub fn Reconciler.keep_running(take self, pause: Duration, after_pass: fn()) {
   }
 }
 
-// Polls the frames once, and acts on what they say.
+// Polls the frames once, and acts on what they say, unless the worker has been told to stop.
 pub fn Reconciler.run_pass(edit self) {
   claim if old @is_dry_run { Ties.reclaim never called }
   claim if old @is_dry_run or not old @should_sweep { sweeper.sweep never called }
   claim before ControlLink.poll(_) { Ties.begin_poll called }
   claim before Reconciler.finish_pass(_, poll) { last Ties.begin_poll returned poll }
 
-  // A worker that's stopping hears no new renewals, so a poll could only judge salvos unfairly.
+  // A worker that's stopping refuses connections, so a salvo that renews on time could look dead.
   claim before Ties.begin_poll(_) { last listener.is_stopping returned false }
 
+  if listener.is_stopping() { return }
   @finish_pass(Ties.begin_poll(Clock.now()))
 }
 
