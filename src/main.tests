@@ -3,8 +3,8 @@ import json
 import net
 import tasks
 import server/scenarios {
-  CommandResult, HostProcess, becomes_true, close, connect_to, power_loss, read_file, run_command,
-  set_disk_fault, start_command, wait, write_bytes, write_file,
+  CommandResult, HostProcess, becomes_true, close, connect_to, main_host, power_loss, read_file,
+  remove_file, run_command, set_disk_fault, start_command, wait, write_bytes, write_file,
 }
 import ./plant { Name, Tie }
 
@@ -1357,5 +1357,50 @@ test "whenever a stop comes, a salvo that was on time keeps its tie and its feed
     _ = start_worker("--pause 24h")
     connect_to("studio", 9401)  // In a scene, a stop also hangs up the frames' idle connections.
     expect ask("RENEW SC1 1") == "OK" and is_sc1_fed() == has_feed
+  })
+}
+
+test "a stop saves the holds, though the state file was deleted or an older one put back"
+    with scenarios {
+  is_deleted = each(false, true)
+  with_plant(() => {
+    _ = start_frames()
+    process = start_worker()
+    older = read_file("state/holds.json") else panic("the worker saves as it starts")
+    expect ask("TAKE news studio core") == "GRANT SC1 1 31 61"
+    if is_deleted { remove_file("state/holds.json") } else { write_file("state/holds.json", older) }
+    stop(process)
+
+    expect not start_worker().stderr().contains(fresh_start)
+    expect ask("RENEW SC1 1\nTAKE sport studio core") == "OK\nGRANT SC2 2 32 62"
+  })
+}
+
+fn remove_state_folder() { main_host().run_function(() => io.remove_tree("state")) }
+
+test "a stop fails, and says why, if the state folder has gone" with scenarios {
+  with_plant(() => {
+    _ = start_frames()
+    process = start_worker()
+    expect ask("TAKE news studio core") == "GRANT SC1 1 31 61"
+    remove_state_folder()
+    process.signal(:term)
+    expect process.wait_for_exit(5s) == 1
+    expect process.stderr().contains("can't use the state in state: ")
+      and process.stderr().contains("no such file or folder")
+  })
+}
+
+test "a stop during the first poll saves the holds too" with scenarios {
+  with_plant(() => {
+    _hung_frame = net.listen("127.0.0.1", 9403)
+    write_file("state/holds.json", unwired_state)
+    process = start_command("{run_worker} --timeout 1m")
+    wait(1s)
+    saved = read_file("state/holds.json")
+    remove_file("state/holds.json")
+    process.signal(:term)
+    expect process.wait_for_exit(1s) == 0 and process.stdout() == ""
+    expect read_file("state/holds.json") == saved
   })
 }
