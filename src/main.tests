@@ -1404,3 +1404,49 @@ test "a stop during the first poll saves the holds too" with scenarios {
     expect read_file("state/holds.json") == saved
   })
 }
+
+type Tampering = none_at_all | file_deleted | older_file_put_back | file_damaged | folder_emptied
+type Errand = takes | releases | waits_for_reclaims
+type Errands = List<Errand> where it.size <= 4
+
+fn tamper_with_state(tampering: Tampering, older: Str) {
+  match tampering {
+    :none_at_all => {}
+    :file_deleted => remove_file("state/holds.json")
+    :older_file_put_back => write_file("state/holds.json", older)
+    :file_damaged => write_file("state/holds.json", older[1..])
+    :folder_emptied => for name in ["holds.json", "lock"] { remove_file("state/{name}") }
+  }
+}
+
+test "whatever became of the state file, the run after a stop has the same holds and tickets" (
+  errands: Errands,
+  tampering: Tampering,
+  is_dry_run: Bool,
+  how: Stop,
+) with scenarios {
+  with_plant(() => {
+    _ = start_frames()
+    process = start_worker(if is_dry_run { "--dry-run" } else { "" })
+    older = read_file("state/holds.json") else panic("the worker saves as it starts")
+    var grants = List<Text>()
+    for errand in errands {
+      match errand {
+        :takes => if ask("TAKE news studio core").words().list() is ["GRANT", tie, ticket, ..] {
+          grants.push("{tie} {ticket}")
+        }
+        :releases => if grants.last() is some(grant) { _ = ask("RELEASE {grant}") }
+        :waits_for_reclaims => wait_for_polls(2)
+      }
+    }
+
+    renewals = grants.map(grant => ask("RENEW {grant}"))
+    tamper_with_state(tampering, older)
+    tell_to_stop(process, how)
+    expect process.wait_for_exit(5s) == 0
+
+    _ = start_worker("--pause 24h")
+    expect grants.map(grant => ask("RENEW {grant}")) == renewals
+    expect ask("TAKE film core playout") == "GRANT CP1 {grants.size + 1} 61 15"
+  })
+}

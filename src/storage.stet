@@ -93,6 +93,14 @@ pub fn Storage.save(self) -> Holdings {
   })
 }
 
+// Leaves exactly the ledger's holdings in the state file, whatever has become of that file since
+// the last save.
+pub fn Storage.save_at_stop(self) {
+  claim if succeeds { last Ties.holdings returned held and was_written(self, held) }
+
+  _ = @save()
+}
+
 // Like `save`, but returns none for a failure. It logs that, unless a stop cut the save short,
 // since the worker saves again as it stops, and reports it if that fails.
 pub fn Storage.try_save(self) -> Holdings? {

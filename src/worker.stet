@@ -55,6 +55,12 @@ pub fn run(wiring: Plant, options: Options) -> Bool {
       and stranded_after == options.stranded_after
   }
 
+  // It never ends well without writing the holds that it ended with.
+  claim if succeeds { serve returned result }
+  claim after serve(_, _, served) returned _ {
+    fails or any Storage.save_at_stop(saved) returned _ { identical(saved, served) }
+  }
+
   store = Storage { folder: options.state.path() }
   _lock = store.lock() catch io.Error { reason: :busy, .. } {
     fail error.other("another worker is using it")
@@ -66,7 +72,7 @@ pub fn run(wiring: Plant, options: Options) -> Bool {
       OnDisk = Written {} {
     _ = store.save()  // So that a folder that can't be written is noticed now.
     has_listened = serve(wiring, options, store)
-    _ = store.save()  // The shutdown may have interrupted a save.
+    store.save_at_stop()
     has_listened
   }
 }
