@@ -26,6 +26,7 @@
 20. Each `TAKE` that's granted a spare logs one warning, within rule 10. Nothing else logs it.
 21. Marking or unmarking a tie as a spare never displaces its hold.
 22. Once I've told the worker to stop, it begins no further poll. So no hold ends, and no feed is cleared, on the word of a poll that began after that.
+23. When a stopped worker exits with 0, the state file has exactly its holds, whatever became of that file while it ran.
 
 ## Other rules
 - A free tie is withheld when the worker starts, and as soon as either of its frames reports a route on it, until a poll finds it unused. It isn't handed out, and is listed as withheld, but still counts as free.
@@ -38,9 +39,10 @@
 - A tie is granted only once its hold is on the disk. A release or a reclaim that a crash loses leaves an orphan, so that tie is reclaimed and logged again. A crash also brings back a swept hold if no save has succeeded since, but then no `CLEAR` was sent.
 - Polls are numbered from 1 in each run of the worker, and the count of two starts again.
 - A dry run still serves the panels and saves their holds. It reports an orphan when a real run would have reclaimed it, and not again at each later poll that finds it unused.
-- A state file that's deleted while the worker runs comes back only at the next change to the holds.
+- A state file that's deleted or replaced while the worker runs is put right only at the next change to the holds, or at a stop.
 - The worker saves before it listens. So a start that then can't listen has still dropped the holds that were named, or written a fresh state file, and only that start logs the warning.
-- A stop is SIGTERM or SIGINT. It gives busy panels 2 seconds, and a poll that had already begun may finish in that time. A `TAKE` whose save it cuts short is refused. The worker then saves once more, and exits with 1 if that fails.
+- A stop is SIGTERM or SIGINT. It gives busy panels 2 seconds, and a poll that had already begun may finish in that time. A `TAKE` whose save it cuts short is refused. The worker then writes its holds. If it can't, as when the folder has gone, it says why and exits with 1.
+- A stop during the first poll gives that poll up, and writes the holds without listening. Before the first poll, either signal just kills the worker.
 - `STRANDED` goes by the polls that have finished. A poll that's under way changes nothing in it.
 - The owner in `stranded` and `sweeping` is whoever held the tie as it became stranded. A tie that had been released or swept has none.
 - A sweep of a free tie needs a save too, if the disk is behind, since the file may still have a hold that was released.

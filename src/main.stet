@@ -21,13 +21,14 @@ import ./worker
 claim never uses Ledger.hand_out except [desk.hand_out]
 claim never uses desk.announce except [desk.hand_out]
 claim never uses desk.warn_of_spare except [desk.hand_out]
-claim never uses files except [files.read, Storage.lock, Storage.save]
+claim never uses files except [files.read, Storage.lock, Storage.write]
+claim never uses Storage.write except [Storage.save, Storage.save_at_stop]
 claim never uses ControlLink except [reconciler.ask, sweeper.clear]
 claim never uses ControlLink.poll except [reconciler.ask]
 claim never uses ControlLink.clear except [sweeper.clear]
 claim never uses link.send_clear except [sweeper.clear]
 claim never uses sweeper.clear except [sweeper.sweep]
-claim never uses Written.set except [Storage.save]
+claim never uses Written.set except [Storage.write]
 
 // A hold ends only by a reclaim, a sweep, a panel's release, or a TAKE that's refused.
 claim never uses Ledger.reclaim except [reconciler.settle]

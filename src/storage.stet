@@ -67,6 +67,18 @@ spec fn was_written(storage: Storage, holdings: Holdings) -> Bool {
     and durable
 }
 
+fn Storage.write(self, holdings: Holdings) {
+  // So `OnDisk` never names a version that the file may not have.
+  claim before io.save(_, _, _) { last OnDisk.set(known) returned _ and known is none }
+  claim before OnDisk.set(known) {
+    if known is some(written) { was_written(self, written) }
+  }
+
+  OnDisk.set(none)  // A write that fails may leave either version.
+  io.save(@file(), json.encode(holdings))
+  OnDisk.set(holdings)
+}
+
 // Returns the ledger's holdings, once they're on the disk. Callers that queue up share one write.
 pub fn Storage.save(self) -> Holdings {
   claim if succeeds {
@@ -77,18 +89,9 @@ pub fn Storage.save(self) -> Holdings {
     was_written(self, result) or last OnDisk.has(known) returned true and identical(known, result)
   }
 
-  // So `OnDisk` never names a version that the file may not have.
-  claim before io.save(_, _, _) { last OnDisk.set(known) returned _ and known is none }
-  claim before OnDisk.set(known) {
-    if known is some(holdings) { was_written(self, holdings) }
-  }
-
   semaphore.with_permit(Turns, () => {
     holdings = Ties.holdings()
-    if OnDisk.has(holdings) { return holdings }
-    OnDisk.set(none)  // A save that fails may leave either version.
-    io.save(@file(), json.encode(holdings))
-    OnDisk.set(holdings)
+    if not OnDisk.has(holdings) { @write(holdings) }
     holdings
   })
 }
@@ -98,7 +101,7 @@ pub fn Storage.save(self) -> Holdings {
 pub fn Storage.save_at_stop(self) {
   claim if succeeds { last Ties.holdings returned held and was_written(self, held) }
 
-  _ = @save()
+  semaphore.with_permit(Turns, () => @write(Ties.holdings()))
 }
 
 // Like `save`, but returns none for a failure. It logs that, unless a stop cut the save short,

@@ -5,6 +5,7 @@ import io
 import logging
 import net
 import semaphore { Semaphore }
+import tasks
 import server/listener
 import ./desk
 import ./ledger { Hold, Ledger, PollCount, Ties, default_stranded_after, is_in_place, is_restored }
@@ -37,8 +38,8 @@ pub Options is cli.Cli {
 // The saved holds whose ties have been renamed, removed or rewired, by the names that they had.
 pub data Displaced { holds: Map<Text, Hold> }
 
-// Runs until SIGTERM. Returns false if it couldn't listen. Fails with Displaced, or if it can't use
-// its folder.
+// Runs until it's told to stop. Returns false if it couldn't listen. Fails with Displaced, or if it
+// can't use its folder.
 pub fn run(wiring: Plant, options: Options) -> Bool {
   proved require are_named_apart(wiring.ties)
   proved require not options.dry_run or options.drop_hold.is_empty()
@@ -144,7 +145,10 @@ fn serve(wiring: Plant, options: Options, store: Storage) -> Bool {
     should_sweep: options.sweep,
   }
 
-  poller.run_pass()  // No tie is on offer until a poll has seen it.
+  // No tie is on offer until a poll has seen it. The listener isn't there yet to catch a stop.
+  (_, signal) = tasks.race(() => poller.run_pass(), () => Signal.wait_for_term())
+  if signal is :stop { return true }
+
   listener.serve(
     options.listen.host,
     options.listen.port,
