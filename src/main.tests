@@ -1450,3 +1450,50 @@ test "whatever became of the state file, the run after a stop has the same holds
     expect ask("TAKE film core playout") == "GRANT CP1 {grants.size + 1} 61 15"
   })
 }
+
+// A studio frame with outputs 31 to 35 fed by hand, which never answers or obeys CLEAR 31 or
+// CLEAR 32, and obeys the rest. Returns the outputs that each sweep sent it.
+fn serve_sticky_studio(socket: net.Conn) -> List<List<Int>> {
+  var fed: List<Int> = [31, 32, 33, 34, 35], left_waiting = List<net.Conn>()
+  var sweeps = List<List<Int>>(), sent = List<Int>()
+  while socket.next_client() is :ok(client) {
+    if client.next()?.utf8_lossy().words().list() is some(["CLEAR", word]) {
+      output = word.to_int() else panic("an output is a number")
+      sent.push(output)
+      if output <= 32 {
+        left_waiting.push(client)
+      } else {
+        fed.retain(other => other != output)
+        client.add("OK\n")
+      }
+    } else {
+      if not sent.is_empty() { sweeps.push(replace(edit sent, [])) }
+      client.add("FRAME studio\n{fed.map(output => "XPT {output} 4\n").join("")}END\n")
+    }
+  }
+
+  sweeps
+}
+
+test "ties are swept though the CLEARs of those before them always hang" with scenarios {
+  with_plant(() => {
+    write_trunk(List.filled_by(5, at => sc1.replace("1", "{at + 1}")))
+    socket = net.listen("127.0.0.1", 9401)
+    _ = start_frames("core")
+    sweeps = tasks.cancel_when(
+      () => serve_sticky_studio(socket),
+      () => {
+        _ = start_worker("--sweep")
+        wait(183s)  // The third sweep ended at 181 seconds.
+        expect ask("TAKE news studio core") == "NONE"
+        wait_for_polls(1)
+        expect ask("LIST").starts_with(
+          "TIE SC1 free withheld\nTIE SC2 free withheld\nTIE SC3 free\nTIE SC4 free\nTIE SC5 free\n"
+        )
+        wait_for_polls(26)
+      },
+    )
+
+    expect sweeps == [[31], [32], [33, 34, 35, 31], [32], [31]]
+  })
+}
