@@ -2,7 +2,7 @@ import semaphore { Semaphore }
 import sim
 import system { FakeDisk, FakeLog }
 import tasks
-import ./ledger { Counts, Grant }
+import ./ledger { Counts, Grant, Ledger }
 import ./samples
 import ./storage { OnDisk, Turns, Written }
 
@@ -11,7 +11,8 @@ shared type FakeFrames {
   live: Map<Text, Report> = Map(),
   down: Set<Text> = Set(),
   delay_ms: Int = 0,
-  locked: Set<Int> = Set(),  // The outputs that can't be cleared.
+  locked: Set<Int> = Set(),   // The outputs that can't be cleared.
+  hanging: Set<Int> = Set(),  // The outputs whose CLEAR is neither answered nor obeyed.
   cleared: List<Text> = [],
 }
 
@@ -22,8 +23,8 @@ FakeFrames is ControlLink {
   }
 
   fn clear(edit self, frame: Str, output: plant.Connector) -> ControlLink.clear {
-    Sim.delay(@delay_ms)
-    if @locked.has(output) { return :failed("locked") }
+    Sim.delay(if @hanging.has(output) { 3_600_000 } else { @delay_ms })
+    if @locked.has(output) or @hanging.has(output) { return :failed("locked") }
     @cleared.push("{frame} {output}")
     var rest = Report {}
     for input, outputs in @live[frame].inputs {
@@ -263,4 +264,46 @@ test "a CLEAR that's refused doesn't stop the next" {
   reconciler.run_passes(3)
   expect ControlLink.cleared.sorted() == ["a 12", "b 13"]
   expect failed_sweeps() == [`warn: sweep failed tie="AB1" reason="locked"`]
+}
+
+// Five ties from a to b, whose connectors are 1 to 5.
+fn trunk_ledger() -> Ledger {
+  ties = List.filled_by(5, at => Tie {
+    name: "T{at + 1}",
+    from: "a",
+    output: at + 1,
+    to: "b",
+    input: at + 1,
+  })
+
+  Ledger.new(ties, stranded_after: 3)
+}
+
+type Temper = obeys | refuses | always_hangs | hangs_at_first
+type Pass = Int where 0 <= it < 6
+
+// A feed that's made by hand before the pass `made_at`, and how its frame takes a CLEAR for it.
+data Feed { temper: Temper, made_at: Pass }
+
+test "whichever CLEARs hang, every tie that its frame would clear comes back" (feeds: [Feed; 5])
+    with Ties = trunk_ledger() {
+  var reconciler = new_reconciler(should_sweep: true)
+  for at, feed in feeds {
+    if feed.temper is :refuses { _ = ControlLink.locked.add(at + 1) }
+    if feed.temper is :always_hangs | :hangs_at_first { _ = ControlLink.hanging.add(at + 1) }
+  }
+
+  for pass in 0..15 {
+    for at, feed in feeds {
+      if feed.made_at == pass { connect("a", at + 1, 1) }
+    }
+
+    reconciler.run_passes(1)
+  }
+
+  // From here on, each tie is at most five sweeps from its turn.
+  ControlLink.hanging.retain(output => feeds[output - 1].temper is :always_hangs)
+  reconciler.run_passes(5 * 3 + 1)
+  expect Ties.snapshot().lines.map(line => line.is_clear)
+    == feeds.map(feed => feed.temper is :obeys | :hangs_at_first)
 }
