@@ -27,6 +27,7 @@
 21. Marking or unmarking a tie as a spare never displaces its hold.
 22. Once I've told the worker to stop, it begins no further poll. So no hold ends, and no feed is cleared, on the word of a poll that began after that.
 23. When a stopped worker exits with 0, the state file has exactly its holds, whatever became of that file while it ran.
+24. A `CLEAR` that always hangs never keeps another tie from being swept for good.
 
 ## Other rules
 - A free tie is withheld when the worker starts, and as soon as either of its frames reports a route on it, until a poll finds it unused. It isn't handed out, and is listed as withheld, but still counts as free.
@@ -46,5 +47,6 @@
 - `STRANDED` goes by the polls that have finished. A poll that's under way changes nothing in it.
 - The owner in `stranded` and `sweeping` is whoever held the tie as it became stranded. A tie that had been released or swept has none.
 - A sweep of a free tie needs a save too, if the disk is behind, since the file may still have a hold that was released.
-- A poll's `CLEAR`s go to all the frames at once, and to each frame one at a time, in the plant file's order. One that's refused doesn't stop the rest. When a frame's time is up the rest aren't sent, and each logs `sweep failed`.
+- A poll's `CLEAR`s go to all the frames at once, and to each frame one at a time, in the order that README.md gives. One that's refused doesn't stop the rest. When a frame's time is up the rest aren't sent, and each logs `sweep failed`.
+- Any whole line answers a `CLEAR`, even a refusal, and a frame that hangs up first hasn't answered. A `CLEAR` that isn't sent, for lack of time or of a connection, leaves its tie's place in the order as it was.
 - A sweep that a stop cuts short logs `sweep failed`. Neither that nor one that a crash cuts short is resumed: the next run has to find the tie stranded again.

@@ -49,6 +49,8 @@ With `run --sweep`, the worker sweeps each tie as it becomes stranded at its sou
 
 If the save fails, no `CLEAR` is sent. That, or a `CLEAR` without an `OK`, logs the warning `sweep failed`. The hold stays ended, and the tie is swept again if it becomes stranded again. With `--sweep --dry-run`, the worker only logs `would sweep`.
 
+A frame is sent its `CLEAR`s in the plant file's order, except that a tie whose latest `CLEAR` in this run was sent but not answered goes after the others. Among such ties, the one sent longest ago goes first.
+
 A tie that's stranded at its destination is only reported, since those outputs are somebody's destinations. A route over several ties unwinds from its far end, one tie at a time.
 
 Sweeping has two limits:

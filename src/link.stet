@@ -14,7 +14,8 @@ pub fn Report.add(edit self, output: Connector, input: Connector) {
 
 pub port ControlLink {
   poll(frame: Str) within forever -> answered(Report) | failed(reason: Text)
-  clear(frame: Str, output: Connector) within forever -> cleared | failed(reason: Text)
+  clear(frame: Str, output: Connector) within forever
+    -> cleared | refused(reply: Text) | unanswered(reason: Text) | unsent(reason: Text)
 }
 
 pub data TcpLinks { frames: List<Frame> }
@@ -29,8 +30,9 @@ pub TcpLinks is ControlLink {
   fn clear(self, name: Str, output: Connector) -> ControlLink.clear {
     claim before send_clear(frame, sent) { frame.name == name and sent == output }
 
-    reply = send_clear(@frame_named(name), output) catch e { return :failed("{e}") }
-    if reply == "OK" { :cleared } else { :failed("it answered {reply}") }
+    var link = send_clear(@frame_named(name), output) catch e { return :unsent("{e}") }
+    reply = link.next_line() catch e { return :unanswered("{e}") }
+    if reply == "OK" { :cleared } else { :refused(reply) }
   }
 }
 
@@ -40,20 +42,21 @@ fn TcpLinks.frame_named(self, name: Str) -> Frame {
   @frames.first_where(each => each.name == name) else panic("the frame is the plant's")
 }
 
-// Returns the frame's reply. Each has a new connection, since a frame may hang up as it refuses
-// one.
-fn send_clear(frame: Frame, output: Connector) -> Text {
-  claim before wire.Wire.ask(_, request) { request == "CLEAR {output}" }
+// Returns the connection that the reply will come on. Each CLEAR has a new one, since a frame may
+// hang up as it refuses one.
+fn send_clear(frame: Frame, output: Connector) -> wire.Wire {
+  claim before wire.Wire.send(_, request) { request == "CLEAR {output}" }
 
-  var link = wire.dial(frame.peer())
-  link.ask("CLEAR {output}")
+  link = wire.dial(frame.peer())
+  link.send("CLEAR {output}")
+  link
 }
 
 // Anything short of a whole report from the right frame is a failure, because a crosspoint that
 // was left out would make a live tie look unused. Each poll has a new connection, so that a late
 // answer can't be taken for the next poll's.
 fn fetch_report(frame: Frame) -> Report {
-  claim before wire.Wire.ask(_, request) { request == "POLL" }
+  claim before wire.Wire.send(_, request) { request == "POLL" }
 
   var link = wire.dial(frame.peer()), report = Report {}
   if link.ask("POLL") != "FRAME {frame.name}" { fail error.other("it didn't give this name") }

@@ -61,9 +61,19 @@ test "a frame that hangs partway gives no answer" {
   expect poll_frame_that_sends("FRAME a\nXPT 11 1\n", linger: 1h) is :failed(_)
 }
 
-test "a CLEAR succeeds only on an OK" {
-  (reply, linger) = each(("", 0s), ("", 1h), ("OK", 0s), ("OKAY\n", 0s), ("ERROR locked\n", 0s))
-  expect clear_on_frame_that_sends(reply, linger) is :failed(_)
+test "a CLEAR is refused by any line but OK" {
+  reply = each("OKAY", "ERROR locked")
+  expect clear_on_frame_that_sends("{reply}\n") == :refused(reply)
+}
+
+test "a CLEAR is unanswered if the frame hangs, or hangs up, before a whole line" {
+  expect clear_on_frame_that_sends(each("", "OK"), linger: each(0s, 1h)) is :unanswered(_)
+}
+
+test "a CLEAR isn't sent to a frame that refuses the connection" {
+  with ControlLink = TcpLinks { frames: [Frame { name: "a", address: "127.0.0.1:9401" }] } {
+    expect ControlLink.clear("a", 31) is :unsent(_)
+  }
 }
 
 test "a frame's OK to a CLEAR is the end of it" {

@@ -6,7 +6,7 @@ import ./ledger { HalfRoute, Orphan, Poll, Sighting, Ties }
 import ./link { ControlLink, Report }
 import ./plant { Name, Tie }
 import ./storage { Storage }
-import ./sweeper
+import ./sweeper { Unanswered }
 
 pub data Reconciler {
   frames: List<Name>,
@@ -15,6 +15,7 @@ pub data Reconciler {
   is_dry_run: Bool = false,
   should_sweep: Bool = false,
   silent_frames: Set<Text> = Set(),  // So that an outage is logged once, and not at every poll.
+  unanswered: Unanswered = Unanswered.new(),
 }
 
 // Runs a pass after each pause, until it's canceled. The pause is a salvo's time to make its first
@@ -58,7 +59,7 @@ pub fn Reconciler.finish_pass(edit self, poll: Poll) {
   }
 
   // A sweep goes by this poll, and no tie is settled once it has begun.
-  claim before sweeper.sweep(during, _, _) { during == poll and settle_all returned _ }
+  claim before sweeper.sweep(during, _, _, _) { during == poll and settle_all returned _ }
   claim before settle_all(_, _, _) { sweeper.sweep never called }
   claim after settle_all(_, _, _) returned _ {
     sweeper.warn(poll) called and (old @is_dry_run or not old @should_sweep or sweeper.sweep called)
@@ -70,7 +71,11 @@ pub fn Reconciler.finish_pass(edit self, poll: Poll) {
   settle_all(poll, reports, @is_dry_run)
   sweeper.warn(poll)
   if not @should_sweep { return }
-  if @is_dry_run { sweeper.rehearse(poll) } else { sweeper.sweep(poll, @storage, @timeout) }
+  if @is_dry_run {
+    sweeper.rehearse(poll)
+  } else {
+    sweeper.sweep(poll, @storage, @timeout, edit @unanswered)
+  }
 }
 
 fn ask_all(frames: [Name], poll: Poll, timeout: Duration) -> List<ControlLink.poll> {

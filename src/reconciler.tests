@@ -11,8 +11,10 @@ shared type FakeFrames {
   live: Map<Text, Report> = Map(),
   down: Set<Text> = Set(),
   delay_ms: Int = 0,
-  locked: Set<Int> = Set(),   // The outputs that can't be cleared.
-  hanging: Set<Int> = Set(),  // The outputs whose CLEAR is neither answered nor obeyed.
+  locked: Set<Int> = Set(),       // The outputs that can't be cleared.
+  hanging: Set<Int> = Set(),      // The outputs whose CLEAR is neither answered nor obeyed.
+  hanging_up: Set<Int> = Set(),   // The same, but the frame closes the connection at once.
+  unreachable: Set<Int> = Set(),  // The outputs whose CLEAR can't be sent.
   cleared: List<Text> = [],
 }
 
@@ -24,7 +26,9 @@ FakeFrames is ControlLink {
 
   fn clear(edit self, frame: Str, output: plant.Connector) -> ControlLink.clear {
     Sim.delay(if @hanging.has(output) { 3_600_000 } else { @delay_ms })
-    if @locked.has(output) or @hanging.has(output) { return :failed("locked") }
+    if @locked.has(output) or @hanging.has(output) { return :refused("LOCKED") }
+    if @hanging_up.has(output) { return :unanswered("it closed the connection") }
+    if @unreachable.has(output) { return :unsent("connection refused") }
     @cleared.push("{frame} {output}")
     var rest = Report {}
     for input, outputs in @live[frame].inputs {
@@ -252,7 +256,7 @@ test "the frames are cleared at once, and each has one timeout for all its CLEAR
 
   ControlLink.delay_ms = delay_ms
   began = Clock.monotonic()
-  sweeper.sweep(poll, reconciler.storage, reconciler.timeout)
+  sweeper.sweep(poll, reconciler.storage, reconciler.timeout, edit reconciler.unanswered)
   expect Clock.monotonic() - began == sweep_time and failed_sweeps().size == failures
   expect ControlLink.cleared.has("a 12") == (delay_ms < 1000)
 }
@@ -263,7 +267,7 @@ test "a CLEAR that's refused doesn't stop the next" {
   _ = ControlLink.locked.add(11)
   reconciler.run_passes(3)
   expect ControlLink.cleared.sorted() == ["a 12", "b 13"]
-  expect failed_sweeps() == [`warn: sweep failed tie="AB1" reason="locked"`]
+  expect failed_sweeps() == [`warn: sweep failed tie="AB1" reason="it answered LOCKED"`]
 }
 
 // Five ties from a to b, whose connectors are 1 to 5.
@@ -306,4 +310,40 @@ test "whichever CLEARs hang, every tie that its frame would clear comes back" (f
   reconciler.run_passes(5 * 3 + 1)
   expect Ties.snapshot().lines.map(line => line.is_clear)
     == feeds.map(feed => feed.temper is :obeys | :hangs_at_first)
+}
+
+// What happens to one tie of the trunk in one sweep.
+type Fate = not_stranded | obeyed | refused | hangs | hung_up_on | not_sent
+type Sweeps = List<[Fate; 5]> where it.size <= 8
+
+fn outputs_that_meet(fate: Fate, fates: [Fate]) -> Set<Int> {
+  Set.of([1, 2, 3, 4, 5].filter(output => fates[output - 1] == fate))
+}
+
+test "ties whose latest CLEAR got no answer go last, the longest ago first" (sweeps: Sweeps)
+    with Ties = trunk_ledger() {
+  var reconciler = new_reconciler(should_sweep: true), line_of_unanswered = List<Int>()
+  for fates in sweeps {
+    stranded = [1, 2, 3, 4, 5].filter(output => fates[output - 1] is not :not_stranded)
+    ControlLink.live.clear()
+    for output in stranded { connect("a", output, 1) }
+    ControlLink.locked = outputs_that_meet(:refused, fates)
+    ControlLink.hanging = outputs_that_meet(:hangs, fates)
+    ControlLink.hanging_up = outputs_that_meet(:hung_up_on, fates)
+    ControlLink.unreachable = outputs_that_meet(:not_sent, fates)
+
+    var tried = List<Int>()
+    others = stranded.filter(output => not line_of_unanswered.has(output))
+    for output in others + line_of_unanswered.filter(each => stranded.has(each)) {
+      fate = fates[output - 1]
+      tried.push(output)
+      if fate is not :not_sent { line_of_unanswered.retain(other => other != output) }
+      if fate is :hangs | :hung_up_on { line_of_unanswered.push(output) }
+      if fate is :hangs { break }
+    }
+
+    earlier = ControlLink.clear.calls.size
+    reconciler.run_passes(3)
+    expect ControlLink.clear.calls[earlier..].map(call => Int(call.args.output)) == tried
+  }
 }

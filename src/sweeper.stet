@@ -8,6 +8,32 @@ import ./storage { Storage }
 
 type LogField = (LogLine, LogLine)
 
+// What became of a CLEAR. A refusal is an answer.
+type Delivery = unsent | unanswered | answered
+
+// The ties whose latest CLEAR was sent but not answered, by name. Those CLEARs are numbered from 1,
+// in the order that each frame was sent them.
+pub type Unanswered { numbers: Map<Text, Int>, count: Int }
+
+pub fn Unanswered.new() -> Unanswered { Unanswered { numbers: Map(), count: 0 } }
+
+fn Unanswered.note(edit self, tie: Tie, delivery: Delivery) {
+  match delivery {
+    :unsent => {}
+    :unanswered => {
+      @count += 1
+      @numbers[tie.name] = @count
+    }
+    :answered => _ = @numbers.swap_remove(tie.name)
+  }
+}
+
+// A CLEAR that hangs uses up its frame's time. So those ties go last, and take turns among
+// themselves. The others keep their order.
+fn Unanswered.put_last(self, ties: [Tie]) -> List<Tie> {
+  ties.sorted_by(tie => @numbers.get(tie.name) else 0)
+}
+
 // Warns of each tie that `poll` has made stranded.
 pub fn warn(poll: Poll) {
   claim last Ties.newly_stranded(poll) returned found and logging.warn.calls.size == found.size
@@ -26,7 +52,7 @@ pub fn rehearse(poll: Poll) {
 
 // Sweeps each tie that `poll` has made stranded at its source. The next poll mustn't begin until
 // this returns, since it could put a tie on offer that's still being cleared.
-pub fn sweep(poll: Poll, storage: Storage, timeout: Duration) {
+pub fn sweep(poll: Poll, storage: Storage, timeout: Duration, edit unanswered: Unanswered) {
   // It clears only the output of a tie that the ledger has just swept, and only once a save that
   // began after that has succeeded.
   claim before ControlLink.clear(frame, output) {
@@ -53,23 +79,31 @@ pub fn sweep(poll: Poll, storage: Storage, timeout: Duration) {
     return
   }
 
-  by_frame = swept.map(found => found.tie).group_by(tie => copy tie.from).values()
-  tasks.each_index(by_frame.size, at => tasks.limit_waits(timeout, () => {
-    for tie in by_frame[at] { clear(tie) }
-  }))
+  in_order = unanswered.put_last(swept.map(found => found.tie))
+  by_frame = in_order.group_by(tie => copy tie.from).values()
+  deliveries = tasks.map(by_frame, ties => tasks.limit_waits(timeout, () => ties.map(clear)))
+  for frame_at, ties in by_frame {
+    for at, tie in ties { unanswered.note(tie, deliveries[frame_at][at]) }
+  }
 }
 
-fn clear(tie: Tie) {
+fn clear(tie: Tie) -> Delivery {
   if tasks.is_canceled() {
-    return log_failure(tie, "there was no time left to send the CLEAR")
+    log_failure(tie, "there was no time left to send the CLEAR")
+    return :unsent
   }
 
-  match ControlLink.clear(tie.from, tie.output) {
-    :cleared => {}
-    :failed(reason) => log_failure(tie, reason)
-    :timed_out | :canceled => log_failure(tie, "it took too long")
-    :malformed => log_failure(tie, "the call broke")
+  (delivery, problem): (Delivery, Text) = match ControlLink.clear(tie.from, tie.output) {
+    :cleared => return :answered
+    :refused(reply) => (:answered, "it answered {reply}")
+    :unanswered(reason) => (:unanswered, reason)
+    :unsent(reason) => (:unsent, reason)
+    :timed_out | :canceled => (:unanswered, "it took too long")
+    :malformed => (:unanswered, "the call broke")
   }
+
+  log_failure(tie, problem)
+  delivery
 }
 
 fn log_sweep(message: LogLine, found: Stranded) {

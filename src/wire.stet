@@ -16,9 +16,11 @@ pub fn dial(peer: settings.Peer) -> Wire {
   }
 }
 
+pub fn Wire.send(self, request: Str) { @connection.add("{request}\n") }
+
 // Sends a line, and returns the first line of the reply.
 pub fn Wire.ask(edit self, request: Str) -> Text {
-  @connection.add("{request}\n")
+  @send(request)
   @next_line()
 }
 

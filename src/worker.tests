@@ -62,7 +62,10 @@ Floor is ControlLink {
       answered_at: Sim.now() + delay_ms,
     }
 
-    if Sim.below(4) == 0 { return :failed("refused") }
+    if Sim.below(4) == 0 {
+      return sim.one_of([:refused("ERROR"), :unanswered("it hung up"), :unsent("it's down")])
+    }
+
     _ = @half_built.swap_remove(tie.name)
     :cleared
   }
