@@ -1,20 +1,7 @@
 #!/bin/sh
 # Runs the built program, $PROGRAM, as real frames, panels and a worker. It starts in an empty folder.
 set -eu
-
-frames='' worker='' pause=200ms
-trap 'kill -KILL $frames $worker 2> /dev/null || true' EXIT
-
-# wait_for COMMAND...: waits up to a minute for the command to succeed.
-wait_for() {
-  for _ in $(seq 600); do
-    if "$@"; then return; fi
-    sleep 0.1
-  done
-  echo "still not true: $*"
-  if [ -f log ]; then tail log; fi
-  exit 1
-}
+. "$(dirname "$0")/helpers.sh"
 
 # write_plant COUNT [SPARES]: two frames, with that many ties from a to b. The spares come first.
 write_plant() {
@@ -38,20 +25,7 @@ write_orphans() {
   }' > state/holds.json
 }
 
-start_worker() {
-  : > ready
-  : > log
-  "$PROGRAM" plant.json run --listen "127.0.0.1:$PORT" --state state --pause $pause "$@" > ready 2> log &
-  worker=$!
-  wait_for grep -q listening ready
-}
-
-stop_worker() { kill -TERM "$worker"; wait "$worker"; worker=''; }
-has_lines() { [ "$(grep -c "$2" "$1")" = "$3" ]; }
 fire() { "$PROGRAM" plant.json panels --worker "127.0.0.1:$PORT" --on-air 20ms "$@" > fired; }
-
-# talk PORT COUNT: sends standard input to that port, and prints that many lines of the reply.
-talk() { bash -c 'exec 3<> "/dev/tcp/127.0.0.1/$0" 4<&0; cat <&4 >&3 & head -n "$1" <&3' "$1" "$2"; }
 has_no_crosspoints() { echo POLL | talk "$1" 2 | grep -q END; }
 has_all_on_offer() { echo LIST | talk "$PORT" "$1" > listed; has_lines listed 'free$' "$1"; }
 

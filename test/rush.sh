@@ -1,0 +1,67 @@
+#!/bin/bash
+# 300 panels ask at once, on 60,000 holds with the longest names, while news renews its tie.
+set -eu
+. "$(dirname "$0")/helpers.sh"
+
+holds=60000 panels=300 pause=5s
+
+# Every name is a letter and a number, padded to 64 characters.
+name() { printf '%s%063d' "$1" "$2"; }
+from=$(name F 1) to=$(name F 2)
+
+awk -v count=65535 -v from="$from" -v to="$to" -v port="$PORT" 'BEGIN {
+  printf "{\"frames\":[{\"name\":\"%s\",\"address\":\"127.0.0.1:%d\"},", from, port + 1
+  printf "{\"name\":\"%s\",\"address\":\"127.0.0.1:%d\"}],\"ties\":[", to, port + 2
+  for (i = 1; i <= count; i++) {
+    printf "%s{\"name\":\"T%063d\",\"from\":\"%s\",\"output\":%d,", (i > 1 ? "," : ""), i, from, i
+    printf "\"to\":\"%s\",\"input\":%d}", to, i
+  }
+  print "]}"
+}' > plant.json
+
+mkdir state
+awk -v count=$holds 'BEGIN {
+  printf "{\"next_ticket\":%d,\"holds\":{", count + 1
+  for (i = 1; i <= count; i++) printf "%s\"T%063d\":{\"owner\":\"O%063d\",\"ticket\":%d}", (i > 1 ? "," : ""), i, i, i
+  print "}}"
+}' > state/holds.json
+
+: > frames.out
+"$PROGRAM" plant.json frames > frames.out &
+frames=$!
+wait_for has_lines frames.out listening 2
+seq $holds | sed 's/.*/CONNECT & 1/' | talk $((PORT + 1)) $holds > /dev/null
+start_worker
+
+# ask REQUEST: sends it on a new connection, and prints the last line of the reply.
+ask() {
+  exec 3<> "/dev/tcp/127.0.0.1/$PORT"
+  echo "$1" >&3
+  LC_ALL=C grep -m 1 -v '^TIE ' <&3
+}
+
+# rush MAKE_REQUEST REPLY: each panel sends what that prints for its number, and has to get a reply
+# that matches. Until they all have, each of news's renewals has to get OK within 2 seconds.
+rush() {
+  : > replies
+  for panel in $(seq $panels); do ask "$("$1" "$panel")" >> replies & done
+  while :; do
+    began=$(date +%s%3N)
+    reply=$(ask "RENEW $tie $ticket")
+    waited=$(($(date +%s%3N) - began))
+    if [ "$reply" != OK ] || [ $waited -gt 2000 ]; then
+      echo "in the rush of $1, RENEW got $reply after $waited ms"
+      exit 1
+    fi
+    if [ "$(jobs -pr | wc -l)" -le 2 ]; then break; fi  # Just the frames and the worker are left.
+    sleep 0.1
+  done
+  has_lines replies "$2" $panels || { sort replies | uniq -c | sort -n | tail -n 3; exit 1; }
+}
+
+read -r _ tie ticket _ < <(ask "TAKE news $from $to")
+
+takes() { echo "TAKE $(name P "$1") $from $to"; }
+rush takes '^GRANT '
+
+stop_worker
