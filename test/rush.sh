@@ -1,5 +1,6 @@
 #!/bin/bash
 # 300 panels ask at once, on 60,000 holds with the longest names, while news renews its tie.
+# There's a rush of each kind of request.
 set -eu
 . "$(dirname "$0")/helpers.sh"
 
@@ -31,7 +32,7 @@ awk -v count=$holds 'BEGIN {
 frames=$!
 wait_for has_lines frames.out listening 2
 seq $holds | sed 's/.*/CONNECT & 1/' | talk $((PORT + 1)) $holds > /dev/null
-start_worker
+start_worker --stranded-after 2
 
 # ask REQUEST: sends it on a new connection, and prints the last line of the reply.
 ask() {
@@ -43,6 +44,7 @@ ask() {
 # rush MAKE_REQUEST REPLY: each panel sends what that prints for its number, and has to get a reply
 # that matches. Until they all have, each of news's renewals has to get OK within 2 seconds.
 rush() {
+  read -r _ tie ticket _ < <(ask "TAKE news $from $to")
   : > replies
   for panel in $(seq $panels); do ask "$("$1" "$panel")" >> replies & done
   while :; do
@@ -59,9 +61,17 @@ rush() {
   has_lines replies "$2" $panels || { sort replies | uniq -c | sort -n | tail -n 3; exit 1; }
 }
 
-read -r _ tie ticket _ < <(ask "TAKE news $from $to")
-
 takes() { echo "TAKE $(name P "$1") $from $to"; }
+renewals() { echo "RENEW $(name T "$1") $1"; }
+releases() { echo "RELEASE $(name T "$1") $1"; }
+lists() { echo LIST; }
+lists_of_stranded() { echo STRANDED; }
+
 rush takes '^GRANT '
+rush renewals '^OK$'
+rush releases '^OK$'
+rush lists '^END [0-9]* free [0-9]* taken$'
+wait_for grep -q stranded log
+rush lists_of_stranded '^END [1-9][0-9]* stranded$'
 
 stop_worker
