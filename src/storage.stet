@@ -9,20 +9,48 @@ import ./ledger { Holdings, Ties }
 // Saves take turns, or an older one could finish last and replace a newer one.
 pub shared port Turns = Semaphore
 
-pub data Written { latest: Holdings? = none }
+// The ledger's holdings, as they were at some time after `Written.tick` returned `tick`.
+pub data Reading { tick: Int, holdings: Frozen<Holdings> }
 
-pub shared port OnDisk = Written { has, set }
+pub data Written { latest: Reading? = none, ticks: Int = 0 }
 
-fn Written.has(self, holdings: Holdings) -> Bool {
-  claim result == (@latest is some(latest) and latest == holdings)
+pub shared port OnDisk = Written { tick, has, read_after, set }
 
-  @latest == holdings
+// Returns a higher number each time, to show whether a reading was made after a save was asked for.
+fn Written.tick(edit self) -> Int {
+  claim result == @ticks == old @ticks + 1 and identical(@latest, old @latest)
+
+  @ticks += 1
+  @ticks
 }
 
-fn Written.set(edit self, take holdings: Holdings?) {
-  claim identical(@latest, old holdings)
+fn Written.has(self, holdings: Frozen<Holdings>) -> Bool {
+  claim result == (@latest is some(latest) and latest.holdings == holdings)
 
-  @latest = holdings
+  @latest?.holdings == holdings
+}
+
+// Returns the holdings that are on the disk, if they were read from the ledger after `tick`.
+fn Written.read_after(self, tick: Int) -> Frozen<Holdings>? {
+  claim if result is some(holdings) {
+    @latest is some(latest) and latest.tick > tick and identical(latest.holdings, holdings)
+  }
+
+  latest = try @latest
+  if latest.tick > tick { latest.holdings } else { none }
+}
+
+fn Written.set(edit self, take reading: Reading?) {
+  claim identical(@latest, old reading) and @ticks == old @ticks
+
+  @latest = reading
+}
+
+fn read_ledger() -> Reading {
+  claim before Ties.holdings() { OnDisk.tick called }
+  claim OnDisk.tick.calls.size == 1 and OnDisk.tick returned result.tick
+
+  Reading { tick: OnDisk.tick(), holdings: Frozen.of(Ties.holdings()) }
 }
 
 pub data Storage { folder: Path }
@@ -67,32 +95,52 @@ spec fn was_written(storage: Storage, holdings: Holdings) -> Bool {
     and durable
 }
 
-fn Storage.write(self, holdings: Holdings) {
+fn Storage.write(self, reading: Reading) {
   // So `OnDisk` never names a version that the file may not have.
   claim before io.save(_, _, _) { last OnDisk.set(known) returned _ and known is none }
   claim before OnDisk.set(known) {
-    if known is some(written) { was_written(self, written) }
+    if known is some(written) {
+      identical(written, reading) and was_written(self, written.holdings.value)
+    }
   }
 
   OnDisk.set(none)  // A write that fails may leave either version.
-  io.save(@file(), json.encode(holdings))
-  OnDisk.set(holdings)
+  io.save(@file(), json.encode(reading.holdings.value))
+  OnDisk.set(reading)
 }
 
-// Returns the ledger's holdings, once they're on the disk. Callers that queue up share one write.
-pub fn Storage.save(self) -> Holdings {
+// Whether another caller has read `holdings` from the ledger, and written them, since this call
+// began.
+spec fn was_shared(holdings: Frozen<Holdings>) -> Bool {
+  any OnDisk.tick() returned asked_at {
+    last OnDisk.read_after(asked_at) returned some(shared) and identical(shared, holdings)
+  }
+}
+
+// Returns the ledger's holdings, as they were at some time during this call, once they're on the
+// disk. Callers that queue up share one reading and one write, since each takes long on a large
+// plant.
+pub fn Storage.save(self) -> Frozen<Holdings> {
   claim if succeeds {
-    last Ties.holdings returned taken and identical(taken, result)
+    was_shared(result) or last Ties.holdings returned taken and identical(taken, result.value)
   }
 
   claim if succeeds {
-    was_written(self, result) or last OnDisk.has(known) returned true and identical(known, result)
+    was_shared(result)
+      or was_written(self, result.value)
+      or last OnDisk.has(known) returned true and identical(known, result)
   }
 
+  claim before Storage.write(_, reading) {
+    last read_ledger returned read and identical(read, reading)
+  }
+
+  asked_at = OnDisk.tick()
   semaphore.with_permit(Turns, () => {
-    holdings = Ties.holdings()
-    if not OnDisk.has(holdings) { @write(holdings) }
-    holdings
+    if OnDisk.read_after(asked_at) is some(shared) { return shared }
+    reading = read_ledger()
+    if not OnDisk.has(reading.holdings) { @write(reading) }
+    reading.holdings
   })
 }
 
@@ -101,12 +149,12 @@ pub fn Storage.save(self) -> Holdings {
 pub fn Storage.save_at_stop(self) {
   claim if succeeds { last Ties.holdings returned held and was_written(self, held) }
 
-  semaphore.with_permit(Turns, () => @write(Ties.holdings()))
+  semaphore.with_permit(Turns, () => @write(read_ledger()))
 }
 
 // Like `save`, but returns none for a failure. It logs that, unless a stop cut the save short,
 // since the worker saves again as it stops, and reports it if that fails.
-pub fn Storage.try_save(self) -> Holdings? {
+pub fn Storage.try_save(self) -> Frozen<Holdings>? {
   claim if result is some(holdings) {
     last Storage.save returned saved and identical(saved, holdings)
   } else {
