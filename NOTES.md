@@ -44,6 +44,7 @@
 - The worker saves before it listens. So a start that then can't listen has still dropped the holds that were named, or written a fresh state file, and only that start logs the warning.
 - A stop is SIGTERM or SIGINT. It gives busy panels 2 seconds, and a poll that had already begun may finish in that time. A `TAKE` whose save it cuts short is refused. The worker then writes its holds. If it can't, as when the folder has gone, it says why and exits with 1.
 - A stop during the first poll gives that poll up, and writes the holds without listening. Before the first poll, either signal just kills the worker.
+- In a rush, a request on a new connection is answered about as soon as on an open one. `LIST`s and `STRANDED`s take turns, and one that's still waiting when a stop's 2 seconds are up gets no list.
 - `STRANDED` goes by the polls that have finished. A poll that's under way changes nothing in it.
 - The owner in `stranded` and `sweeping` is whoever held the tie as it became stranded. A tie that had been released or swept has none.
 - A sweep of a free tie needs a save too, if the disk is behind, since the file may still have a hold that was released.

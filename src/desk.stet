@@ -1,14 +1,21 @@
 // Answers the salvo panels, which ask for ties and give them back. README.md has the protocol.
 import logging
 import net
+import semaphore { Semaphore }
+import tasks
 import server/listener
 import ./ledger { Grant, Hold, Line, Stranded, Ties }
 import ./plant { Name, Tie }
 import ./storage { Storage }
 import ./wire { max_line_bytes }
 
-// A panel may stay connected and silent between one salvo and the next.
-pub const options: listener.Options = listener.Options { idle_timeout: forever, read_timeout: 60s }
+pub const options: listener.Options = listener.Options {
+  idle_timeout: forever,  // A panel may stay connected and silent between one salvo and the next.
+  read_timeout: 60s,
+  queues_new_callers: false,  // A new caller may have a RENEW, which can't wait for a rush to end.
+}
+
+pub shared port ListTurns = Semaphore
 
 type Request =
   | hand_out(owner: Name, from: Text, to: Text)
@@ -70,11 +77,20 @@ fn answer(request: Request, ties: [Tie], storage: Storage) -> Text {
       _ = storage.try_save()  // If this is lost, the tie comes back as an orphan and is reclaimed.
       "OK"
     }
-    :list => listing()
-    :stranded => {
-      found = Ties.stranded()
-      found.map(describe_stranded).join("") + "END {found.size} stranded"
-    }
+    :list => in_turn(listing)
+    :stranded => in_turn(stranded_listing)
+  }
+}
+
+// A list takes long to make on a large plant. So they're made one at a time, and new callers are
+// let in between them.
+fn in_turn(make_list: fn() -> Text) -> Text {
+  semaphore.with_permit(ListTurns, () => {
+    list = make_list()
+    _ = tasks.yield_now()
+    list
+  }) catch _ {
+    "ERROR the worker is stopping"  // Only a stop cancels the wait.
   }
 }
 
@@ -168,6 +184,11 @@ fn listing() -> Text {
 fn describe(line: Line) -> Text {
   if line.hold is some(hold) { return "TIE {line.tie.name} taken {hold.owner}\n" }
   "TIE {line.tie.name} {if line.is_clear { "free" } else { "free withheld" }}\n"
+}
+
+fn stranded_listing() -> Text {
+  found = Ties.stranded()
+  found.map(describe_stranded).join("") + "END {found.size} stranded"
 }
 
 fn describe_stranded(found: Stranded) -> Text {

@@ -7,7 +7,7 @@ import net
 import semaphore { Semaphore }
 import tasks
 import server/listener
-import ./desk
+import ./desk { ListTurns }
 import ./ledger { Hold, Ledger, PollCount, Ties, default_stranded_after, is_in_place, is_restored }
 import ./link { ControlLink, TcpLinks }
 import ./plant { Plant, are_named_apart }
@@ -69,6 +69,7 @@ pub fn run(wiring: Plant, options: Options) -> Bool {
 
   with Ties = restore(wiring, store, options.drop_hold, options.stranded_after),
       ControlLink = TcpLinks { frames: wiring.frames },
+      ListTurns = Semaphore.new(1),
       Turns = Semaphore.new(1),
       OnDisk = Written {} {
     _ = store.save()  // So that a folder that can't be written is noticed now.

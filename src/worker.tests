@@ -130,7 +130,7 @@ fn live(should_sweep: Bool, has_bad_disk: Bool) {
   given = cli.given<Options>() catch e { panic("{e}") }
   options = Options { ..given, sweep: should_sweep, stranded_after: 2 }
   Ties.start_over(restore(wiring, store, [], options.stranded_after) catch _ { return })
-  with Turns = Semaphore.new(1), OnDisk = Written {} {
+  with ListTurns = Semaphore.new(1), Turns = Semaphore.new(1), OnDisk = Written {} {
     _ = tasks.all(() => serve(wiring, options, store), () => if has_bad_disk { disturb_disk() })
   }
 }
