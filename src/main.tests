@@ -1497,3 +1497,59 @@ test "ties are swept though the CLEARs of those before them always hang" with sc
     expect sweeps == [[31], [32], [33, 34, 35, 31], [32], [31]]
   })
 }
+
+const out_of_tickets = "ERROR the tickets have run out"
+
+test "after the last ticket, a TAKE is refused and all else carries on" with scenarios {
+  last = 72057594037927935
+  with_plant(() => {
+    write_file("state/holds.json", "\{\"next_ticket\": {last}, \"holds\": \{}}")
+    _ = start_frames()
+    process = start_worker()
+    expect ask("TAKE news studio core") == "GRANT SC1 {last} 31 61"
+    expect ask("TAKE sport studio core") == out_of_tickets
+    expect ask("LIST").starts_with("TIE SC1 taken news\nTIE SC2 free\n")
+    expect ask("RENEW SC1 {last}") == "OK"
+    stop(process)
+
+    _ = start_worker()
+    expect ask("RELEASE SC1 {last}\nTAKE sport studio core") == "OK\n{out_of_tickets}"
+  })
+}
+
+test "with no ticket left, a TAKE that wouldn't have been granted gets its usual reply"
+    with scenarios {
+  with_plant(() => {
+    state = `{"next_ticket":72057594037927936,"holds":{}}`
+    write_file("state/holds.json", state)
+    _ = start_frames("studio core")
+    process = start_worker()
+    expect ask("TAKE news core playout") == "NONE"
+    expect ask("TAKE news core studio") == "ERROR no tie runs that way"
+    expect ask("TAKE news studio core") == out_of_tickets
+    stop(process)
+    expect read_file("state/holds.json") == state
+  })
+}
+
+// A state file in which news holds SC1, on that output of studio.
+fn state_with(next_ticket: Int, ticket: Int, output: Int) -> Text {
+  cable = "\{\"from\": \"studio\", \"output\": {output}, \"to\": \"core\", \"input\": 61}"
+  hold = "\{\"owner\": \"news\", \"ticket\": {ticket}, \"cable\": {cable}}"
+  "\{\"next_ticket\": {next_ticket}, \"holds\": \{\"SC1\": {hold}}}"
+}
+
+test "state that's past the last ticket is damaged, and a hold on that ticket can be displaced"
+    with scenarios {
+  (state, exit_code, message) = each(
+    (copy `{"next_ticket": 72057594037927937, "holds": {}}`, 1, "next_ticket"),
+    (state_with(72057594037927936, ticket: 72057594037927936, output: 31), 1, "next_ticket"),
+    (state_with(72057594037927936, ticket: 72057594037927935, output: 39), 2, "news"),
+  )
+
+  with_plant(() => {
+    write_file("state/holds.json", state)
+    result = run_command(run_worker)
+    expect result.exit_code == exit_code and result.stdout == "" and result.stderr.contains(message)
+  })
+}
