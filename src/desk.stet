@@ -4,9 +4,9 @@ import net
 import semaphore { Semaphore }
 import tasks
 import server/listener
-import ./ledger { Grant, Hold, Line, Stranded, Ties }
+import ./ledger { Grant, Hold, Line, Stranded, Streak, Ties }
 import ./plant { Name, Tie }
-import ./storage { Storage }
+import ./storage { Storage, Written }
 import ./wire { max_line_bytes }
 
 pub const options: listener.Options = listener.Options {
@@ -48,6 +48,10 @@ pub fn handle_connection(edit connection: listener.Connection, ties: [Tie], stor
 }
 
 fn answer(request: Request, ties: [Tie], storage: Storage) -> Text {
+  // No request crashes the worker, whatever state it started from. The exceptions only count saves
+  // and polls, which start from 0 in each run.
+  claim never panics except [Written.tick, Streak.size]
+
   // A slow salvo goes on air on the strength of this OK.
   claim if request is :renew(tie, ticket) {
     Ties.renew(tie, ticket) called and (result == "OK") == (Ties.renew(tie, ticket) returned true)
