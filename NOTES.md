@@ -32,6 +32,7 @@
 ## Other rules
 - A free tie is withheld when the worker starts, and as soon as either of its frames reports a route on it, until a poll finds it unused. It isn't handed out, and is listed as withheld, but still counts as free.
 - A `TAKE` gets `ERROR` if its hold can't be saved, or if a poll sees a route on the tie before it has been. The tie is then free again, and withheld if a route was seen. The panel may ask again.
+- A `TAKE` that's refused during its save, or starts over, has used up its ticket, even if that was the last.
 - If a tie that rule 9 or 18 prefers comes on offer while a `TAKE` is saving its hold, that `TAKE` starts over. The panel just gets a later reply, and a ticket number is skipped. A spare that's given back this way isn't logged.
 - `spare granted` is logged just before the reply is sent, so it's logged even if the panel has hung up. A hold that a crash leaves on the disk before that was never granted, so it's reclaimed with no such warning.
 - A poll that one of a tie's frames didn't answer isn't one of the two in a row, and the count starts again.

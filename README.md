@@ -62,6 +62,8 @@ The holds are in holds.json, in the `--state` folder. If that can't be read or p
 
 If it's missing, the worker starts afresh, and logs the warning `starting with no saved holds`. **The panels must then forget their tickets,** since tickets start again at 1, and an old one could end somebody else's hold. Ties with live routes are withheld, but one whose salvo has made no crosspoint yet can be granted again.
 
+The last ticket is 72057594037927935. After that, a `TAKE` that would have been granted gets `ERROR`, and changes nothing. All else carries on.
+
 ## Changing the plant file
 A hold is *displaced* if its tie is no longer in the plant file under that name, or if the tie's `from`, `output`, `to` or `input` differs from when it was granted. With any displaced hold, the worker names each such tie and its owner, exits with 2, and leaves the state file as it was. To go on, put the ties back as they were, or give up each displaced hold with `run --drop-hold TIE`, which may be repeated.
 - If every displaced hold is named, the worker starts and logs a warning for each, and their tickets get `LOST`. Otherwise it drops none.

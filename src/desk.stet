@@ -99,6 +99,7 @@ fn in_turn(make_list: fn() -> Text) -> Text {
 }
 
 const hold_ended = "ERROR the hold ended while it was being saved"
+const out_of_tickets = "ERROR the tickets have run out"
 
 // Returns the reply, or none if a better tie came on offer meanwhile, and the TAKE has to start
 // over.
@@ -134,6 +135,7 @@ fn hand_out(owner: Name, from: Str, to: Str, storage: Storage) -> Text? {
   claim if result is some(reply) { announce called or not reply.starts_with("GRANT") }
   claim (result is none) == (Ties.confirm returned :outranked)
   claim (result == "NONE") == (Ties.hand_out(owner, from, to) returned none)
+  claim (result == out_of_tickets) == (Ties.hand_out(owner, from, to) failed _)
 
   // A spare that's announced gets one warning, with its name and its owner. Nothing else gets any.
   claim warn_of_spare.calls.size <= 1
@@ -142,7 +144,8 @@ fn hand_out(owner: Name, from: Str, to: Str, storage: Storage) -> Text? {
     holder == owner and last Ties.hand_out returned some(granted) and name == granted.tie.name
   }
 
-  grant = Ties.hand_out(owner, from, to) else return "NONE"
+  offered = Ties.hand_out(owner, from, to) catch _ { return out_of_tickets }
+  grant = offered else return "NONE"
   (tie, ticket) = (grant.tie.name, grant.ticket)
   saved = storage.try_save() else {
     Ties.withdraw(tie, ticket)

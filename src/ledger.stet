@@ -97,6 +97,8 @@ pub fn Grant.hold(self, owner: Name) -> Hold {
   Hold { owner, ticket: @ticket, cable: @tie.cable() }
 }
 
+pub data OutOfTickets {}
+
 pub type Confirmation = confirmed | in_use | outranked | ended
 pub data Counts { free: Int, taken: Int }
 
@@ -319,12 +321,15 @@ fn Ledger.offers_better_than(self, line: Line) -> Bool {
     )
 }
 
-// Gives `owner` a free tie from one frame to the other, or returns none if there isn't one.
-pub fn Ledger.hand_out(edit self, owner: Name, from: Str, to: Str) -> Grant? {
-  claim (result is not none) == any line in old @lines { is_offered_between(line, from, to) }
+// Gives `owner` a free tie from one frame to the other, or returns none if there isn't one. Fails
+// with OutOfTickets if there's a tie, but no ticket for it.
+pub fn Ledger.hand_out(edit self, owner: Name, from: Str, to: Str) -> Grant? fails OutOfTickets {
+  spec has_tie = any line in old @lines { is_offered_between(line, from, to) }
+  claim fails == (has_tie and old @next_ticket == 72_057_594_037_927_936)
+  claim if succeeds { (result is not none) == has_tie }
 
-  claim if result is none { self == old self }
-  claim if result is some(grant) {
+  claim if fails or result is none { self == old self }
+  claim if succeeds and result is some(grant) {
     grant.tie.from == from
       and grant.tie.to == to
       and grant.ticket == old @next_ticket
@@ -332,7 +337,7 @@ pub fn Ledger.hand_out(edit self, owner: Name, from: Str, to: Str) -> Grant? {
   }
 
   // The tie was free and clear, it's now the owner's, and no other tie has changed.
-  claim if result is some(grant) {
+  claim if succeeds and result is some(grant) {
     any at in 0..@lines.size {
       @lines[at].tie == grant.tie
         and is_on_offer((old @lines)[at])
@@ -349,7 +354,7 @@ pub fn Ledger.hand_out(edit self, owner: Name, from: Str, to: Str) -> Grant? {
   }
 
   // No tie on offer comes before it, and it's the first of its equals in the plant's order.
-  claim if result is some(grant) {
+  claim if succeeds and result is some(grant) {
     any at in 0..@lines.size {
       @lines[at].tie == grant.tie
         and not is_outranked((old @lines)[at], old @lines)
@@ -361,7 +366,7 @@ pub fn Ledger.hand_out(edit self, owner: Name, from: Str, to: Str) -> Grant? {
 
   // Saving a spare never puts a salvo on a tie that may still carry a route. And that risk is the
   // only reason to pay for a spare while an ordinary tie stands idle.
-  claim if result is some(grant) {
+  claim if succeeds and result is some(grant) {
     every granted in old @lines {
       every other in old @lines {
         if granted.tie == grant.tie and is_offered_between(other, from, to) {
@@ -376,7 +381,7 @@ pub fn Ledger.hand_out(edit self, owner: Name, from: Str, to: Str) -> Grant? {
 
   at = try @find_best(from, to)
   grant = Grant { tie: @lines[at].tie, ticket: @next_ticket }
-  @next_ticket += 1
+  @next_ticket = Size.of(@next_ticket + 1) else fail OutOfTickets {}
   @lines[at].touch(grant.hold(owner), @polls_begun)
   grant
 }

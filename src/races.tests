@@ -320,7 +320,7 @@ fn Model.fits(edit self, call: Call<Step, Outcome>) -> Bool {
 
 fn carry_out(step: Step) -> Outcome {
   match step {
-    :hand_out => :granted(Ties.hand_out("news", "a", "b"))
+    :hand_out => :granted(Ties.hand_out("news", "a", "b") catch _ { panic("tickets start at 1") })
     :confirm(grant) => :checked(Ties.confirm(grant.tie.name, grant.ticket))
     :withdraw(grant) => {
       Ties.withdraw(grant.tie.name, grant.ticket)
