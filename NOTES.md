@@ -1,7 +1,7 @@
 # Notes
 
 ## Open questions
-- **Should a `TAKE` get an unchecked ordinary tie, or a checked spare?** Here it gets the spare. The ticket on spares asks for an ordinary tie whenever one is on offer, but doesn't lift rule 9, and a tie that was just released may still have a route up. The cost is a paid use of a spare when every ordinary tie on offer was released too recently for a poll to have checked it. That usually lasts up to one pause, and longer while one of its frames is silent. To save those uses, rule 9 would have to hold only among the ordinary ties, and among the spares.
+None.
 
 ## Rules that must always hold
 1. A tie that my salvo took after a poll began is never reclaimed on the word of that poll.
@@ -12,8 +12,8 @@
 6. Every reclaim is logged with the tie, its last owner and both polls, so long as the log's reader keeps up (rule 10).
 7. A dry run reclaims nothing, and sweeps nothing.
 8. A restart never ends a saved hold, or moves it to another cable, unless I named it in `--drop-hold`. A cable is known by its frames' names and its connectors, so a frame's new address is trusted, and so is the plant file for a hold that was saved without its wiring.
-9. I'm never handed an unchecked tie while a checked one is on offer between the same frames, even if the checked one is a spare.
-10. Polls and salvos never wait for the log's reader. So if standard error is a pipe, and its reader has gone or is about 7,000 lines behind, further lines are lost. A reader that catches up is told how many. This holds once the worker is listening: until then, which includes its first poll, it waits for a full pipe.
+9. I'm never handed an unchecked tie while a checked one is on offer between the same frames, even if the checked one is a spare. A spare only costs money, and the other may be on air.
+10. Polls and salvos never wait for the log's reader. So if standard error is a pipe, and its reader has gone or is about 7,000 lines behind, further lines are lost. A reader that catches up is told how many. A stop or a kill also loses the lines that a slow pipe hasn't taken, however few. This holds once the worker is listening: until then, which includes its first poll, it waits for a full pipe.
 11. A `TAKE` goes by the frames' latest reports, and doesn't ask them. So it can overrun a route that was built by hand since then. The reports are usually about one pause old. They're older while a frame is silent, and while the disk stalls, since each poll waits for the save and the `CLEAR`s that follow the one before.
 12. A crosspoint at one end of a tie counts as use. So a route that was left half built keeps its tie until someone clears that crosspoint, or it's swept. I'm warned once each time that a tie becomes stranded, within rule 10.
 13. A salvo must make a crosspoint, or renew, within `--pause`. A slower one looks just like a failed one, and may lose its tie. With `--sweep`, it must also reach its destination, or renew, before its tie is stranded. The frames know nothing of holds, so the worker can't stop a panel that uses a tie after losing it.

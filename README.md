@@ -26,6 +26,15 @@ To keep every line, send standard error to a file. A pipe loses lines if its rea
 
 The exit code is 2 for a bad option, a bad plant file or a displaced hold, and 1 for any other failure.
 
+## Stopping it
+At SIGTERM or SIGINT the worker begins no further poll, gives busy panels 2 seconds, writes its holds and exits with 0. It writes them even if the state file was deleted or replaced. If it can't, it says why and exits with 1.
+
+## Limits
+- One connection's requests are answered in turn, so a `RENEW` can wait behind a slow save. **A panel should keep a connection for renewals.**
+- A stop or a kill loses the log lines that a slow pipe hasn't taken.
+- Deleting the state folder lets a second worker start beside the first.
+- The plant file can't be in the state folder.
+
 ## Spare ties
 A tie with `"spare": true` in the plant file is kept for when the ordinary ties between its frames run out. With `false`, or without the field, it's ordinary, and any other value makes a bad plant file. Each time a `TAKE` is granted a spare, the worker logs one warning:
 
@@ -33,7 +42,7 @@ A tie with `"spare": true` in the plant file is kept for when the ordinary ties 
 
 The salvo keeps its spare when an ordinary tie comes free. In all else a spare is a tie like any other.
 
-**A spare can be granted while an ordinary tie is listed as free,** if that tie was released so recently that no poll has checked it yet. It may still have a route up, so a checked spare comes first. "The protocols" gives the whole order, and NOTES.md has an open question about it.
+**A spare can be granted while an ordinary tie is listed as free,** if that tie was released so recently that no poll has checked it yet. It may still have a route up, so a checked spare comes first. "The protocols" gives the whole order.
 
 ## Stranded ties
 A tie, taken or free, is *stranded* while each of the last N polls was answered by both its frames, found a crosspoint at the same one end alone, and began after the tie was last taken, renewed, released or swept. N is `run --stranded-after N`, from 2 up, and 12 by default. The count starts again at a restart. **A panel that keeps a feed on standby has to renew it.**
