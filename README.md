@@ -114,7 +114,7 @@ The *ledger* is the worker's record of who holds each tie. A free tie is *withhe
 - Free ties plus taken ties equal the ledger's ties, which are the plant's.
 
 **Taking a tie**
-- The ledger hands out a tie whenever one is on offer between the frames asked for, spare or not, and only then. A `TAKE` gets `NONE` only if the ledger had none.
+- The ledger hands out a tie whenever one is on offer between the frames asked for, spare or not, and only then, until the tickets have run out. After that it changes nothing, and the `TAKE` gets `ERROR`. A `TAKE` gets `NONE` only if the ledger had no tie.
 - The tie that's handed out was free, its ticket is new, and no other tie changes. Only that ticket can release or renew it.
 - It's the first tie on offer, in the order of the four kinds above. So an unchecked tie never comes before a checked one. A spare comes before an ordinary tie only if the spare is checked and the ordinary tie isn't.
 - A release makes a tie unchecked. It's checked again only when a poll that began after the release finds it unused.
@@ -139,11 +139,16 @@ The *ledger* is the worker's record of who holds each tie. A free tie is *withhe
 - Without `--sweep`, or in a dry run, nothing is swept, and the frames are sent nothing but `POLL`.
 
 **Saving**
-- A save that succeeds writes exactly the ledger's holds, their cables and the next ticket number. It skips the write if the worker's latest write was the same, so it doesn't notice a file that was deleted or replaced since. Nothing else in the worker writes the state file.
+- A save that succeeds writes exactly the ledger's holds, their cables and the next ticket number. It skips the write if the worker's latest write was the same, or was of holds that were read after this save was asked for. So only the save at a stop, below, is sure to put right a file that was deleted or replaced. Nothing else in the worker writes the state file.
 - If the file has what a save wrote, a restart keeps each of its holds, on the same tie and cable, and adds none. The one exception is a displaced hold that `--drop-hold` names, which is dropped.
 - Marking or unmarking ties as spares doesn't change which holds are displaced.
 - The worker refuses the saved holds just when one is displaced and `--drop-hold` doesn't name it. It then saves nothing.
 - If the file is there but can't be read or parsed, the worker doesn't start afresh. When it does start afresh, it logs a warning.
+
+**Stopping and crashing**
+- A poll begins only if the worker has just looked, and found that it hasn't been told to stop.
+- The worker ends with no error only if, after its last panel and poll, it has read the ledger's holds and written exactly those.
+- Working out the reply to a request never crashes the worker, whatever state it started from, unless its count of polls or saves in this run overflows 64 bits.
 
 The proofs stop at the reports that a control link returns, and at the calls that write the file and the log. Each is about one step. That the steps keep the rules when they overlap is only tested. NOTES.md gives each rule's limits.
 
@@ -151,9 +156,12 @@ The proofs stop at the reports that a control link returns, and at the calls tha
 - The code at the edges: reading the options and the plant file, both protocols, the timeouts, the pause between polls, what `check` prints, and how each log line is worded, including its names, numbers and times.
 - The exit code and the message for a displaced hold, the warning for a dropped one, and that a state file which lacks a field doesn't parse. src/main.tests draws edits to the plant file.
 - That a stop logs no error while the disk works, and that polls and salvos go on while nobody reads the log.
+- That a signal is noticed in time, and a stop's exit code. src/main.tests draws the moment and the kind of stop, and what became of the state file.
+- That a `RENEW` on a new connection is prompt in a rush. test/rush.sh has 300 panels send each kind of request at once, on 60,000 holds.
 - That the polls keep coming and use every answer, so that an orphan is reclaimed at its second poll and a valid `TAKE` is granted.
 - That the count, step by step, comes to the definition of a stranded tie. src/ledger.tests compares them on drawn polls and requests.
 - The order, frames and outputs in `STRANDED`, what the lines about stranding and sweeping say, and that each swept tie gets its `CLEAR` or a `sweep failed`, within one timeout and while panels are served.
+- The order of a frame's `CLEAR`s, and that one which hangs doesn't keep another tie from being swept. src/reconciler.tests draws which of them hang.
 - That saves take turns, and that holds outlast a kill, a power cut and a failing disk.
 - Salvos, crosspoints, reclaims and sweeps at the same time. src/races.tests checks that the ledger's steps match some sequential order, with a spare and without.
 - The whole worker, with panels on connections, hand-built routes, failed saves and power cuts. src/worker.tests checks at every step that the counts add up and that no salvo on air shares or loses its tie. It also checks that a tie isn't granted under a hand-built route that a frame has reported, and that every tie left behind comes back and is logged. With sweeping on, it checks that only half-built routes are cleared, that no earlier ticket for a cleared tie is on the disk or comes back, and that the tie isn't on offer before the `CLEAR` is answered. Its plant has no spares, and its panels always clear a tie before they release it. A route that no frame has reported yet can still be overrun. A usual run tries only a sample of the places where it could crash, and `stet test src/worker.tests --for 2m` tries far more.
