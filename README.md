@@ -146,7 +146,7 @@ The *ledger* is the worker's record of who holds each tie. A free tie is *withhe
 - If the file is there but can't be read or parsed, the worker doesn't start afresh. When it does start afresh, it logs a warning.
 
 **Stopping and crashing**
-- A poll begins only if the worker has just looked, and found that it hasn't been told to stop.
+- Before each poll, the worker checks whether it has been told to stop, and begins the poll only if it hasn't.
 - The worker ends with no error only if, after its last panel and poll, it has read the ledger's holds and written exactly those.
 - Working out the reply to a request never crashes the worker, whatever state it started from, unless its count of polls or saves in this run overflows 64 bits.
 

@@ -49,7 +49,7 @@ pub fn run(wiring: Plant, options: Options) -> Bool {
   claim never uses wire.dial except [link.fetch_report, link.send_clear]
 
   // So a start that's refused leaves the state file as it was.
-  claim before Storage.save(_) { restore returned _ }
+  claim before Storage.write(_, _) { restore returned _ }
   claim before restore(given, _, may_drop, stranded_after) {
     given.ties == wiring.ties
       and may_drop == options.drop_hold
