@@ -19,7 +19,7 @@ To keep every line, send standard error to a file. A pipe loses lines if its rea
 
 | Command | What it does |
 |-|-|
-| `run` | The worker. It keeps the holds in the `--state` folder, waits `--pause` (5s) between polls, and gives each frame `--timeout` (2s) to answer. With `--dry-run` it logs `would reclaim`, and reclaims nothing. `--stranded-after` and `--sweep` are described below |
+| `run` | The worker. It keeps the holds in the `--state` folder, waits `--pause` (5s) between polls, and gives each frame `--timeout` (2s) to answer. With `--dry-run` it logs `would reclaim`, and reclaims nothing, but still serves the panels and saves their holds. `--stranded-after` and `--sweep` are described below |
 | `check` | Checks the plant file, which lists each frame's address, and each tie's output on one frame and input on another. It prints the counts, as in `2 frames, 3 ties, 1 spare` |
 | `frames [NAME...]` | Simulates the named frames, or all of them, on 127.0.0.1 |
 | `panels` | Simulates panels that fire salvos. With `--strand PERCENT`, that share of the granted salvos die just after their source crosspoint. `panels --help` has the other options |
@@ -88,7 +88,7 @@ Both are lines of text over TCP. Neither has a sign-in, so keep them on a truste
 | `TAKE OWNER FROM TO` | `GRANT TIE TICKET OUTPUT INPUT`, `NONE` if no tie is on offer between those frames, or `ERROR` and a reason |
 | `RENEW TIE TICKET` | `OK`, or `LOST` if that ticket no longer holds the tie |
 | `RELEASE TIE TICKET` | The same |
-| `LIST` | For each tie, `TIE NAME taken OWNER`, `TIE NAME free` or `TIE NAME free withheld` (see NOTES.md). Then `END 3 free 1 taken` |
+| `LIST` | For each tie, `TIE NAME taken OWNER`, `TIE NAME free` or `TIE NAME free withheld`. Then `END 3 free 1 taken` |
 | `STRANDED` | For each stranded tie, in the plant file's order, a line like `TIE SC1 source studio 31 taken news` or `TIE CP1 destination playout 5,7 free`, with the frame and the outputs to clear, by the latest poll. Then `END 2 stranded` |
 
 A salvo has to make its first crosspoint within `--pause` of its grant or its latest renewal, and must leave the tie alone after `LOST`.
@@ -107,7 +107,7 @@ An unchecked tie is granted even with a route still up, so a panel has to clear 
 | `CONNECT OUTPUT INPUT`, `CLEAR OUTPUT` | `OK`. The worker never sends `CONNECT`, and sends `CLEAR` only to sweep |
 
 ## What's proved
-The *ledger* is the worker's record of who holds each tie. A free tie is *withheld* while a route may be using it, and is otherwise *on offer*.
+The *ledger* is the worker's record of who holds each tie. A free tie is *withheld* while a route may be using it, and is otherwise *on offer*. A withheld tie still counts as free.
 
 **The plant**
 - A plant that passes its check has no two ties with one name or on one connector.

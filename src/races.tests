@@ -249,7 +249,7 @@ fn ModelTie.fits(
   outcome is :held(true) | :checked(:confirmed) | :done
 }
 
-// The ties among `names` that a TAKE may get. Rule 9 is applied first, and then rule 18.
+// The ties among `names` that a TAKE may get, by rule 9 in NOTES.md.
 fn Model.preferred(self, names: List<Text>) -> List<Text> {
   checked = names.filter(name => not @ties[name].is_unchecked)
   safest = if checked.is_empty() { names } else { checked }
