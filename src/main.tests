@@ -1553,3 +1553,43 @@ test "state that's past the last ticket is damaged, and a hold on that ticket ca
     expect result.exit_code == exit_code and result.stdout == "" and result.stderr.contains(message)
   })
 }
+
+test "a start that can't listen has saved, and a stop during the next one's first poll is silent"
+    with scenarios {
+  with_plant(() => {
+    studio = start_frames("studio")
+    _ = start_frames("core playout")
+    _taken = net.listen("127.0.0.1", 9400)
+    result = run_command(run_worker)
+    expect result.exit_code == 1 and result.stdout == "" and result.stderr.contains(fresh_start)
+    expect read_file("state/holds.json") == `{"next_ticket":1,"holds":{}}`
+
+    studio.signal(:stop)
+    process = start_command("{run_worker.replace("9400", "9404")} --timeout 1m")
+    wait(1s)
+    process.signal(:term)
+    expect process.wait_for_exit(1s) == 0 and process.stdout() == "" and process.stderr() == ""
+  })
+}
+
+fn logged_poll(process: HostProcess, field: Str) -> Int {
+  process.stderr().words().filter_map(word => (try word.strip_prefix("{field}=")).to_int())[0]
+}
+
+test "a deleted state file stays missing until a hold changes, as by a reclaim" with scenarios {
+  with_plant(() => {
+    _ = start_frames()
+    process = start_worker("--pause 200ms")
+    expect ask("TAKE news studio core") == "GRANT SC1 1 31 61"
+    build_route(31)
+    remove_file("state/holds.json")
+    wait(1s)
+    expect ask("RENEW SC1 1") == "OK" and read_file("state/holds.json") is none
+
+    clear_route(31)
+    wait(400ms)
+    expect process.stderr().contains(`reclaimed tie="SC1" owner="news"`)
+    expect logged_poll(process, "second_poll") == logged_poll(process, "first_poll") + 1
+    expect read_file("state/holds.json") == `{"next_ticket":2,"holds":{}}`
+  })
+}
