@@ -7,6 +7,11 @@ import server/scenarios {
   remove_file, run_command, set_disk_fault, start_command, wait, write_bytes, write_file,
 }
 import ./plant { Name, Tie }
+import ./scenes/stage {
+  Stop, ask, build_route, clear_route, connect_to_frames, cut_power_and_restart, fresh_start,
+  is_sc1_fed, run_worker, send, start_frames, start_worker, stop, strand_sc1, take_on_slow_disk,
+  wait_for_polls,
+}
 
 const plant_file: [u8] = embed "../plant.json"
 
@@ -49,21 +54,6 @@ test "a missing plant file is refused" with scenarios {
   })
 }
 
-const frame_ports: [(Str, net.Port)] = [("studio", 9401), ("core", 9402), ("playout", 9403)]
-
-// Starts the named frames, or all of them. Each has a connection of its own name.
-fn start_frames(names: Str = "") -> HostProcess {
-  process = start_command("plant.json frames {names}".trim())
-  expect becomes_true(1s, () => process.stdout().contains("listening"))
-  for (name, port) in frame_ports { connect_to(name, port) }
-  process
-}
-
-// Sends a line on the named connection, and returns what comes back.
-fn send(connection: Str, line: Str) -> Text {
-  write_bytes(connection, "{line}\n", 1s).bytes().utf8_lossy()
-}
-
 test "each simulated frame keeps its own crosspoints" with scenarios {
   with_plant(() => {
     _ = start_frames()
@@ -83,18 +73,6 @@ test "the frames don't start if one is unknown, or its address is taken" with sc
     expect run_command("plant.json frames").exit_code == 1
   })
 }
-
-const run_worker = "plant.json run --listen 127.0.0.1:9400 --state state"
-
-// Starts the worker, and connects a panel to it.
-fn start_worker(flags: Str = "") -> HostProcess {
-  process = start_command("{run_worker} {flags}".trim())
-  expect becomes_true(5s, () => process.stdout() == "listening on 127.0.0.1:9400\n")
-  connect_to("panel", 9400)
-  process
-}
-
-fn ask(line: Str) -> Text { send("panel", line).trim() }
 
 test "a live route keeps its tie, and a failed salvo's is reclaimed" with scenarios {
   with_plant(() => {
@@ -117,8 +95,7 @@ test "a live route keeps its tie, and a failed salvo's is reclaimed" with scenar
     wait(11s)
     expect ask("LIST").ends_with("END 4 free 0 taken")
 
-    process.signal(:term)
-    expect process.wait_for_exit(5s) == 0
+    expect stop(process) == 0
   })
 }
 
@@ -216,13 +193,6 @@ test "a bad request is refused, and takes nothing" with scenarios {
   })
 }
 
-fn cut_power_and_restart() -> HostProcess {
-  power_loss()
-  close("panel")
-  _ = start_frames()
-  start_worker()
-}
-
 test "holds, releases, reclaims and tickets outlast a power cut" with scenarios {
   with_plant(() => {
     _ = start_frames()
@@ -266,14 +236,6 @@ test "polls that run while a hold is being saved don't count against it" with sc
     wait(1s)
     expect ask("LIST").starts_with("TIE SC1 free\n")
   })
-}
-
-// Asks for a tie while the disk is slow, and calls `meanwhile` before the hold has been saved.
-fn take_on_slow_disk(meanwhile: fn()) -> Text {
-  set_disk_fault(:slow(2s))
-  expect ask("TAKE news studio core") == ""
-  meanwhile()
-  write_bytes("panel", "", 1m).bytes().utf8_lossy().trim()
 }
 
 test "a failed save doesn't offer a tie that a poll has just seen a route on" with scenarios {
@@ -388,8 +350,6 @@ test "whichever field the state file loses, the worker doesn't start" with scena
   })
 }
 
-const fresh_start = "warn: starting with no saved holds\n"
-
 test "the worker warns if its state file is missing, and not if that has no holds" with scenarios {
   with_plant(() => {
     _ = start_frames()
@@ -397,12 +357,6 @@ test "the worker warns if its state file is missing, and not if that has no hold
     expect ask("LIST").ends_with("END 4 free 0 taken")
     expect not cut_power_and_restart().stderr().contains(fresh_start)
   })
-}
-
-fn stop(process: HostProcess) {
-  process.signal(:term)
-  expect process.wait_for_exit(1m) == 0
-  close("panel")
 }
 
 // Expects the worker to refuse the plant file and leave the state alone, and returns what it said.
@@ -420,7 +374,7 @@ test "the worker doesn't start if two held ties have swapped names" with scenari
     process = start_worker()
     expect ask("TAKE news studio core") == "GRANT SC1 1 31 61"
     expect ask("TAKE sport studio core") == "GRANT SC2 2 32 62"
-    stop(process)
+    expect stop(process) == 0
 
     write_file(
       "plant.json",
@@ -582,7 +536,7 @@ test "however the plant file is edited, each hold keeps its cable or was named t
     _ = start_frames()
     process = start_worker("--pause 24h")
     held = hold_ties(file.ties, is_kept)
-    stop(process)
+    expect stop(process) == 0
 
     var flags = ""
     for at, tie in file.ties {
@@ -705,8 +659,7 @@ test "a shutdown in the middle of a poll is quiet" with scenarios {
     _hung_frame = net.listen("127.0.0.1", 9403)
     wait(2s)
     logged = process.stderr()
-    process.signal(:term)
-    expect process.wait_for_exit(5s) == 0 and process.stderr() == logged
+    expect stop(process) == 0 and process.stderr() == logged
   })
 }
 
@@ -728,15 +681,15 @@ fn expect_quiet_stop(panel_count: Int, sync_time: Duration, pause: Duration, sto
     process = start_worker("--pause {pause}")
     expect ask("TAKE lost core playout") == "GRANT CP1 1 61 15"  // A poll's save may be under way.
     set_disk_fault(:slow(sync_time), optional: true)
-    _ = tasks.all(
+    (_, exit_code) = tasks.all(
       () => tasks.each_index(panel_count, panel => churn("panel-{panel}")),
       () => {
         _ = tasks.sleep(stop_after)
-        process.signal(:term)
+        stop(process, patience: 1m)
       },
     )
 
-    expect process.wait_for_exit(1m) == 0
+    expect exit_code == 0
     expect not process.stderr().contains("error:")
   })
 }
@@ -765,10 +718,11 @@ test "a save that a stop cuts short is made again, and the stop fails if that do
     expect ask("TAKE news studio core") == "GRANT SC1 1 31 61"
     set_disk_fault(:slow(4s))
     expect ask("RELEASE SC1 1") == ""
-    process.signal(:term)
-    if disk_breaks { set_disk_fault(:full) }  // The save under way has already written its bytes.
+    exit_code = stop(process, patience: 1m, meanwhile: () => {
+      if disk_breaks { set_disk_fault(:full) }  // The save under way has already written its bytes.
+    })
 
-    expect process.wait_for_exit(1m) == if disk_breaks { 1 } else { 0 }
+    expect exit_code == if disk_breaks { 1 } else { 0 }
     expect process.stderr().contains("can't use the state") == disk_breaks
     expect (read_file("state/holds.json") else "").contains(`"holds":{}`) == not disk_breaks
   })
@@ -792,8 +746,7 @@ test "a tie is stranded after 12 polls by default, and a restart starts the coun
     expect send("studio", "CONNECT 31 4") == "OK\n"
     first = start_worker()
     wait(52s)
-    first.signal(:term)
-    expect first.wait_for_exit(5s) == 0
+    expect stop(first) == 0
     expect not first.stderr().contains("stranded")
 
     second = start_worker()
@@ -804,18 +757,6 @@ test "a tie is stranded after 12 polls by default, and a restart starts the coun
     expect second.stderr().contains(" last_poll=12 ")
   })
 }
-
-// Starts a worker that strands a tie after three polls. Between polls 1 and 2, news takes SC1,
-// connects its source, and dies. Poll N is 5 * (N - 1) seconds after the start.
-fn strand_sc1(flags: Str = "") -> HostProcess {
-  process = start_worker("--stranded-after 3 {flags}")
-  expect ask("TAKE news studio core") == "GRANT SC1 1 31 61"
-  expect send("studio", "CONNECT 31 4") == "OK\n"
-  wait(1s)
-  process
-}
-
-fn wait_for_polls(count: Int) { wait(5s * count) }
 
 test "a stranded tie is listed and logged, until it's renewed" with scenarios {
   with_plant(() => {
@@ -867,8 +808,6 @@ test "a tie stays stranded during a poll, and not if one of its frames misses it
     expect ask("STRANDED") == "END 0 stranded"
   })
 }
-
-fn is_sc1_fed() -> Bool { send("studio", "POLL").contains("XPT 31 ") }
 
 test "a sweep ends the hold, clears the source, and withholds the tie until the next poll"
     with scenarios {
@@ -992,8 +931,7 @@ test "panels are served during a CLEAR, but not with that tie, and a stop doesn'
   during_unanswered_clear(process => {
     expect ask("TAKE sport studio core\nTAKE film studio core") == "GRANT SC2 2 32 62\nNONE"
     expect not process.stderr().contains("sweep failed")
-    process.signal(:term)
-    expect process.wait_for_exit(1s) == 0
+    expect stop(process, patience: 1s) == 0
     expect process.stderr().contains("sweep failed") and not process.stderr().contains("error:")
   })
 }
@@ -1083,7 +1021,7 @@ test "marking or unmarking a held tie keeps its hold, and leaves the state file 
     _ = start_frames()
     process = start_worker()
     expect ask("TAKE news studio core") == "GRANT SC1 1 31 61"
-    stop(process)
+    expect stop(process) == 0
 
     write_trunk([marked(sc1, second)])
     _ = start_worker()
@@ -1098,16 +1036,6 @@ fn start_with_spares() -> HostProcess {
   write_trunk([sp1, sc1, sc2, sp2])
   _ = start_frames()
   start_worker()
-}
-
-// Makes both crosspoints of a route over the tie at that output of studio.
-fn build_route(output: Int) {
-  expect send("studio", "CONNECT {output} 1") == "OK\n"
-  expect send("core", "CONNECT {output} {output + 30}") == "OK\n"
-}
-
-fn clear_route(output: Int) {
-  expect send("studio", "CLEAR {output}") == "OK\n" and send("core", "CLEAR {output}") == "OK\n"
 }
 
 // Takes a tie and builds its route at once. Returns the tie's name, or the refusal.
@@ -1170,11 +1098,11 @@ test "a tie that's marked while it's held keeps its hold, and the other ties kee
   with_plant(() => {
     first = start_with_spares()
     expect fire_salvo("news") == "SC1"
-    stop(first)
+    expect stop(first) == 0
 
     write_trunk([sp1, marked(sc1, "true"), sc2, sp2])
     second = start_worker()
-    for (name, port) in frame_ports { connect_to(name, port) }  // They hung up while we were idle.
+    connect_to_frames()
     expect ask("RENEW SC1 1") == "OK" and spare_warnings(second).is_empty()
     expect fire_salvo("sport") == "SC2" and fire_salvo("film") == "SP1"
   })
@@ -1292,10 +1220,12 @@ test "a stop doesn't reclaim the tie of a salvo that can no longer get through t
     expect ask("TAKE news studio core") == "GRANT SC1 1 31 61"
     wait(3.6s)
     keep_a_panel_busy()
-    process.signal(:term)
-    wait(300ms)
-    expect ask_anew("RENEW SC1 1") == ""
-    expect process.wait_for_exit(5s) == 0
+    exit_code = stop(process, meanwhile: () => {
+      wait(300ms)
+      expect ask_anew("RENEW SC1 1") == ""
+    })
+
+    expect exit_code == 0
 
     _ = start_worker()
     expect ask("RENEW SC1 1\nTAKE sport studio core") == "OK\nGRANT SC2 2 32 62"
@@ -1315,23 +1245,12 @@ test "a stop doesn't sweep a standby feed that was being renewed" with scenarios
       expect ask_anew("RENEW SC1 1") == "OK"
     }
 
-    stop(process)
+    expect stop(process) == 0
     expect not ["stranded", "sweeping", "reclaimed"].any(word => process.stderr().contains(word))
     _ = start_worker(flags)
-    connect_to("studio", 9401)  // In a scene, a stop also hangs up the frames' idle connections.
+    connect_to_frames()
     expect ask("RENEW SC1 1") == "OK" and is_sc1_fed()
   })
-}
-
-type Stop = terminated | interrupted | terminated_while_frozen
-
-fn tell_to_stop(process: HostProcess, how: Stop) {
-  if how is :terminated_while_frozen { process.signal(:stop) }
-  process.signal(if how is :interrupted { :int } else { :term })
-  if how is :terminated_while_frozen {
-    wait(3s)  // So it wakes to find both the signal and the end of its pause.
-    process.signal(:cont)
-  }
 }
 
 test "whenever a stop comes, a salvo that was on time keeps its tie and its feed" (
@@ -1351,11 +1270,10 @@ test "whenever a stop comes, a salvo that was on time keeps its tie and its feed
     expect ask("TAKE news studio core") == "GRANT SC1 1 31 61"
     if has_feed { expect send("studio", "CONNECT 31 4") == "OK\n" }
     wait(min(100ms * silence_tenths, pause - 300ms))
-    tell_to_stop(process, how)
-    expect process.wait_for_exit(5s) == 0
+    expect stop(process, how) == 0
 
     _ = start_worker("--pause 24h")
-    connect_to("studio", 9401)  // In a scene, a stop also hangs up the frames' idle connections.
+    connect_to_frames()
     expect ask("RENEW SC1 1") == "OK" and is_sc1_fed() == has_feed
   })
 }
@@ -1369,7 +1287,7 @@ test "a stop saves the holds, though the state file was deleted or an older one 
     older = read_file("state/holds.json") else panic("the worker saves as it starts")
     expect ask("TAKE news studio core") == "GRANT SC1 1 31 61"
     if is_deleted { remove_file("state/holds.json") } else { write_file("state/holds.json", older) }
-    stop(process)
+    expect stop(process) == 0
 
     expect not start_worker().stderr().contains(fresh_start)
     expect ask("RENEW SC1 1\nTAKE sport studio core") == "OK\nGRANT SC2 2 32 62"
@@ -1384,8 +1302,7 @@ test "a stop fails, and says why, if the state folder has gone" with scenarios {
     process = start_worker()
     expect ask("TAKE news studio core") == "GRANT SC1 1 31 61"
     remove_state_folder()
-    process.signal(:term)
-    expect process.wait_for_exit(5s) == 1
+    expect stop(process) == 1
     expect process.stderr().contains("can't use the state in state: ")
       and process.stderr().contains("no such file or folder")
   })
@@ -1399,8 +1316,7 @@ test "a stop during the first poll saves the holds too" with scenarios {
     wait(1s)
     saved = read_file("state/holds.json")
     remove_file("state/holds.json")
-    process.signal(:term)
-    expect process.wait_for_exit(1s) == 0 and process.stdout() == ""
+    expect stop(process, patience: 1s) == 0 and process.stdout() == ""
     expect read_file("state/holds.json") == saved
   })
 }
@@ -1442,8 +1358,7 @@ test "whatever became of the state file, the run after a stop has the same holds
 
     renewals = grants.map(grant => ask("RENEW {grant}"))
     tamper_with_state(tampering, older)
-    tell_to_stop(process, how)
-    expect process.wait_for_exit(5s) == 0
+    expect stop(process, how) == 0
 
     _ = start_worker("--pause 24h")
     expect grants.map(grant => ask("RENEW {grant}")) == renewals
@@ -1510,7 +1425,7 @@ test "after the last ticket, a TAKE is refused and all else carries on" with sce
     expect ask("TAKE sport studio core") == out_of_tickets
     expect ask("LIST").starts_with("TIE SC1 taken news\nTIE SC2 free\n")
     expect ask("RENEW SC1 {last}") == "OK"
-    stop(process)
+    expect stop(process) == 0
 
     _ = start_worker()
     expect ask("RELEASE SC1 {last}\nTAKE sport studio core") == "OK\n{out_of_tickets}"
@@ -1527,7 +1442,7 @@ test "with no ticket left, a TAKE that wouldn't have been granted gets its usual
     expect ask("TAKE news core playout") == "NONE"
     expect ask("TAKE news core studio") == "ERROR no tie runs that way"
     expect ask("TAKE news studio core") == out_of_tickets
-    stop(process)
+    expect stop(process) == 0
     expect read_file("state/holds.json") == state
   })
 }
@@ -1567,8 +1482,7 @@ test "a start that can't listen has saved, and a stop during the next one's firs
     studio.signal(:stop)
     process = start_command("{run_worker.replace("9400", "9404")} --timeout 1m")
     wait(1s)
-    process.signal(:term)
-    expect process.wait_for_exit(1s) == 0 and process.stdout() == "" and process.stderr() == ""
+    expect stop(process, patience: 1s) == 0 and process.stdout() == "" and process.stderr() == ""
   })
 }
 
