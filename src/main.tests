@@ -1,22 +1,23 @@
 // These tests run the real main on a simulated machine.
-import json
 import net
 import tasks
 import server/scenarios {
   CommandResult, HostProcess, becomes_true, close, connect_to, main_host, power_loss, read_file,
   remove_file, run_command, set_disk_fault, start_command, wait, write_bytes, write_file,
 }
-import ./plant { Name, Tie }
+import ./scenes/files {
+  FrameEntry, HoldEntry, PlantFile, StateFile, TieEntry, marked, news_on, read_state, sample_json,
+  sample_plant, sc1, sc2, sp1, sp2, state_path, trunk, trunk_tie, unwired_state, write_plant,
+  write_state,
+}
 import ./scenes/stage {
   Stop, ask, build_route, clear_route, connect_to_frames, cut_power_and_restart, fresh_start,
   is_sc1_fed, run_worker, send, start_frames, start_worker, stop, strand_sc1, take_on_slow_disk,
   wait_for_polls,
 }
 
-const plant_file: [u8] = embed "../plant.json"
-
 fn with_plant(scene: fn()) {
-  scenarios.run(main, autostart: false, files: [("plant.json", plant_file)], scene)
+  scenarios.run(main, autostart: false, files: [("plant.json", sample_json)], scene)
 }
 
 test "the sample plant passes its check" with scenarios {
@@ -25,24 +26,41 @@ test "the sample plant passes its check" with scenarios {
   })
 }
 
-table Mistake  | right: Str       | wrong: Str         | message: Str {
-  same_frame   | `"name": "core"` | `"name": "studio"` | "two frames are named studio"
-  no_port      | "127.0.0.1:9402" | "core"             | "the address of frame core isn't HOST:PORT"
-  same_tie     | "SC2"            | "SC1"              | "two ties are named SC1"
-  unknown_from | `"from": "core"` | `"from": "x"`      | "tie CP1 starts at x, which isn't a frame"
-  unknown_to   | `"to": "core"`   | `"to": "x"`        | "tie SC1 ends at x, which isn't a frame"
-  looped       | `"to": "core"`   | `"to": "studio"`   | "tie SC1 starts and ends at studio"
-  same_output  | `"output": 32`   | `"output": 31`     | "two ties start at output 31 of studio"
-  same_input   | `"input": 16`    | `"input": 15`      | "two ties end at input 15 of playout"
-  spaced_name  | "SC2"            | "SC 2"             | "with no space"
-  no_connector | `"input": 16`    | `"input": 0`       | "must be 1 to 65535"
+table Mistake  | message: Str {
+  same_frame   | "two frames are named studio"
+  no_port      | "the address of frame core isn't HOST:PORT"
+  same_tie     | "two ties are named SC1"
+  unknown_from | "tie CP1 starts at x, which isn't a frame"
+  unknown_to   | "tie SC1 ends at x, which isn't a frame"
+  looped       | "tie SC1 starts and ends at studio"
+  same_output  | "two ties start at output 31 of studio"
+  same_input   | "two ties end at input 15 of playout"
+  spaced_name  | "with no space"
+  no_connector | "must be 1 to 65535"
+}
+
+fn sample_with(mistake: Mistake) -> PlantFile {
+  var file = sample_plant()
+  match mistake {
+    :same_frame => file.frames[1].name = "studio"
+    :no_port => file.frames[1].address = "core"
+    :same_tie => file.ties[1].name = "SC1"
+    :unknown_from => file.ties[2].from = "x"
+    :unknown_to => file.ties[0].to = "x"
+    :looped => file.ties[0].to = "studio"
+    :same_output => file.ties[1].output = 31
+    :same_input => file.ties[3].input = 15
+    :spaced_name => file.ties[1].name = "SC 2"
+    :no_connector => file.ties[3].input = 0
+  }
+
+  file
 }
 
 test "a miswired plant is refused" with scenarios {
   mistake = each(Mistake.all)
   with_plant(() => {
-    write_file("bad.json", plant_file.replace(mistake.right, mistake.wrong))
-    result = run_command("bad.json check")
+    result = check_plant(sample_with(mistake))
     expect result.exit_code == 2 and result.stderr.contains(mistake.message)
   })
 }
@@ -307,45 +325,38 @@ test "a TAKE isn't granted a released tie if a poll frees another while the hold
 }
 
 test "the worker doesn't start on damaged state, or beside another worker" with scenarios {
-  damaged = each("", `{"next_ticket":2,"holds":{"SC1":{"owner":"news","ticket":2}}}`)
+  too_new = StateFile { next_ticket: 2, holds: [news_on(sc1, ticket: 2)], lacks: ["cable"] }
+  damaged = each("", too_new.text())
   with_plant(() => {
     process = start_worker()
     expect run_command(run_worker).stderr.contains("another worker is using it")
     process.signal(:kill)
-    write_file("state/holds.json", damaged)
-    expect run_command(run_worker).exit_code == 1 and read_file("state/holds.json") == damaged
+    write_file(state_path, damaged)
+    expect run_command(run_worker).exit_code == 1 and read_state() == damaged
   })
 }
 
 test "a state file that lacks next_ticket or holds is damaged" with scenarios {
-  damaged = each("\{}", `{"next_ticket":8}`, `{"holds":{}}`, `{"next_ticket":8,"holds":null}`)
+  damaged = each(
+    StateFile { next_ticket: 8, lacks: ["next_ticket", "holds"] }.text(),
+    StateFile { next_ticket: 8, lacks: ["holds"] }.text(),
+    StateFile { next_ticket: 8, lacks: ["next_ticket"] }.text(),
+    StateFile { next_ticket: 8 }.text().replace(`"holds":{}`, `"holds":null`),
+  )
+
   with_plant(() => {
-    write_file("state/holds.json", damaged)
+    write_file(state_path, damaged)
     process = start_command(run_worker)
     expect process.wait_for_exit(5s) == 1 and process.stdout() == ""
     expect process.stderr().contains("can't use the state")
-    expect read_file("state/holds.json") == damaged
+    expect read_state() == damaged
   })
-}
-
-// A JSON object with all of `members` but the one named `lost`.
-fn object_without(lost: Str, members: [(Str, Str)]) -> Text {
-  kept = members.filter(((name, _)) => name != lost).map(((name, value)) => "\"{name}\":{value}")
-  "\{" + kept.join(",") + "}"
 }
 
 test "whichever field the state file loses, the worker doesn't start" with scenarios {
   lost = each("", "next_ticket", "holds", "owner", "ticket", "from", "output", "to", "input")
-  cable = object_without(lost, [
-    ("from", `"studio"`),
-    ("output", "31"),
-    ("to", `"core"`),
-    ("input", "61"),
-  ])
-  hold = object_without(lost, [("owner", `"news"`), ("ticket", "0"), ("cable", cable)])
-  state = object_without(lost, [("next_ticket", "8"), ("holds", "\{\"SC1\":{hold}}")])
   with_plant(() => {
-    write_file("state/holds.json", state)
+    write_state(StateFile { next_ticket: 8, holds: [news_on(sc1, ticket: 0)], lacks: [lost] })
     expect start_command(run_worker).wait_for_exit(5s) == if lost == "" { none } else { 1 }
   })
 }
@@ -361,11 +372,18 @@ test "the worker warns if its state file is missing, and not if that has no hold
 
 // Expects the worker to refuse the plant file and leave the state alone, and returns what it said.
 fn refusal(flags: Str = "") -> Text {
-  state = read_file("state/holds.json")
+  state = read_state()
   process = start_command("{run_worker} {flags}".trim())
   expect process.wait_for_exit(5s) == 2 and process.stdout() == ""
-  expect read_file("state/holds.json") == state
+  expect read_state() == state
   process.stderr()
+}
+
+// The sample plant, with these names for the cables of SC1 and SC2.
+fn sample_with_names(first: Str, second: Str) -> PlantFile {
+  var file = sample_plant()
+  (file.ties[0].name, file.ties[1].name) = (first, second)
+  file
 }
 
 test "the worker doesn't start if two held ties have swapped names" with scenarios {
@@ -376,27 +394,21 @@ test "the worker doesn't start if two held ties have swapped names" with scenari
     expect ask("TAKE sport studio core") == "GRANT SC2 2 32 62"
     expect stop(process) == 0
 
-    write_file(
-      "plant.json",
-      plant_file.replace("SC1", "X").replace("SC2", "SC1").replace("X", "SC2"),
-    )
+    write_plant(sample_with_names("SC2", "SC1"))
     said = refusal()
     expect said.contains("SC1, held by news") and said.contains("SC2, held by sport")
 
-    write_file("plant.json", plant_file)
+    write_plant(sample_plant())
     _ = start_worker()
     expect ask("RENEW SC1 1\nRENEW SC2 2") == "OK\nOK"
   })
 }
 
-// A state file from before the wiring was saved.
-const unwired_state = `{"next_ticket": 8, "holds": {"SC1": {"owner": "news", "ticket": 5}, "SC2": {"owner": "sport", "ticket": 6}}}`
-
 test "the worker doesn't start if a held tie has been renamed, even for a dry run" with scenarios {
   flags = each("", "--dry-run")
   with_plant(() => {
-    write_file("state/holds.json", unwired_state)
-    write_file("plant.json", plant_file.replace("SC1", "CAM1"))
+    write_state(unwired_state)
+    write_plant(sample_with_names("CAM1", "SC2"))
     said = refusal(flags)
     expect said.contains("SC1, held by news") and not said.contains("sport")
   })
@@ -405,26 +417,28 @@ test "the worker doesn't start if a held tie has been renamed, even for a dry ru
 test "a state file with no wiring takes the plant file's, at its first start only" with scenarios {
   flags = each("", "--dry-run")
   with_plant(() => {
-    write_file("state/holds.json", unwired_state)
+    write_state(unwired_state)
     _ = start_worker(flags)
     expect ask("RENEW SC1 5\nRENEW SC2 6") == "OK\nOK"
     power_loss()
 
-    write_file("plant.json", plant_file.replace(`"output": 32`, `"output": 33`))
+    var file = sample_plant()
+    file.ties[1].output = 33
+    write_plant(file)
     expect refusal().contains("SC2, held by sport")
   })
 }
 
 test "a displaced hold is dropped only if every one is named" with scenarios {
-  (renamed, flags, owner) = each(
-    ("SC1", "--drop-hold SC2", "SC1, held by news"),
-    ("SC", "--drop-hold SC1", "SC2, held by sport"),
-    ("SC", "--drop-hold SC2", "SC1, held by news"),
+  (second_name, flags, owner) = each(
+    ("SC2", "--drop-hold SC2", "SC1, held by news"),
+    ("CAM2", "--drop-hold SC1", "SC2, held by sport"),
+    ("CAM2", "--drop-hold SC2", "SC1, held by news"),
   )
 
   with_plant(() => {
-    write_file("state/holds.json", unwired_state)
-    write_file("plant.json", plant_file.replace(renamed, renamed.replace("SC", "CAM")))
+    write_state(unwired_state)
+    write_plant(sample_with_names("CAM1", second_name))
     said = refusal(flags)
     expect said.contains(owner)
       and said.contains("--drop-hold TIE")
@@ -434,8 +448,8 @@ test "a displaced hold is dropped only if every one is named" with scenarios {
 
 test "a dry run can't drop a hold" with scenarios {
   with_plant(() => {
-    write_file("state/holds.json", unwired_state)
-    write_file("plant.json", plant_file.replace("SC1", "CAM1"))
+    write_state(unwired_state)
+    write_plant(sample_with_names("CAM1", "SC2"))
     expect refusal("--drop-hold SC1 --dry-run").contains("--drop-hold can't be used with --dry-run")
   })
 }
@@ -445,14 +459,14 @@ test "a dropped hold stays dropped, and its cable is withheld while its route is
   with_plant(() => {
     _ = start_frames()
     expect send("core", "CONNECT 9 61") == "OK\n"
-    write_file("state/holds.json", unwired_state)
-    write_file("plant.json", plant_file.replace("SC1", "CAM1"))
+    write_state(unwired_state)
+    write_plant(sample_with_names("CAM1", "SC2"))
     process = start_worker("--drop-hold SC1 --drop-hold SC2 --drop-hold X9")
     expect process.stderr().contains(`warn: dropped a displaced hold tie="SC1" owner="news"`)
     expect ask("RENEW SC1 5\nRELEASE CAM1 5\nRENEW SC2 6") == "LOST\nLOST\nOK"
     expect ask("TAKE film studio core") == "NONE"
 
-    write_file("plant.json", plant_file)
+    write_plant(sample_plant())
     _ = cut_power_and_restart()
     expect ask("RENEW SC1 5\nTAKE film studio core") == "LOST\nGRANT SC1 8 31 61"
   })
@@ -475,11 +489,8 @@ type PlantEdit =
 
 type PlantEdits = List<PlantEdit> where it.size <= 3
 
-data PlantFile is json.Json { frames: List<FrameEntry>, ties: List<Tie> }
-data FrameEntry { name: Name, address: Text }
-
 // `fresh` is a number that nothing in the file has yet.
-fn PlantFile.apply(edit self, change: PlantEdit, fresh: plant.Connector) {
+fn PlantFile.apply(edit self, change: PlantEdit, fresh: Int) {
   count = @ties.size
   match change {
     :rename(slot) => @ties[slot % count].name = "N{fresh}"
@@ -493,26 +504,28 @@ fn PlantFile.apply(edit self, change: PlantEdit, fresh: plant.Connector) {
     :change_input(slot) => @ties[slot % count].input = fresh
     :remove(slot) => _ = @ties.remove(slot % count)
     :reorder(a, b) => @ties.swap(a % count, b % count)
-    :mark_or_unmark(slot) => @ties[slot % count].spare = not @ties[slot % count].spare
-    :add =>
-      @ties.push(Tie { name: "N{fresh}", from: "studio", output: fresh, to: "core", input: fresh })
+    :mark_or_unmark(slot) => {
+      edit tie = @ties[slot % count]
+      tie.spare = if tie.spare == "true" { "false" } else { "true" }
+    }
+    :add => @ties.push(TieEntry { ..sc1, name: "N{fresh}", output: fresh, input: fresh })
     :move_frame => @frames[0].address = "127.0.0.1:{fresh}"
   }
 }
 
-fn PlantFile.add_frame(edit self, fresh: Int) -> Name {
+fn PlantFile.add_frame(edit self, fresh: Int) -> Text {
   @frames.push(FrameEntry { name: "F{fresh}", address: "127.0.0.1:{fresh}" })
   "F{fresh}"
 }
 
 // Whether the file has that tie under the same name and on the same cable, as a spare or not.
-fn PlantFile.still_has(self, tie: Tie) -> Bool {
-  @ties.has(Tie { ..tie, spare: false }) or @ties.has(Tie { ..tie, spare: true })
+fn PlantFile.still_has(self, tie: TieEntry) -> Bool {
+  @ties.any(other => TieEntry { ..other, spare: tie.spare } == tie)
 }
 
 // Takes every tie of the sample plant and gives some back, and returns the rest by their tickets.
-fn hold_ties(ties: [Tie], is_kept: [Bool]) -> Map<Int, Tie> {
-  var held = Map<Int, Tie>()
+fn hold_ties(ties: [TieEntry], is_kept: [Bool]) -> Map<Int, TieEntry> {
+  var held = Map<Int, TieEntry>()
   for at, tie in ties {
     expect ask("TAKE p{at + 1} {tie.from} {tie.to}").starts_with("GRANT {tie.name} {at + 1} ")
     held[at + 1] = tie
@@ -532,7 +545,7 @@ test "however the plant file is edited, each hold keeps its cable or was named t
   changes: PlantEdits,
 ) with scenarios {
   with_plant(() => {
-    var file = json.decode<PlantFile>(plant_file)
+    var file = sample_plant()
     _ = start_frames()
     process = start_worker("--pause 24h")
     held = hold_ties(file.ties, is_kept)
@@ -544,7 +557,7 @@ test "however the plant file is edited, each hold keeps its cable or was named t
     }
 
     for at, change in changes { file.apply(change, 9500 + at) }
-    write_file("plant.json", json.encode(file))
+    write_plant(file)
     if held.all((ticket, tie) => file.still_has(tie) or is_named[ticket - 1]) {
       log = start_worker(flags).stderr()
       for ticket, tie in held {
@@ -645,7 +658,7 @@ test "the simulated panels say when they can't run" with scenarios {
       and too_many.stdout == ""
       and too_many.stderr.contains("--strand")
 
-    write_file("plant.json", `{"frames":[],"ties":[]}`)
+    write_plant(PlantFile { frames: [], ties: [] })
     expect run_command(run_panels).stderr == "tielines: the plant has no ties to route over\n"
     expect run_command("{run_panels} --strand 100 --leak 100")
       == CommandResult { exit_code: 2, stderr: "tielines: the plant has no ties to route over\n" }
@@ -724,7 +737,8 @@ test "a save that a stop cuts short is made again, and the stop fails if that do
 
     expect exit_code == if disk_breaks { 1 } else { 0 }
     expect process.stderr().contains("can't use the state") == disk_breaks
-    expect (read_file("state/holds.json") else "").contains(`"holds":{}`) == not disk_breaks
+    holds: List<HoldEntry> = if disk_breaks { [news_on(sc1, ticket: 1)] } else { [] }
+    expect read_state() == StateFile { next_ticket: 2, holds }.text()
   })
 }
 
@@ -887,7 +901,7 @@ fn serve_deaf_studio(socket: net.Conn) {
   var left_waiting = List<net.Conn>()
   while socket.next_client() is :ok(client) {
     if client.next() == copy "POLL\n".bytes {
-      has_begun = read_file("state/holds.json")?.contains(`"next_ticket":1`) == false
+      has_begun = read_state()?.contains(`"next_ticket":1`) == false
       client.add("FRAME studio\n{if has_begun { "XPT 31 4\n" } else { "" }}END\n")
     } else {
       left_waiting.push(client)
@@ -939,63 +953,44 @@ test "panels are served during a CLEAR, but not with that tie, and a stop doesn'
 test "a worker that would sweep doesn't start on damaged state or a displaced hold" with scenarios {
   flags = each("--stranded-after 2", "--sweep --dry-run", "--sweep --stranded-after 3")
   with_plant(() => {
-    write_file("state/holds.json", "\{}")
+    write_state(StateFile { next_ticket: 1, lacks: ["next_ticket", "holds"] })
     result = run_command("{run_worker} {flags}")
     expect result.exit_code == 1 and result.stdout == "" and result.stderr.contains("next_ticket")
 
-    write_file(
-      "state/holds.json",
-      `{"next_ticket": 8, "holds": {"SC1": {"owner": "news", "ticket": 5, "cable": {"from": "studio", "output": 30, "to": "core", "input": 61}}}}`,
-    )
+    rewired = TieEntry { ..sc1, output: 30 }
+    write_state(StateFile { next_ticket: 8, holds: [news_on(rewired, ticket: 5)] })
     expect refusal(flags).contains("SC1, held by news")
   })
 }
 
-const sc1 = `{"name": "SC1", "from": "studio", "output": 31, "to": "core", "input": 61}`
-const sc2 = `{"name": "SC2", "from": "studio", "output": 32, "to": "core", "input": 62}`
-
-const sp1 =
-  `{"name": "SP1", "from": "studio", "output": 33, "to": "core", "input": 63, "spare": true}`
-
-const sp2 =
-  `{"name": "SP2", "from": "studio", "output": 34, "to": "core", "input": 64, "spare": true}`
-
-// Adds the field `spare` to a tie's JSON.
-fn marked(tie: Str, value: Str) -> Text { tie.replace("}", ", \"spare\": {value}}") }
-
-// Replaces the plant file with one that has just studio, core and these ties.
-fn write_trunk(ties: [Text]) {
-  frames = `[{"name": "studio", "address": "127.0.0.1:9401"}, {"name": "core", "address": "127.0.0.1:9402"}]`
-  write_file("plant.json", "\{\"frames\": {frames}, \"ties\": [{ties.join(", ")}]}")
-}
-
-fn check_trunk(ties: [Text]) -> CommandResult {
-  write_trunk(ties)
+fn check_plant(file: PlantFile) -> CommandResult {
+  write_plant(file)
   run_command("plant.json check")
 }
 
 test "check counts the spares, if there are any" with scenarios {
   with_plant(() => {
-    expect check_trunk([sc1, sc2, sp1]) == CommandResult { stdout: "2 frames, 3 ties, 1 spare\n" }
-    expect check_trunk([sp1, marked(sc1, "false"), sc2, sp2])
+    expect check_plant(trunk([sc1, sc2, sp1]))
+      == CommandResult { stdout: "2 frames, 3 ties, 1 spare\n" }
+    expect check_plant(trunk([sp1, marked(sc1, "false"), sc2, sp2]))
       == CommandResult { stdout: "2 frames, 4 ties, 2 spares\n" }
-    expect check_trunk([marked(sc1, "false"), sc2])
+    expect check_plant(trunk([marked(sc1, "false"), sc2]))
       == CommandResult { stdout: "2 frames, 2 ties\n" }
-    expect check_trunk([sp1]) == CommandResult { stdout: "2 frames, 1 tie, 1 spare\n" }
+    expect check_plant(trunk([sp1])) == CommandResult { stdout: "2 frames, 1 tie, 1 spare\n" }
   })
 }
 
 test "spare can only be true or false" with scenarios {
   value = each(`"yes"`, `"true"`, `""`, "1", "0", "null", "[]", "[true]", `{}`)
   with_plant(() => {
-    result = check_trunk([sc1, sp1.replace("true", value)])
+    result = check_plant(trunk([sc1, marked(sp1, value)]))
     expect result.exit_code == 2 and result.stdout == "" and result.stderr.contains("spare")
   })
 }
 
 test "a spare can't share a connector with another tie" with scenarios {
   with_plant(() => {
-    result = check_trunk([sc1, sp1.replace("33", "31")])
+    result = check_plant(trunk([sc1, TieEntry { ..sp1, output: 31 }]))
     expect result.exit_code == 2
       and result.stdout == ""
       and result.stderr.contains("two ties start at output 31")
@@ -1004,11 +999,9 @@ test "a spare can't share a connector with another tie" with scenarios {
 
 test "a spare's hold is displaced if it's rewired" with scenarios {
   with_plant(() => {
-    write_trunk([sc1, sp1])
-    write_file(
-      "state/holds.json",
-      `{"next_ticket": 8, "holds": {"SP1": {"owner": "news", "ticket": 5, "cable": {"from": "studio", "output": 39, "to": "core", "input": 63}}}}`,
-    )
+    write_plant(trunk([sc1, sp1]))
+    rewired = TieEntry { ..sp1, output: 39 }
+    write_state(StateFile { next_ticket: 8, holds: [news_on(rewired, ticket: 5)] })
     expect refusal().contains("SP1, held by news")
   })
 }
@@ -1017,23 +1010,22 @@ test "marking or unmarking a held tie keeps its hold, and leaves the state file 
     with scenarios {
   (first, second) = each(("false", "true"), ("true", "false"))
   with_plant(() => {
-    write_trunk([marked(sc1, first)])
+    write_plant(trunk([marked(sc1, first)]))
     _ = start_frames()
     process = start_worker()
     expect ask("TAKE news studio core") == "GRANT SC1 1 31 61"
     expect stop(process) == 0
 
-    write_trunk([marked(sc1, second)])
+    write_plant(trunk([marked(sc1, second)]))
     _ = start_worker()
     expect ask("RENEW SC1 1") == "OK"
-    expect read_file("state/holds.json")
-      == `{"next_ticket":2,"holds":{"SC1":{"owner":"news","ticket":1,"cable":{"from":"studio","output":31,"to":"core","input":61}}}}`
+    expect read_state() == StateFile { next_ticket: 2, holds: [news_on(sc1, ticket: 1)] }.text()
   })
 }
 
 // Starts the frames and the worker, on two ordinary ties that stand between two spares.
 fn start_with_spares() -> HostProcess {
-  write_trunk([sp1, sc1, sc2, sp2])
+  write_plant(trunk([sp1, sc1, sc2, sp2]))
   _ = start_frames()
   start_worker()
 }
@@ -1100,7 +1092,7 @@ test "a tie that's marked while it's held keeps its hold, and the other ties kee
     expect fire_salvo("news") == "SC1"
     expect stop(first) == 0
 
-    write_trunk([sp1, marked(sc1, "true"), sc2, sp2])
+    write_plant(trunk([sp1, marked(sc1, "true"), sc2, sp2]))
     second = start_worker()
     connect_to_frames()
     expect ask("RENEW SC1 1") == "OK" and spare_warnings(second).is_empty()
@@ -1124,7 +1116,7 @@ test "a checked spare comes before a released tie, until a poll has checked that
 test "a TAKE isn't granted a spare if a poll frees an ordinary tie while the hold is being saved"
     with scenarios {
   with_plant(() => {
-    write_trunk([sp1, sc1, sc2])
+    write_plant(trunk([sp1, sc1, sc2]))
     _ = start_frames()
     for output in [31, 32] { build_route(output) }
     process = start_worker("--pause 2s")
@@ -1136,7 +1128,7 @@ test "a TAKE isn't granted a spare if a poll frees an ordinary tie while the hol
 
 test "a spare is stranded and swept like any other tie" with scenarios {
   with_plant(() => {
-    write_trunk([marked(sc1, "true")])
+    write_plant(trunk([marked(sc1, "true")]))
     _ = start_frames()
     process = strand_sc1("--sweep")
     wait_for_polls(3)
@@ -1152,7 +1144,7 @@ type Mishap = disk_fails | route_is_seen | hold_is_released
 test "a TAKE that's refused while a spare's hold is being saved logs no grant" with scenarios {
   mishap = each(Mishap.all)
   with_plant(() => {
-    write_trunk([sp1])
+    write_plant(trunk([sp1]))
     _ = start_frames()
     process = start_worker("--pause 2s")
     connect_to("second", 9400)
@@ -1284,9 +1276,9 @@ test "a stop saves the holds, though the state file was deleted or an older one 
   with_plant(() => {
     _ = start_frames()
     process = start_worker()
-    older = read_file("state/holds.json") else panic("the worker saves as it starts")
+    older = read_state() else panic("the worker saves as it starts")
     expect ask("TAKE news studio core") == "GRANT SC1 1 31 61"
-    if is_deleted { remove_file("state/holds.json") } else { write_file("state/holds.json", older) }
+    if is_deleted { remove_file(state_path) } else { write_file(state_path, older) }
     expect stop(process) == 0
 
     expect not start_worker().stderr().contains(fresh_start)
@@ -1311,13 +1303,13 @@ test "a stop fails, and says why, if the state folder has gone" with scenarios {
 test "a stop during the first poll saves the holds too" with scenarios {
   with_plant(() => {
     _hung_frame = net.listen("127.0.0.1", 9403)
-    write_file("state/holds.json", unwired_state)
+    write_state(unwired_state)
     process = start_command("{run_worker} --timeout 1m")
     wait(1s)
-    saved = read_file("state/holds.json")
-    remove_file("state/holds.json")
+    saved = read_state()
+    remove_file(state_path)
     expect stop(process, patience: 1s) == 0 and process.stdout() == ""
-    expect read_file("state/holds.json") == saved
+    expect read_state() == saved
   })
 }
 
@@ -1328,9 +1320,9 @@ type Errands = List<Errand> where it.size <= 4
 fn tamper_with_state(tampering: Tampering, older: Str) {
   match tampering {
     :none_at_all => {}
-    :file_deleted => remove_file("state/holds.json")
-    :older_file_put_back => write_file("state/holds.json", older)
-    :file_damaged => write_file("state/holds.json", older[1..])
+    :file_deleted => remove_file(state_path)
+    :older_file_put_back => write_file(state_path, older)
+    :file_damaged => write_file(state_path, older[1..])
     :folder_emptied => for name in ["holds.json", "lock"] { remove_file("state/{name}") }
   }
 }
@@ -1344,7 +1336,7 @@ test "whatever became of the state file, the run after a stop has the same holds
   with_plant(() => {
     _ = start_frames()
     process = start_worker(if is_dry_run { "--dry-run" } else { "" })
-    older = read_file("state/holds.json") else panic("the worker saves as it starts")
+    older = read_state() else panic("the worker saves as it starts")
     var grants = List<Text>()
     for errand in errands {
       match errand {
@@ -1392,7 +1384,7 @@ fn serve_sticky_studio(socket: net.Conn) -> List<List<Int>> {
 
 test "ties are swept though the CLEARs of those before them always hang" with scenarios {
   with_plant(() => {
-    write_trunk(List.filled_by(5, at => sc1.replace("1", "{at + 1}")))
+    write_plant(trunk([1, 2, 3, 4, 5].map(place => trunk_tie("SC{place}", place))))
     socket = net.listen("127.0.0.1", 9401)
     _ = start_frames("core")
     sweeps = tasks.cancel_when(
@@ -1413,57 +1405,52 @@ test "ties are swept though the CLEARs of those before them always hang" with sc
   })
 }
 
+const last_ticket = 72057594037927935
 const out_of_tickets = "ERROR the tickets have run out"
 
 test "after the last ticket, a TAKE is refused and all else carries on" with scenarios {
-  last = 72057594037927935
   with_plant(() => {
-    write_file("state/holds.json", "\{\"next_ticket\": {last}, \"holds\": \{}}")
+    write_state(StateFile { next_ticket: last_ticket })
     _ = start_frames()
     process = start_worker()
-    expect ask("TAKE news studio core") == "GRANT SC1 {last} 31 61"
+    expect ask("TAKE news studio core") == "GRANT SC1 {last_ticket} 31 61"
     expect ask("TAKE sport studio core") == out_of_tickets
     expect ask("LIST").starts_with("TIE SC1 taken news\nTIE SC2 free\n")
-    expect ask("RENEW SC1 {last}") == "OK"
+    expect ask("RENEW SC1 {last_ticket}") == "OK"
     expect stop(process) == 0
 
     _ = start_worker()
-    expect ask("RELEASE SC1 {last}\nTAKE sport studio core") == "OK\n{out_of_tickets}"
+    expect ask("RELEASE SC1 {last_ticket}\nTAKE sport studio core") == "OK\n{out_of_tickets}"
   })
 }
 
 test "with no ticket left, a TAKE that wouldn't have been granted gets its usual reply"
     with scenarios {
   with_plant(() => {
-    state = `{"next_ticket":72057594037927936,"holds":{}}`
-    write_file("state/holds.json", state)
+    state = StateFile { next_ticket: last_ticket + 1 }
+    write_state(state)
     _ = start_frames("studio core")
     process = start_worker()
     expect ask("TAKE news core playout") == "NONE"
     expect ask("TAKE news core studio") == "ERROR no tie runs that way"
     expect ask("TAKE news studio core") == out_of_tickets
     expect stop(process) == 0
-    expect read_file("state/holds.json") == state
+    expect read_state() == state.text()
   })
-}
-
-// A state file in which news holds SC1, on that output of studio.
-fn state_with(next_ticket: Int, ticket: Int, output: Int) -> Text {
-  cable = "\{\"from\": \"studio\", \"output\": {output}, \"to\": \"core\", \"input\": 61}"
-  hold = "\{\"owner\": \"news\", \"ticket\": {ticket}, \"cable\": {cable}}"
-  "\{\"next_ticket\": {next_ticket}, \"holds\": \{\"SC1\": {hold}}}"
 }
 
 test "state that's past the last ticket is damaged, and a hold on that ticket can be displaced"
     with scenarios {
+  rewired = TieEntry { ..sc1, output: 39 }
+  past = last_ticket + 1
   (state, exit_code, message) = each(
-    (copy `{"next_ticket": 72057594037927937, "holds": {}}`, 1, "next_ticket"),
-    (state_with(72057594037927936, ticket: 72057594037927936, output: 31), 1, "next_ticket"),
-    (state_with(72057594037927936, ticket: 72057594037927935, output: 39), 2, "news"),
+    (StateFile { next_ticket: past + 1 }, 1, "next_ticket"),
+    (StateFile { next_ticket: past, holds: [news_on(sc1, ticket: past)] }, 1, "next_ticket"),
+    (StateFile { next_ticket: past, holds: [news_on(rewired, ticket: last_ticket)] }, 2, "news"),
   )
 
   with_plant(() => {
-    write_file("state/holds.json", state)
+    write_state(state)
     result = run_command(run_worker)
     expect result.exit_code == exit_code and result.stdout == "" and result.stderr.contains(message)
   })
@@ -1477,7 +1464,7 @@ test "a start that can't listen has saved, and a stop during the next one's firs
     _taken = net.listen("127.0.0.1", 9400)
     result = run_command(run_worker)
     expect result.exit_code == 1 and result.stdout == "" and result.stderr.contains(fresh_start)
-    expect read_file("state/holds.json") == `{"next_ticket":1,"holds":{}}`
+    expect read_state() == StateFile { next_ticket: 1 }.text()
 
     studio.signal(:stop)
     process = start_command("{run_worker.replace("9400", "9404")} --timeout 1m")
@@ -1496,14 +1483,25 @@ test "a deleted state file stays missing until a hold changes, as by a reclaim" 
     process = start_worker("--pause 200ms")
     expect ask("TAKE news studio core") == "GRANT SC1 1 31 61"
     build_route(31)
-    remove_file("state/holds.json")
+    remove_file(state_path)
     wait(1s)
-    expect ask("RENEW SC1 1") == "OK" and read_file("state/holds.json") is none
+    expect ask("RENEW SC1 1") == "OK" and read_state() is none
 
     clear_route(31)
     wait(400ms)
     expect process.stderr().contains(`reclaimed tie="SC1" owner="news"`)
     expect logged_poll(process, "second_poll") == logged_poll(process, "first_poll") + 1
-    expect read_file("state/holds.json") == `{"next_ticket":2,"holds":{}}`
+    expect read_state() == StateFile { next_ticket: 2 }.text()
+  })
+}
+
+// The one test that spells the file out, so that `StateFile` can't drift along with the worker.
+test "the worker reads a state file that was laid out by hand, and writes it on one line"
+    with scenarios {
+  with_plant(() => {
+    write_file(state_path, `{"next_ticket": 8, "holds": {"SC1": {"owner": "news", "ticket": 5}}}`)
+    _ = start_worker()
+    expect read_state()
+      == `{"next_ticket":8,"holds":{"SC1":{"owner":"news","ticket":5,"cable":{"from":"studio","output":31,"to":"core","input":61}}}}`
   })
 }
