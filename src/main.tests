@@ -896,34 +896,55 @@ test "no CLEAR is sent while the disk has the hold, even if that was released" w
   })
 }
 
-// A studio frame that always has a crosspoint on SC1 once that's taken, and never answers a CLEAR.
-fn serve_deaf_studio(socket: net.Conn) {
-  var left_waiting = List<net.Conn>()
+// Runs `scene` beside a studio frame that never answers or obeys a CLEAR for the outputs in
+// `deaf_to`. Returns the outputs that it was sent CLEARs for, a list for each sweep that's over.
+fn with_deaf_studio(deaf_to: [Int], scene: concurrent fn()) -> List<List<Int>> {
+  socket = net.listen("127.0.0.1", 9401)
+  tasks.cancel_when(() => serve_deaf_studio(socket, deaf_to), scene)
+}
+
+// It takes one command on each connection.
+fn serve_deaf_studio(socket: net.Conn, deaf_to: [Int]) -> List<List<Int>> {
+  var fed = List<Int>(), left_waiting = List<net.Conn>()
+  var sweeps = List<List<Int>>(), this_sweep = List<Int>()
   while socket.next_client() is :ok(client) {
-    if client.next() == copy "POLL\n".bytes {
-      has_begun = read_state()?.contains(`"next_ticket":1`) == false
-      client.add("FRAME studio\n{if has_begun { "XPT 31 4\n" } else { "" }}END\n")
-    } else {
-      left_waiting.push(client)
+    line = client.next()?.utf8_lossy() else continue
+    match line.words().list() {
+      ["POLL"] => {
+        if not this_sweep.is_empty() { sweeps.push(replace(edit this_sweep, [])) }
+        client.add("FRAME studio\n{fed.map(output => "XPT {output} 4\n").join("")}END\n")
+      }
+      ["CONNECT", word, "4"] => {
+        fed.push(word.to_int() else panic("an output is a number"))
+        client.add("OK\n")
+      }
+      ["CLEAR", word] => {
+        output = word.to_int() else panic("an output is a number")
+        this_sweep.push(output)
+        if deaf_to.has(output) {
+          left_waiting.push(client)
+        } else {
+          fed.retain(other => other != output)
+          client.add("OK\n")
+        }
+      }
+      else => panic("studio was sent {line}")
     }
   }
+
+  sweeps
 }
 
 // Runs `scene` from just after poll 4, while the worker waits for studio to answer its CLEAR.
 fn during_unanswered_clear(scene: concurrent fn(HostProcess)) {
   with_plant(() => {
-    socket = net.listen("127.0.0.1", 9401)
-    _ = start_frames("core playout")
-    tasks.cancel_when(
-      () => {
-        process = start_worker("--stranded-after 3 --sweep")
-        expect ask("TAKE news studio core") == "GRANT SC1 1 31 61"
-        wait(15.5s)
-        expect process.stderr().contains("sweeping") and not process.stderr().contains("failed")
-        scene(process)
-      },
-      () => serve_deaf_studio(socket),
-    )
+    _ = with_deaf_studio([31], () => {
+      _ = start_frames("core playout")
+      process = strand_sc1("--sweep")
+      wait(14.4s)
+      expect process.stderr().contains("sweeping") and not process.stderr().contains("failed")
+      scene(process)
+    })
   })
 }
 
@@ -1358,48 +1379,25 @@ test "whatever became of the state file, the run after a stop has the same holds
   })
 }
 
-// A studio frame with outputs 31 to 35 fed by hand, which never answers or obeys CLEAR 31 or
-// CLEAR 32, and obeys the rest. Returns the outputs that each sweep sent it.
-fn serve_sticky_studio(socket: net.Conn) -> List<List<Int>> {
-  var fed: List<Int> = [31, 32, 33, 34, 35], left_waiting = List<net.Conn>()
-  var sweeps = List<List<Int>>(), sent = List<Int>()
-  while socket.next_client() is :ok(client) {
-    if client.next()?.utf8_lossy().words().list() is some(["CLEAR", word]) {
-      output = word.to_int() else panic("an output is a number")
-      sent.push(output)
-      if output <= 32 {
-        left_waiting.push(client)
-      } else {
-        fed.retain(other => other != output)
-        client.add("OK\n")
-      }
-    } else {
-      if not sent.is_empty() { sweeps.push(replace(edit sent, [])) }
-      client.add("FRAME studio\n{fed.map(output => "XPT {output} 4\n").join("")}END\n")
-    }
-  }
-
-  sweeps
-}
-
 test "ties are swept though the CLEARs of those before them always hang" with scenarios {
   with_plant(() => {
     write_plant(trunk([1, 2, 3, 4, 5].map(place => trunk_tie("SC{place}", place))))
-    socket = net.listen("127.0.0.1", 9401)
-    _ = start_frames("core")
-    sweeps = tasks.cancel_when(
-      () => serve_sticky_studio(socket),
-      () => {
-        _ = start_worker("--sweep")
-        wait(183s)  // The third sweep ended at 181 seconds.
-        expect ask("TAKE news studio core") == "NONE"
-        wait_for_polls(1)
-        expect ask("LIST").starts_with(
-          "TIE SC1 free withheld\nTIE SC2 free withheld\nTIE SC3 free\nTIE SC4 free\nTIE SC5 free\n"
-        )
-        wait_for_polls(26)
-      },
-    )
+    sweeps = with_deaf_studio([31, 32], () => {
+      _ = start_frames("core")
+      for output in 31..=35 {
+        connect_to_frames()
+        expect send("studio", "CONNECT {output} 4") == "OK\n"
+      }
+
+      _ = start_worker("--sweep")
+      wait(183s)  // The third sweep ended at 181 seconds.
+      expect ask("TAKE news studio core") == "NONE"
+      wait_for_polls(1)
+      expect ask("LIST").starts_with(
+        "TIE SC1 free withheld\nTIE SC2 free withheld\nTIE SC3 free\nTIE SC4 free\nTIE SC5 free\n"
+      )
+      wait_for_polls(26)
+    })
 
     expect sweeps == [[31], [32], [33, 34, 35, 31], [32], [31]]
   })
