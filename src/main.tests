@@ -1,8 +1,8 @@
 // These tests run the real main on a simulated machine. This file has its main job, reclaiming
 // ties, and scenes/ has a file for each other subject.
-import server/scenarios { wait }
+import server/scenarios { run_command, wait }
 import ./scenes/files { sample_json }
-import ./scenes/stage { ask, send, start_frames, start_worker, stop }
+import ./scenes/stage { ask, run_worker, send, start_frames, start_worker, stop }
 
 // Runs `scene` on a machine that has the sample plant in plant.json.
 pub fn with_plant(scene: fn()) {
@@ -60,5 +60,12 @@ test "a frame that goes down keeps its ties until it's back" with scenarios {
     _ = start_frames("playout")
     wait(11s)
     expect ask("LIST").ends_with("END 4 free 0 taken")
+  })
+}
+
+test "the pause between polls can't be zero" with scenarios {
+  with_plant(() => {
+    result = run_command("{run_worker} --pause 0s")
+    expect result.exit_code == 2 and result.stdout == "" and result.stderr.contains("--pause")
   })
 }

@@ -2,8 +2,8 @@
 import server/scenarios { power_loss, run_command, start_command }
 import ../main { with_plant }
 import ./files {
-  FrameEntry, PlantFile, StateFile, TieEntry, marked, news_on, read_state, sample_plant, sc1, sp1,
-  trunk, unwired_state, write_plant, write_state,
+  FrameEntry, PlantFile, StateFile, TieEntry, marked, news_on, read_state, sample_plant, sc1, sc2,
+  sp1, trunk, unwired_state, write_plant, write_state,
 }
 import ./stage { ask, cut_power_and_restart, run_worker, send, start_frames, start_worker, stop }
 
@@ -61,6 +61,14 @@ test "a worker that would sweep doesn't start on damaged state or a displaced ho
     rewired = TieEntry { ..sc1, output: 30 }
     write_state(StateFile { next_ticket: 8, holds: [news_on(rewired, ticket: 5)] })
     expect refusal(flags).contains("SC1, held by news")
+  })
+}
+
+test "a refusal says where the tie ran, if it now runs the other way" with scenarios {
+  with_plant(() => {
+    write_plant(trunk([TieEntry { ..sc1, from: "core", to: "studio" }, sc2]))
+    write_state(StateFile { next_ticket: 8, holds: [news_on(sc1, ticket: 5)] })
+    expect refusal().contains("SC1, held by news, ran from output 31 of studio to input 61 of core")
   })
 }
 

@@ -14,6 +14,14 @@ test "the sample plant passes its check" with scenarios {
   })
 }
 
+test "a name may have 64 characters, and a connector may be 65535" with scenarios {
+  longest = TieEntry { name: "T".repeat(64), from: "studio", output: 65535, to: "core", input: 1 }
+  back = TieEntry { name: "CS1", from: "core", output: 1, to: "studio", input: 65535 }
+  with_plant(() => {
+    expect check_plant(trunk([longest, back])) == CommandResult { stdout: "2 frames, 2 ties\n" }
+  })
+}
+
 table Mistake  | message: Str {
   same_frame   | "two frames are named studio"
   no_port      | "the address of frame core isn't HOST:PORT"
@@ -50,6 +58,14 @@ test "a miswired plant is refused" with scenarios {
   with_plant(() => {
     result = check_plant(sample_with(mistake))
     expect result.exit_code == 2 and result.stderr.contains(mistake.message)
+  })
+}
+
+test "two ties from one frame can't end at the same input" with scenarios {
+  with_plant(() => {
+    result = check_plant(trunk([sc1, TieEntry { ..sc2, input: 61 }]))
+    expect result.exit_code == 2 and result.stdout == ""
+    expect result.stderr.contains("two ties end at input 61 of core")
   })
 }
 

@@ -83,6 +83,15 @@ test "whichever field the state file loses, the worker doesn't start" with scena
   })
 }
 
+test "the worker names the field that a hold lacks" with scenarios {
+  with_plant(() => {
+    holds = [news_on(sc1, ticket: 5)]
+    write_state(StateFile { next_ticket: 8, holds, lacks: ["owner", "cable"] })
+    result = run_command(run_worker)
+    expect result.exit_code == 1 and result.stdout == "" and result.stderr.contains("owner")
+  })
+}
+
 test "a start that can't listen has saved, and a stop during the next one's first poll is silent"
     with scenarios {
   with_plant(() => {
