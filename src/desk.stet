@@ -4,7 +4,7 @@ import net
 import semaphore { Semaphore }
 import tasks
 import server/listener
-import ./ledger { Grant, Hold, Line, Stranded, Streak, Ties }
+import ./ledger { Grant, Hold, TieRecord, Stranded, Streak, Ties }
 import ./plant { Name, Tie }
 import ./storage { Storage, Written }
 import ./wire { max_line_bytes }
@@ -185,12 +185,12 @@ fn warn_of_spare(tie: Str, owner: Str) {
 fn listing() -> Text {
   now = Ties.snapshot()
   counts = now.counts()
-  now.lines.map(describe).join("") + "END {counts.free} free {counts.taken} taken"
+  now.records.map(describe).join("") + "END {counts.free} free {counts.taken} taken"
 }
 
-fn describe(line: Line) -> Text {
-  if line.hold is some(hold) { return "TIE {line.tie.name} taken {hold.owner}\n" }
-  "TIE {line.tie.name} {if line.is_clear { "free" } else { "free withheld" }}\n"
+fn describe(record: TieRecord) -> Text {
+  if record.hold is some(hold) { return "TIE {record.tie.name} taken {hold.owner}\n" }
+  "TIE {record.tie.name} {if record.is_clear { "free" } else { "free withheld" }}\n"
 }
 
 fn stranded_listing() -> Text {

@@ -239,11 +239,11 @@ type Trunk = List<TrunkTie> where it.size <= 8
 
 // A ledger whose ties are named by their positions, and run from a to b unless they run elsewhere.
 fn ledger_of(trunk: Trunk) -> Ledger {
-  var lines = List<Line>()
+  var records = List<TieRecord>()
   for at, TrunkTie { is_spare, standing } in trunk {
     to: Name = if standing is :runs_elsewhere { "c" } else { "b" }
     tie = Tie { name: "{at}", from: "a", output: at + 1, to, input: at + 1, spare: is_spare }
-    lines.push(Line {
+    records.push(TieRecord {
       tie,
       hold: if standing is :taken { Grant { tie, ticket: 0 }.hold("old") } else { none },
       is_clear: standing is not :withheld,
@@ -251,7 +251,7 @@ fn ledger_of(trunk: Trunk) -> Ledger {
     })
   }
 
-  Ledger { lines, next_ticket: 1, stranded_after: 2 }
+  Ledger { records, next_ticket: 1, stranded_after: 2 }
 }
 
 // Takes ties from a to b until it's refused, and returns their positions.

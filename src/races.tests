@@ -72,10 +72,10 @@ fn new_reconciler(should_sweep: Bool = false) -> Reconciler {
 // Every tie is counted once, and each route on air is its tie's only user and its holder.
 fn plant_is_sound() -> Bool {
   counts = Ties.counts()
-  lines = Ties.snapshot().lines
+  records = Ties.snapshot().records
   counts.free + counts.taken == 3 and ControlLink.routes.all(route => {
     ControlLink.routes.count(other => other.tie == route.tie) == 1
-      and lines.any(line => line.tie == route.tie and line.hold?.ticket == route.ticket)
+      and records.any(record => record.tie == route.tie and record.hold?.ticket == route.ticket)
   })
 }
 

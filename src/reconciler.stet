@@ -132,17 +132,17 @@ fn Reconciler.sort_out(edit self, take answers: List<ControlLink.poll>) -> Map<T
 
 fn settle_all(poll: Poll, reports: Map<Text, Report>, is_dry_run: Bool) {
   // Every tie is settled once, on what the reports say of that tie.
-  claim last Ties.snapshot returned ledger and settle.calls.size == ledger.lines.size
+  claim last Ties.snapshot returned ledger and settle.calls.size == ledger.records.size
   claim before settle(at, during, sighting, is_dry) {
     at == settle.calls.size
       and during == poll
       and is_dry == is_dry_run
       and last Ties.snapshot returned ledger
-      and sighting == sighting_of(ledger.lines[at].tie, reports)
+      and sighting == sighting_of(ledger.records[at].tie, reports)
   }
 
-  for at, line in Ties.snapshot().lines {
-    settle(at, poll, sighting_of(line.tie, reports), is_dry_run)
+  for at, record in Ties.snapshot().records {
+    settle(at, poll, sighting_of(record.tie, reports), is_dry_run)
   }
 }
 

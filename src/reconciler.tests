@@ -73,7 +73,7 @@ fn connect(frame: Str, output: plant.Connector, input: plant.Connector) {
 }
 
 fn owners() -> Text {
-  Ties.snapshot().lines.map(line => line.hold?.owner else "-").join(" ")
+  Ties.snapshot().records.map(record => record.hold?.owner else "-").join(" ")
 }
 
 test "an unused tie is reclaimed at the second poll, and logged with its owner and both polls" {
@@ -308,7 +308,7 @@ test "whichever CLEARs hang, every tie that its frame would clear comes back" (f
   // From here on, each tie is at most five sweeps from its turn.
   ControlLink.hanging.retain(output => feeds[output - 1].temper is :always_hangs)
   reconciler.run_passes(5 * 3 + 1)
-  expect Ties.snapshot().lines.map(line => line.is_clear)
+  expect Ties.snapshot().records.map(record => record.is_clear)
     == feeds.map(feed => feed.temper is :obeys | :hangs_at_first)
 }
 

@@ -21,7 +21,7 @@ pub fn idle_ledger(stranded_after: PollCount = 12, spares: [Text] = []) -> Ledge
   marked = ties().map(tie => Tie { ..tie, spare: spares.has(tie.name) })
   var idle = Ledger.new(marked, stranded_after: stranded_after)
   poll = idle.begin_poll(Moment.epoch())
-  for at in 0..idle.lines.size { idle.observe(at, poll, :unused) }
+  for at in 0..idle.records.size { idle.observe(at, poll, :unused) }
   idle
 }
 

@@ -94,15 +94,15 @@ fn restore(wiring: Plant, store: Storage, may_drop: [Text], stranded_after: Poll
 
   // The ledger has the plant's ties, each with the hold that was saved for it, unless that's
   // displaced.
-  claim if succeeds { result.lines.map(line => line.tie) == wiring.ties }
+  claim if succeeds { result.records.map(record => record.tie) == wiring.ties }
   claim if succeeds {
     any Storage.load(_) returned saved {
-      result.next_ticket == saved.next_ticket and every line in result.lines {
-        if saved.holds.get(line.tie.name) is some(hold)
-            and not is_in_place(line.tie.name, hold, wiring.ties) {
-          line.hold is none
+      result.next_ticket == saved.next_ticket and every record in result.records {
+        if saved.holds.get(record.tie.name) is some(hold)
+            and not is_in_place(record.tie.name, hold, wiring.ties) {
+          record.hold is none
         } else {
-          is_restored(line, saved)
+          is_restored(record, saved)
         }
       }
     }
@@ -112,10 +112,10 @@ fn restore(wiring: Plant, store: Storage, may_drop: [Text], stranded_after: Poll
   claim if succeeds {
     every Storage.load(_) returned saved {
       every name, hold in saved.holds {
-        may_drop.has(name) or any line in result.lines {
-          line.tie.name == name
-            and line.hold?.ticket == hold.ticket
-            and (hold.cable is none or hold.cable == line.tie.cable())
+        may_drop.has(name) or any record in result.records {
+          record.tie.name == name
+            and record.hold?.ticket == hold.ticket
+            and (hold.cable is none or hold.cable == record.tie.cable())
         }
       }
     }

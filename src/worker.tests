@@ -83,21 +83,21 @@ with fake_net,
 // Every tie is counted once, and each salvo on air is its tie's only user and its holder.
 fn plant_is_sound() -> Bool {
   counts = Ties.counts()
-  lines = Ties.snapshot().lines
+  records = Ties.snapshot().records
   counts.free + counts.taken == 3 and ControlLink.on_air.all(route => {
     ControlLink.on_air.count(other => other.tie == route.tie) == 1
-      and lines.any(line => line.tie == route.tie and line.hold?.ticket == route.ticket)
+      and records.any(record => record.tie == route.tie and record.hold?.ticket == route.ticket)
   })
 }
 
 // No ticket from before a CLEAR is on the disk or ever holds that tie again, whatever crashes, and
 // the tie isn't on offer until the CLEAR has been answered.
 fn sweeps_are_safe() -> Bool {
-  Ties.snapshot().lines.all(line => {
-    clear = ControlLink.clears.get(line.tie.name) else return true
+  Ties.snapshot().records.all(record => {
+    clear = ControlLink.clears.get(record.tie.name) else return true
     not Fs.files["state/holds.json"].contains("\"ticket\":{clear.ticket},")
-      and (line.hold is none or line.hold is some(hold) and hold.ticket > clear.ticket)
-      and (Sim.now() >= clear.answered_at or line.hold is none and not line.is_clear)
+      and (record.hold is none or record.hold is some(hold) and hold.ticket > clear.ticket)
+      and (Sim.now() >= clear.answered_at or record.hold is none and not record.is_clear)
   })
 }
 
