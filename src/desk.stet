@@ -113,8 +113,8 @@ fn hand_out(owner: Name, from: Str, to: Str, storage: Storage) -> Text? {
       }
   }
 
-  // The take comes first, then the save, and then the check that the hold stands and the tie is
-  // clear.
+  // The take comes first, then the save, and then the check that the hold stands and the tie
+  // isn't withheld.
   claim before Storage.save(_) { Ties.hand_out returned some(_) }
   claim before Ties.confirm(_, _) { Storage.save returned _ }
   claim before announce(granted) {
@@ -190,7 +190,7 @@ fn listing() -> Text {
 
 fn describe(record: TieRecord) -> Text {
   if record.hold is some(hold) { return "TIE {record.tie.name} taken {hold.owner}\n" }
-  "TIE {record.tie.name} {if record.is_clear { "free" } else { "free withheld" }}\n"
+  "TIE {record.tie.name} {if record.is_withheld { "free withheld" } else { "free" }}\n"
 }
 
 fn stranded_listing() -> Text {

@@ -78,9 +78,10 @@ pub data TieRecord {
   unused: Streak? = none,
   half_used: HalfUse? = none,
 
-  // A route that was built by hand can use a free tie. So a tie is only handed out if the latest
-  // news of it is a poll that found it unused, or its holder's release.
-  is_clear: Bool = false,
+  // A route that was built by hand can use a free tie. So a tie is withheld unless the latest news
+  // of it is a poll that found it unused, or its holder's release. That doesn't affect a hold once
+  // it has been confirmed.
+  is_withheld: Bool = true,
 
   // A panel may release a tie and leave a crosspoint up. So it's only a last resort, until a poll
   // that began after the release finds it unused.
@@ -133,7 +134,7 @@ pub type Ledger {
 
   // So a tie that's reclaimed, which takes a streak, is on offer again, and checked.
   claim every record in @records {
-    if record.unused is not none { record.is_clear and not record.is_unchecked }
+    if record.unused is not none { not record.is_withheld and not record.is_unchecked }
   }
 
   // So every poll that begins from now on is heeded.
@@ -163,7 +164,7 @@ pub type Ledger {
   // began after it was last touched.
   claim every method {
     every at, before in old @records {
-      if before.hold is none and not before.is_clear and @records[at].is_clear {
+      if before.hold is none and before.is_withheld and not @records[at].is_withheld {
         @records[at].unused is some(streak) and streak.last.number > before.polls_before_touch
       }
     }
@@ -220,7 +221,7 @@ pub fn Ledger.new(
   claim every at in 0..ties.size { result.records[at].tie == ties[at] }
   claim every record in result.records {
     is_restored(record, saved)
-      and not record.is_clear
+      and record.is_withheld
       and record.unused is none
       and record.half_used is none
   }
@@ -247,7 +248,7 @@ spec fn only_changed(before: [TieRecord], after: [TieRecord], changed: Int) -> B
 }
 
 // The claims use this and not `can_carry`, so that a slip in the code can't change them too.
-spec fn is_on_offer(record: TieRecord) -> Bool { record.hold is none and record.is_clear }
+spec fn is_on_offer(record: TieRecord) -> Bool { record.hold is none and not record.is_withheld }
 
 spec fn is_offered_between(record: TieRecord, from: Str, to: Str) -> Bool {
   is_on_offer(record) and record.tie.from == from and record.tie.to == to
@@ -272,7 +273,7 @@ spec fn is_renewed(before: TieRecord, after: TieRecord, polls_begun: Int) -> Boo
 }
 
 fn TieRecord.can_carry(self, from: Str, to: Str) -> Bool {
-  @hold is none and @is_clear and @tie.from == from and @tie.to == to
+  @hold is none and not @is_withheld and @tie.from == from and @tie.to == to
 }
 
 fn TieRecord.is_held_by(self, name: Str, ticket: Int) -> Bool {
@@ -337,7 +338,7 @@ pub fn Ledger.hand_out(edit self, owner: Name, from: Str, to: Str) -> Grant? fai
       and @next_ticket > grant.ticket
   }
 
-  // The tie was free and clear, it's now the owner's, and no other tie has changed.
+  // The tie was on offer, it's now the owner's, and no other tie has changed.
   claim if succeeds and result is some(grant) {
     any at in 0..@records.size {
       @records[at].tie == grant.tie
@@ -388,12 +389,12 @@ pub fn Ledger.hand_out(edit self, owner: Name, from: Str, to: Str) -> Grant? fai
 }
 
 // The last check before a grant is announced, since a poll may run while its hold is being saved.
-// If the tie is still clear, and no better one has come on offer, this renews the hold.
+// If the tie isn't withheld, and no better one has come on offer, this renews the hold.
 pub fn Ledger.confirm(edit self, name: Str, ticket: Int) -> Confirmation {
   claim (result is :ended) == not (old @records).any(record => record.is_held_by(name, ticket))
   claim if result is not :confirmed { self == old self }
   claim if result is :in_use {
-    @records.any(record => record.is_held_by(name, ticket) and not record.is_clear)
+    @records.any(record => record.is_held_by(name, ticket) and record.is_withheld)
   }
 
   claim if result is :outranked {
@@ -406,7 +407,7 @@ pub fn Ledger.confirm(edit self, name: Str, ticket: Int) -> Confirmation {
   claim if result is :confirmed {
     any at in 0..@records.size {
       @records[at].is_held_by(name, ticket)
-        and @records[at].is_clear
+        and not @records[at].is_withheld
         and not is_outranked((old @records)[at], old @records)
         and is_renewed((old @records)[at], @records[at], @polls_begun)
         and only_changed(old @records, @records, at)
@@ -415,7 +416,7 @@ pub fn Ledger.confirm(edit self, name: Str, ticket: Int) -> Confirmation {
 
   at = @records.find_where(record => record.is_held_by(name, ticket)) else return :ended
   record = @records[at]
-  if not record.is_clear { return :in_use }
+  if record.is_withheld { return :in_use }
   if @offers_better_than(record) { return :outranked }
 
   @records[at].touch(@records[at].hold, @polls_begun)
@@ -460,7 +461,7 @@ pub fn Ledger.release(edit self, name: Str, ticket: Int) -> Bool {
   at = @records.find_where(record => record.is_held_by(name, ticket)) else return false
   @records[at].touch(none, @polls_begun)
   @records[at].polls_before_release = @polls_begun
-  @records[at].is_clear = true
+  @records[at].is_withheld = false
   @records[at].is_unchecked = true
   true
 }
@@ -504,7 +505,7 @@ pub fn Ledger.heed(edit self, poll: Poll, frame: Str, report: Report) {
   claim every at, before in old @records {
     @records[at]
       == if shows_route(frame, report, before.tie) and poll.number > before.polls_before_release {
-        TieRecord { ..before, unused: none, is_clear: false }
+        TieRecord { ..before, unused: none, is_withheld: true }
       } else {
         before
       }
@@ -527,7 +528,7 @@ pub fn Ledger.heed(edit self, poll: Poll, frame: Str, report: Report) {
 fn TieRecord.withhold(edit self, poll: Poll) {
   if poll.number > @polls_before_release {
     @unused = none
-    @is_clear = false
+    @is_withheld = true
   }
 }
 
@@ -549,7 +550,7 @@ pub fn Ledger.observe(edit self, at: Size, poll: Poll, sighting: Sighting) {
     :used | :half_used(_) if poll.number > before.polls_before_release => TieRecord {
       ..before,
       unused: none,
-      is_clear: false,
+      is_withheld: true,
     }
     :unused if poll.number > before.polls_before_touch => {
       first = if before.unused is some(streak) and streak.last.number + 1 == poll.number {
@@ -561,7 +562,7 @@ pub fn Ledger.observe(edit self, at: Size, poll: Poll, sighting: Sighting) {
       TieRecord {
         ..before,
         unused: Streak { first, last: poll },
-        is_clear: true,
+        is_withheld: false,
         is_unchecked: false,
       }
     }
@@ -602,7 +603,7 @@ pub fn Ledger.observe(edit self, at: Size, poll: Poll, sighting: Sighting) {
       if poll.number > record.polls_before_release { record.is_unchecked = false }
       if poll.number > record.polls_before_touch {
         record.unused = extend(record.unused, poll)
-        record.is_clear = true
+        record.is_withheld = false
       }
     }
   }
@@ -741,7 +742,7 @@ spec fn is_due_for_sweep(record: TieRecord, poll: Poll, stranded_after: Int) -> 
 pub fn Ledger.sweep(edit self, poll: Poll) -> List<Stranded> {
   claim every at, before in old @records {
     if is_due_for_sweep(before, poll, @stranded_after) {
-      is_renewed(TieRecord { ..before, hold: none, is_clear: false }, @records[at], @polls_begun)
+      is_renewed(TieRecord { ..before, hold: none, is_withheld: true }, @records[at], @polls_begun)
     } else {
       @records[at] == before
     }
@@ -758,7 +759,7 @@ pub fn Ledger.sweep(edit self, poll: Poll) -> List<Stranded> {
   // No ticket holds a tie that's about to be cleared, and no salvo can be handed it.
   claim every found in result {
     every record in @records {
-      if record.tie.name == found.tie.name { record.hold is none and not record.is_clear }
+      if record.tie.name == found.tie.name { record.hold is none and record.is_withheld }
     }
   }
 
@@ -772,7 +773,7 @@ pub fn Ledger.sweep(edit self, poll: Poll) -> List<Stranded> {
     found = @records[at].as_newly_stranded(poll, @stranded_after) else continue
     if found.route.end is :destination { continue }
     @records[at].touch(none, @polls_begun)
-    @records[at].is_clear = false
+    @records[at].is_withheld = true
     swept.push(found)
   }
 

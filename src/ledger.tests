@@ -246,7 +246,7 @@ fn ledger_of(trunk: Trunk) -> Ledger {
     records.push(TieRecord {
       tie,
       hold: if standing is :taken { Grant { tie, ticket: 0 }.hold("old") } else { none },
-      is_clear: standing is not :withheld,
+      is_withheld: standing is :withheld,
       is_unchecked: standing is :unchecked,
     })
   }

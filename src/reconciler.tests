@@ -308,7 +308,7 @@ test "whichever CLEARs hang, every tie that its frame would clear comes back" (f
   // From here on, each tie is at most five sweeps from its turn.
   ControlLink.hanging.retain(output => feeds[output - 1].temper is :always_hangs)
   reconciler.run_passes(5 * 3 + 1)
-  expect Ties.snapshot().records.map(record => record.is_clear)
+  expect Ties.snapshot().records.map(record => not record.is_withheld)
     == feeds.map(feed => feed.temper is :obeys | :hangs_at_first)
 }
 

@@ -97,7 +97,7 @@ fn sweeps_are_safe() -> Bool {
     clear = ControlLink.clears.get(record.tie.name) else return true
     not Fs.files["state/holds.json"].contains("\"ticket\":{clear.ticket},")
       and (record.hold is none or record.hold is some(hold) and hold.ticket > clear.ticket)
-      and (Sim.now() >= clear.answered_at or record.hold is none and not record.is_clear)
+      and (Sim.now() >= clear.answered_at or record.hold is none and record.is_withheld)
   })
 }
 
