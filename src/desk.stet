@@ -4,8 +4,10 @@ import net
 import semaphore { Semaphore }
 import tasks
 import server/listener
-import ./ledger { Grant, Hold, TieRecord, Stranded, Streak, Ties }
+import ./holdings { Hold }
+import ./ledger { Grant, Stranded, TieRecord, Ties }
 import ./plant { Name, Tie }
+import ./polls { Streak }
 import ./storage { Storage, Written }
 import ./wire { max_line_bytes }
 

@@ -1,70 +1,10 @@
 // The record of who holds each tie. Every change to a tie is a method here, and none of them waits.
-import json { Json }
+import ./holdings { Hold, Holdings, is_in_place }
 import ./link { Report }
-import ./plant { Cable, Connector, Name, Tie, are_named_apart }
+import ./plant { Name, Tie, are_named_apart }
+import ./polls { HalfRoute, HalfUse, Poll, Sighting, Streak, extend_streak }
 
-// Each hold has a ticket of its own, so a message about an old hold can't affect a later one.
-// `cable` is the one that was granted. Only a hold from an older state file lacks it.
-pub data Hold { owner: Name, ticket: Int, cable: Cable? = none }
-
-// The part of the ledger that outlasts a restart. `holds` is by the tie's name. The fields have no
-// defaults, so that a file which lacks one is refused.
-pub data Holdings { next_ticket: Size, holds: Map<Text, Hold> }
-  where every _, hold in holds { hold.ticket < next_ticket }, "a ticket is newer than next_ticket"
-
-pub Holdings is Json { is_saved = true }
-
-pub fn Holdings.fresh() -> Holdings { Holdings { next_ticket: 1, holds: Map() } }
-
-// Whether the plant still has the tie that was saved as `name`, on the cable that was granted.
-pub spec fn is_in_place(name: Str, hold: Hold, ties: [Tie]) -> Bool {
-  any tie in ties {
-    tie.name == name and (hold.cable is none or hold.cable == tie.cable())
-  }
-}
-
-// Marking or unmarking any ties as spares never displaces a hold.
-pub proof fn marking_displaces_nothing(name: Str, hold: Hold, ties: [Tie], marked: [Tie]) {
-  require marked.size == ties.size
-  require every at in 0..ties.size { marked[at] == Tie { ..ties[at], spare: marked[at].spare } }
-
-  claim is_in_place(name, hold, marked) == is_in_place(name, hold, ties)
-}
-
-// Returns the holds whose ties have been renamed, removed or rewired.
-pub fn Holdings.displaced(self, ties: [Tie]) -> Map<Text, Hold> {
-  proved require are_named_apart(ties)
-
-  claim every name, hold in @holds { result.has(name) == not is_in_place(name, hold, ties) }
-  claim every name, hold in result { @holds.get(name) == hold }
-
-  var displaced = copy @holds
-  for tie in ties {
-    hold = @holds.get(tie.name) else continue
-    if hold.cable is none or hold.cable == tie.cable() { _ = displaced.swap_remove(tie.name) }
-  }
-
-  displaced
-}
-
-// Polls are numbered from 1 as they begin. The time is only for the log, since a clock can jump.
-pub data Poll { number: Int, began_at: Moment }
-
-pub type End = source | destination
-
-// A route with a crosspoint at only one end of a tie. `outputs` are what to clear at that end.
-pub data HalfRoute { end: End, outputs: List<Connector> }
-
-// What one poll learned about one tie. It's `used` if both its ends have a crosspoint.
-pub type Sighting = used | half_used(HalfRoute) | unused | unknown
-
-// A run of polls, with no gap, that all found a tie in the same state.
-pub data Streak { first: Poll, last: Poll }
-
-// The polls in a row that found a crosspoint at the same end alone, and what the latest one found.
-pub data HalfUse { polls: Streak, route: HalfRoute }
-
-// How many of those polls make a tie stranded.
+// How many polls in a row must find a tie half used for it to be stranded.
 pub type PollCount = Int where it >= 2
 
 pub const default_stranded_after: PollCount = 12
@@ -602,19 +542,10 @@ pub fn Ledger.observe(edit self, at: Size, poll: Poll, sighting: Sighting) {
     :unused => {
       if poll.number > record.polls_before_release { record.is_unchecked = false }
       if poll.number > record.polls_before_touch {
-        record.unused = extend(record.unused, poll)
+        record.unused = extend_streak(record.unused, poll)
         record.is_withheld = false
       }
     }
-  }
-}
-
-// Adds `poll` to the streak, or starts a new one if there's a gap.
-fn extend(earlier: Streak?, poll: Poll) -> Streak {
-  if earlier is some(streak) and streak.last.number == poll.number - 1 {
-    Streak { first: streak.first, last: poll }
-  } else {
-    Streak { first: poll, last: poll }
   }
 }
 
@@ -627,7 +558,7 @@ fn TieRecord.half_use_after(self, poll: Poll, sighting: Sighting) -> HalfUse? {
     none
   }
 
-  HalfUse { polls: extend(earlier, poll), route }
+  HalfUse { polls: extend_streak(earlier, poll), route }
 }
 
 // Returns the tie at `at` if it's taken, and this poll and the one before both found it unused.
@@ -718,8 +649,6 @@ pub fn Ledger.newly_stranded(self, poll: Poll) -> List<Stranded> {
 
   @records.filter_map(record => record.as_newly_stranded(poll, @stranded_after))
 }
-
-fn Streak.size(self) -> Int { @last.number - @first.number + 1 }
 
 fn TieRecord.as_stranded(self, stranded_after: Int) -> Stranded? {
   seen = try @half_used

@@ -4,9 +4,10 @@ import semaphore { Semaphore }
 import sim
 import system { FakeDisk, FakeLog }
 import tasks
-import ./ledger { Confirmation, Counts, End, Grant, Poll, Ties }
+import ./ledger { Confirmation, Counts, Grant, Ties }
 import ./link { ControlLink }
 import ./plant { Tie }
+import ./polls { End, Poll }
 import ./reconciler { Reconciler }
 import ./samples
 import ./storage { OnDisk, Storage, Turns, Written }

@@ -2,9 +2,10 @@
 import logging
 import tasks
 import server/listener
-import ./ledger { HalfRoute, Orphan, Poll, Sighting, Ties }
+import ./ledger { Orphan, Ties }
 import ./link { ControlLink, Report }
 import ./plant { Name, Tie }
+import ./polls { HalfRoute, Poll, Sighting }
 import ./storage { Storage }
 import ./sweeper { Unanswered }
 

@@ -4,7 +4,8 @@ import json
 import logging
 import semaphore { Semaphore }
 import tasks
-import ./ledger { Holdings, Ties }
+import ./holdings { Holdings }
+import ./ledger { Ties }
 
 // Saves take turns, or an older one could finish last and replace a newer one.
 pub shared port Turns = Semaphore

@@ -1,9 +1,10 @@
 // Warns of the ties that are stranded, and sweeps those that are stranded at their source.
 import logging
 import tasks
-import ./ledger { Poll, Stranded, Ties }
+import ./ledger { Stranded, Ties }
 import ./link { ControlLink }
 import ./plant { Tie }
+import ./polls { Poll }
 import ./storage { Storage }
 
 type LogField = (LogLine, LogLine)

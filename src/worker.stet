@@ -8,7 +8,8 @@ import semaphore { Semaphore }
 import tasks
 import server/listener
 import ./desk { ListTurns }
-import ./ledger { Hold, Ledger, PollCount, Ties, default_stranded_after, is_in_place, is_restored }
+import ./holdings { Hold, is_in_place }
+import ./ledger { Ledger, PollCount, Ties, default_stranded_after, is_restored }
 import ./link { ControlLink, TcpLinks }
 import ./plant { Plant, are_named_apart }
 import ./reconciler { Reconciler }
