@@ -1,0 +1,177 @@
+// What a poll does to the ledger: it withholds ties, puts them on offer, and reclaims the orphans.
+part of ledger
+
+// Call this before asking any frame, so that whatever a panel does from now on outdates the poll.
+pub fn Ledger.begin_poll(edit self, now: Moment) -> Poll {
+  claim result.number == @polls_begun == old @polls_begun + 1
+  claim @records == old @records and result.began_at == now
+  claim every record in @records { record.polls_before_touch < result.number }
+
+  @polls_begun += 1
+  Poll { number: @polls_begun, began_at: now }
+}
+
+// Whether `report`, which came from `frame`, has a crosspoint on that frame's end of the tie.
+spec fn shows_route(frame: Str, report: Report, tie: Tie) -> Bool {
+  (tie.from == frame and report.outputs.has(tie.output))
+    or (tie.to == frame and report.inputs.has(tie.input))
+}
+
+// Withholds the ties that one frame's report has a route on. Call this as the report arrives, since
+// it takes both ends to show that a tie is unused, but only one to show that it's in use.
+pub fn Ledger.heed(edit self, poll: Poll, frame: Str, report: Report) {
+  claim every at, before in old @records {
+    @records[at]
+      == if shows_route(frame, report, before.tie) and poll.number > before.polls_before_release {
+        TieRecord { ..before, unused: none, is_withheld: true }
+      } else {
+        before
+      }
+  }
+
+  // No salvo can now be handed a tie that the report has a route on, unless that report may be
+  // older than the tie's release.
+  claim every record in @records {
+    if is_on_offer(record) and shows_route(frame, report, record.tie) {
+      record.polls_before_release >= poll.number
+    }
+  }
+
+  for at in 0..@records.size {
+    if @records[at].has_route_in(frame, report) { @records[at].withhold(poll) }
+  }
+}
+
+// Records that `poll` saw a crosspoint on the tie.
+fn TieRecord.withhold(edit self, poll: Poll) {
+  if poll.number > @polls_before_release {
+    @unused = none
+    @is_withheld = true
+  }
+}
+
+fn TieRecord.has_route_in(self, frame: Str, report: Report) -> Bool {
+  (@tie.from == frame and report.outputs.has(@tie.output))
+    or (@tie.to == frame and report.inputs.has(@tie.input))
+}
+
+// Records what a poll learned about the tie at `at`. Any touch since the poll began outdates its
+// word that the tie is unused, or half used. Only a release outdates a route that it saw, since
+// nothing else takes a route down, and for the same reason only a release outdates its check of the
+// tie.
+pub fn Ledger.observe(edit self, at: Size, poll: Poll, sighting: Sighting) {
+  require at < @records.size
+
+  spec before = old @records[at]
+  claim only_changed(old @records, @records, at)
+  claim TieRecord { ..@records[at], half_used: before.half_used } == match sighting {
+    :used | :half_used(_) if poll.number > before.polls_before_release => TieRecord {
+      ..before,
+      unused: none,
+      is_withheld: true,
+    }
+    :unused if poll.number > before.polls_before_touch => {
+      first = if before.unused is some(streak) and streak.last.number + 1 == poll.number {
+        streak.first
+      } else {
+        poll
+      }
+
+      TieRecord {
+        ..before,
+        unused: Streak { first, last: poll },
+        is_withheld: false,
+        is_unchecked: false,
+      }
+    }
+    :unused if poll.number > before.polls_before_release => TieRecord {
+      ..before,
+      is_unchecked: false,
+    }
+    else => before
+  }
+
+  // The count toward stranding goes on only if the poll before found the same end alone.
+  claim @records[at].half_used
+    == if sighting is :half_used(route) and poll.number > before.polls_before_touch {
+      first = if before.half_used is some(seen)
+          and seen.route.end == route.end
+          and seen.polls.last.number + 1 == poll.number {
+        seen.polls.first
+      } else {
+        poll
+      }
+
+      HalfUse { polls: Streak { first, last: poll }, route }
+    } else {
+      none
+    }
+
+  // A free tie comes back on offer as soon as a poll finds it unused.
+  claim if before.hold is none and sighting is :unused and poll.number > before.polls_before_touch {
+    is_on_offer(@records[at])
+  }
+
+  edit record = @records[at]
+  record.half_used = record.half_use_after(poll, sighting)
+  match sighting {
+    :unknown => {}  // The gap in the polls' numbers ends any streak.
+    :used | :half_used(_) => record.withhold(poll)
+    :unused => {
+      if poll.number > record.polls_before_release { record.is_unchecked = false }
+      if poll.number > record.polls_before_touch {
+        record.unused = extend_streak(record.unused, poll)
+        record.is_withheld = false
+      }
+    }
+  }
+}
+
+fn TieRecord.half_use_after(self, poll: Poll, sighting: Sighting) -> HalfUse? {
+  :half_used(route) = sighting else return none
+  if poll.number <= @polls_before_touch { return none }
+  earlier = if @half_used is some(seen) and seen.route.end == route.end {
+    some(seen.polls)
+  } else {
+    none
+  }
+
+  HalfUse { polls: extend_streak(earlier, poll), route }
+}
+
+pub data Orphan { tie: Name, owner: Name, unused: Streak }
+
+// Returns the tie at `at` if it's taken, and this poll and the one before both found it unused.
+pub fn Ledger.orphan(self, at: Size, poll: Poll) -> Orphan? {
+  require at < @records.size
+
+  spec held = @records[at]
+  claim (result is not none)
+    == (held.hold is not none
+      and held.unused is some(polls)
+      and polls.first.number < polls.last.number == poll.number)
+  claim if result is some(found) {
+    found.tie == held.tie.name and found.owner == held.hold?.owner and found.unused == held.unused
+  }
+
+  // A salvo never loses a tie that it took during this poll, or during the one before.
+  claim if held.polls_before_touch >= poll.number - 1 { result is none }
+
+  @records[at].as_orphan(poll)
+}
+
+fn TieRecord.as_orphan(self, poll: Poll) -> Orphan? {
+  (hold, streak) = (try @hold, try @unused)
+  if streak.last.number != poll.number or streak.first.number >= poll.number { return none }
+  Orphan { tie: @tie.name, owner: hold.owner, unused: streak }
+}
+
+// Frees an orphan. Call this in the same `atomic` block as `orphan`.
+pub fn Ledger.reclaim(edit self, at: Size, poll: Poll) {
+  require at < @records.size and @records[at].as_orphan(poll) is not none
+
+  claim is_on_offer(@records[at]) and not @records[at].is_unchecked
+  claim only_changed(old @records, @records, at)
+
+  @records[at].hold = none
+}
