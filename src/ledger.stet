@@ -5,7 +5,7 @@ part ledger/choosing, ledger/polling, ledger/requests, ledger/stranding
 import ./holdings { Hold, Holdings, is_in_place }
 import ./link { Report }
 import ./plant { Name, Tie, are_named_apart }
-import ./polls { HalfRoute, HalfUse, Poll, Sighting, Streak, extend_streak }
+import ./polls { HalfRoute, HalfUse, Poll, Sighting, Streak, extend_half_use, extend_streak }
 
 // What's known about one tie. It's free if it has no hold.
 pub data TieRecord {
@@ -13,8 +13,8 @@ pub data TieRecord {
   hold: Hold? = none,
   polls_before_touch: Int = 0,  // How many polls had begun when a panel or a sweep last touched it.
   polls_before_release: Int = 0,  // The same, for the last time that a panel released it.
-  unused: Streak? = none,
-  half_used: HalfUse? = none,
+  unused: Streak? = none,  // The count toward a reclaim.
+  half_used: HalfUse? = none,  // The count toward being stranded.
 
   // A route that was built by hand can use a free tie. So a tie is withheld unless the latest news
   // of it is a poll that found it unused, or its holder's release. That doesn't affect a hold once

@@ -28,3 +28,14 @@ pub fn extend_streak(earlier: Streak?, poll: Poll) -> Streak {
 
 // The polls in a row that found a crosspoint at the same end alone, and what the latest one found.
 pub data HalfUse { polls: Streak, route: HalfRoute }
+
+// Like `extend_streak`, but a crosspoint at the other end also starts a new streak.
+pub fn extend_half_use(earlier: HalfUse?, poll: Poll, take route: HalfRoute) -> HalfUse {
+  same_end = if earlier is some(seen) and seen.route.end == route.end {
+    some(seen.polls)
+  } else {
+    none
+  }
+
+  HalfUse { polls: extend_streak(same_end, poll), route }
+}

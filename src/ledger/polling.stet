@@ -55,45 +55,50 @@ fn TieRecord.has_route_in(self, frame: Str, report: Report) -> Bool {
     or (@tie.to == frame and report.inputs.has(@tie.input))
 }
 
-// Records what a poll learned about the tie at `at`. Any touch since the poll began outdates its
-// word that the tie is unused, or half used. Only a release outdates a route that it saw, since
-// nothing else takes a route down, and for the same reason only a release outdates its check of the
-// tie.
+// Records what a poll learned about the tie at `at`.
 pub fn Ledger.observe(edit self, at: Size, poll: Poll, sighting: Sighting) {
   require at < @records.size
 
   spec before = old @records[at]
+  spec is_after_touch = poll.number > before.polls_before_touch
+  spec is_after_release = poll.number > before.polls_before_release
+
+  // It changes only the four fields that the next claims give.
   claim only_changed(old @records, @records, at)
-  claim TieRecord { ..@records[at], half_used: before.half_used } == match sighting {
-    :used | :half_used(_) if poll.number > before.polls_before_release => TieRecord {
-      ..before,
-      unused: none,
-      is_withheld: true,
-    }
-    :unused if poll.number > before.polls_before_touch => {
+  claim before == TieRecord {
+    ..@records[at],
+    is_withheld: before.is_withheld,
+    is_unchecked: before.is_unchecked,
+    unused: before.unused,
+    half_used: before.half_used,
+  }
+
+  claim @records[at].is_withheld == match sighting {
+    :used | :half_used(_) if is_after_release => true
+    :unused if is_after_touch => false
+    else => before.is_withheld
+  }
+
+  claim @records[at].is_unchecked
+    == (before.is_unchecked and not (sighting is :unused and is_after_release))
+
+  // The count toward a reclaim goes on only if the poll before also found the tie unused.
+  claim @records[at].unused
+    == if sighting is :unused and is_after_touch {
       first = if before.unused is some(streak) and streak.last.number + 1 == poll.number {
         streak.first
       } else {
         poll
       }
 
-      TieRecord {
-        ..before,
-        unused: Streak { first, last: poll },
-        is_withheld: false,
-        is_unchecked: false,
-      }
+      Streak { first, last: poll }
+    } else {
+      none
     }
-    :unused if poll.number > before.polls_before_release => TieRecord {
-      ..before,
-      is_unchecked: false,
-    }
-    else => before
-  }
 
   // The count toward stranding goes on only if the poll before found the same end alone.
   claim @records[at].half_used
-    == if sighting is :half_used(route) and poll.number > before.polls_before_touch {
+    == if sighting is :half_used(route) and is_after_touch {
       first = if before.half_used is some(seen)
           and seen.route.end == route.end
           and seen.polls.last.number + 1 == poll.number {
@@ -108,35 +113,37 @@ pub fn Ledger.observe(edit self, at: Size, poll: Poll, sighting: Sighting) {
     }
 
   // A free tie comes back on offer as soon as a poll finds it unused.
-  claim if before.hold is none and sighting is :unused and poll.number > before.polls_before_touch {
+  claim if before.hold is none and sighting is :unused and is_after_touch {
     is_on_offer(@records[at])
   }
 
   edit record = @records[at]
-  record.half_used = record.half_use_after(poll, sighting)
-  match sighting {
-    :unknown => {}  // The gap in the polls' numbers ends any streak.
-    :used | :half_used(_) => record.withhold(poll)
-    :unused => {
-      if poll.number > record.polls_before_release { record.is_unchecked = false }
-      if poll.number > record.polls_before_touch {
-        record.unused = extend_streak(record.unused, poll)
-        record.is_withheld = false
-      }
-    }
+  record.update_streaks(poll, sighting)
+  record.update_offer(poll, sighting)
+}
+
+// A poll extends the streak that its sighting belongs to, and ends any other. One that began before
+// the tie was last touched is out of date, and extends neither.
+fn TieRecord.update_streaks(edit self, poll: Poll, sighting: Sighting) {
+  (@unused, @half_used) = match sighting {
+    _ if poll.number <= @polls_before_touch => (none, none)
+    :unused => (extend_streak(@unused, poll), none)
+    :half_used(route) => (none, extend_half_use(@half_used, poll, route))
+    :used | :unknown => (none, none)
   }
 }
 
-fn TieRecord.half_use_after(self, poll: Poll, sighting: Sighting) -> HalfUse? {
-  :half_used(route) = sighting else return none
-  if poll.number <= @polls_before_touch { return none }
-  earlier = if @half_used is some(seen) and seen.route.end == route.end {
-    some(seen.polls)
-  } else {
-    none
+// Any touch since the poll began outdates its word that the tie can be offered. But only a release
+// outdates a route that it saw, or its check of the tie, since nothing else takes a route down.
+fn TieRecord.update_offer(edit self, poll: Poll, sighting: Sighting) {
+  match sighting {
+    :used | :half_used(_) => @withhold(poll)
+    :unused => {
+      if poll.number > @polls_before_touch { @is_withheld = false }
+      if poll.number > @polls_before_release { @is_unchecked = false }
+    }
+    :unknown => {}
   }
-
-  HalfUse { polls: extend_streak(earlier, poll), route }
 }
 
 pub data Orphan { tie: Name, owner: Name, unused: Streak }
