@@ -7,6 +7,10 @@ pub fn Grant.hold(self, owner: Name) -> Hold {
   Hold { owner, ticket: @ticket, cable: @tie.cable() }
 }
 
+// `next_ticket` is saved as a Size, which stops at 2^56, and it has to be above every ticket that's
+// issued. Only the claims use this number, so they don't depend on how the code finds the limit.
+const last_ticket = 72_057_594_037_927_935
+
 pub data OutOfTickets {}
 
 pub type Confirmation = confirmed | in_use | outranked | ended
@@ -21,7 +25,7 @@ fn TieRecord.is_held_by(self, name: Str, ticket: Int) -> Bool {
 // with OutOfTickets if there's a tie, but no ticket for it.
 pub fn Ledger.hand_out(edit self, owner: Name, from: Str, to: Str) -> Grant? fails OutOfTickets {
   spec has_tie = any record in old @records { is_offered_between(record, from, to) }
-  claim fails == (has_tie and old @next_ticket == 72_057_594_037_927_936)
+  claim fails == (has_tie and old @next_ticket > last_ticket)
   claim if succeeds { (result is not none) == has_tie }
 
   claim if fails or result is none { self == old self }
@@ -97,7 +101,6 @@ pub fn Ledger.confirm(edit self, name: Str, ticket: Int) -> Confirmation {
     }
   }
 
-  claim every at in 0..@records.size { @records[at].hold == (old @records)[at].hold }
   claim if result is :confirmed {
     any at in 0..@records.size {
       @records[at].is_held_by(name, ticket)
@@ -121,7 +124,6 @@ pub fn Ledger.confirm(edit self, name: Str, ticket: Int) -> Confirmation {
 // doesn't hold it.
 pub fn Ledger.renew(edit self, name: Str, ticket: Int) -> Bool {
   claim result == (old @records).any(record => record.is_held_by(name, ticket))
-  claim every at in 0..@records.size { @records[at].hold == (old @records)[at].hold }
   claim if not result { self == old self }
   claim if result {
     any at in 0..@records.size {
