@@ -8,7 +8,7 @@ import ./holdings { Hold }
 import ./ledger { Grant, Stranded, TieRecord, Ties }
 import ./plant { Name, Tie }
 import ./polls { Streak }
-import ./storage { Storage, Written }
+import ./storage { ReadingCount, Storage }
 import ./wire { max_line_bytes }
 
 pub const options: listener.Options = listener.Options {
@@ -52,7 +52,7 @@ pub fn handle_connection(edit connection: listener.Connection, ties: [Tie], stor
 fn answer(request: Request, ties: [Tie], storage: Storage) -> Text {
   // No request crashes the worker, whatever state it started from. The exceptions only count saves
   // and polls, which start from 0 in each run.
-  claim never panics except [Written.tick, Streak.size]
+  claim never panics except [ReadingCount.begin, Streak.size]
 
   // A slow salvo goes on air on the strength of this OK.
   claim if request is :renew(tie, ticket) {

@@ -1,6 +1,5 @@
 // Salvos and the reconciler at the same time, in many orders.
 import concurrency_check { Call, Timing }
-import semaphore { Semaphore }
 import sim
 import system { FakeDisk, FakeLog }
 import tasks
@@ -10,7 +9,7 @@ import ./plant { Tie }
 import ./polls { End, Poll }
 import ./reconciler { Reconciler }
 import ./samples
-import ./storage { OnDisk, Storage, Turns, Written }
+import ./storage { SaveQueue, Saves, Storage }
 
 const pause = 100ms
 
@@ -57,8 +56,7 @@ const stranded_after = 2
 with Ties = samples.idle_ledger(stranded_after),
   ControlLink, ByHand = OnAir {},
   Log = FakeLog.new(),
-  Turns = Semaphore.new(1),
-  OnDisk = Written {},
+  Saves = SaveQueue.new(),
   Fs, Disk, FileInfo, FileControl = FakeDisk.new()
 
 fn new_reconciler(should_sweep: Bool = false) -> Reconciler {

@@ -1,10 +1,9 @@
-import semaphore { Semaphore }
 import sim
 import system { FakeDisk, FakeLog }
 import tasks
 import ./ledger { Counts, Grant, Ledger }
 import ./samples
-import ./storage { OnDisk, Turns, Written }
+import ./storage { SaveQueue, Saves }
 
 // Each frame reads its crosspoints as it's asked, and its answer takes `delay_ms` to arrive.
 shared type FakeFrames {
@@ -43,8 +42,7 @@ FakeFrames is ControlLink {
 with Ties = samples.idle_ledger(stranded_after: 3),
   ControlLink = FakeFrames {},
   Log = FakeLog.new(),
-  Turns = Semaphore.new(1),
-  OnDisk = Written {},
+  Saves = SaveQueue.new(),
   Fs, Disk, FileInfo, FileControl = FakeDisk.new()
 
 fn new_reconciler(is_dry_run: Bool = false, should_sweep: Bool = false) -> Reconciler {

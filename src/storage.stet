@@ -7,51 +7,79 @@ import tasks
 import ./holdings { Holdings }
 import ./ledger { Ties }
 
+// What the saves of one run share. `with Saves = SaveQueue.new()` provides the three ports below,
+// which only work together.
+pub port Saves {}
+pub type SaveQueue { turns: Semaphore }
+
+pub fn SaveQueue.new() -> SaveQueue { SaveQueue { turns: Semaphore.new(1) } }
+
+pub SaveQueue is Saves {
+  with Turns = copy @turns
+  with Readings = ReadingCount {}
+  with LastWrite = Written {}
+}
+
 // Saves take turns, or an older one could finish last and replace a newer one.
 pub shared port Turns = Semaphore
 
-// The ledger's holdings, as they were at some time after `Written.tick` returned `tick`.
-pub data Reading { tick: Int, holdings: Frozen<Holdings> }
+// The ledger's holdings at one moment. Readings are numbered from 1 as they begin, so a save can
+// tell whether one began after it joined the queue.
+pub data Reading { number: Int, holdings: Frozen<Holdings> }
 
-pub data Written { latest: Reading? = none, ticks: Int = 0 }
+pub data ReadingCount { count: Int = 0 }
 
-pub shared port OnDisk = Written { tick, has, read_after, set }
+shared port Readings = ReadingCount { so_far, begin }
 
-// Returns a higher number each time, to show whether a reading was made after a save was asked for.
-fn Written.tick(edit self) -> Int {
-  claim result == @ticks == old @ticks + 1 and identical(@latest, old @latest)
+fn ReadingCount.so_far(self) -> Int {
+  claim result == @count
 
-  @ticks += 1
-  @ticks
+  @count
 }
 
-fn Written.has(self, holdings: Frozen<Holdings>) -> Bool {
-  claim result == (@latest is some(latest) and latest.holdings == holdings)
+// Returns the new reading's number.
+fn ReadingCount.begin(edit self) -> Int {
+  claim result == @count == old @count + 1
 
-  @latest?.holdings == holdings
-}
-
-// Returns the holdings that are on the disk, if they were read from the ledger after `tick`.
-fn Written.read_after(self, tick: Int) -> Frozen<Holdings>? {
-  claim if result is some(holdings) {
-    @latest is some(latest) and latest.tick > tick and identical(latest.holdings, holdings)
-  }
-
-  latest = try @latest
-  if latest.tick > tick { latest.holdings } else { none }
-}
-
-fn Written.set(edit self, take reading: Reading?) {
-  claim identical(@latest, old reading) and @ticks == old @ticks
-
-  @latest = reading
+  @count += 1
+  @count
 }
 
 fn read_ledger() -> Reading {
-  claim before Ties.holdings() { OnDisk.tick called }
-  claim OnDisk.tick.calls.size == 1 and OnDisk.tick returned result.tick
+  claim before Ties.holdings() { Readings.begin called }
+  claim Readings.begin.calls.size == 1 and Readings.begin returned result.number
 
-  Reading { tick: OnDisk.tick(), holdings: Frozen.of(Ties.holdings()) }
+  Reading { number: Readings.begin(), holdings: Frozen.of(Ties.holdings()) }
+}
+
+// The reading that the worker last put in the state file, or none if it can't be sure. It doesn't
+// show that the file was since deleted or replaced.
+pub data Written { reading: Reading? = none }
+
+shared port LastWrite = Written { made_while_queued, is_up_to_date, set }
+
+// Returns the holdings that were written, if they were read after a save joined the queue, and so
+// have that save's change. `readings_before` is the count of readings as it joined.
+fn Written.made_while_queued(self, readings_before: Int) -> Frozen<Holdings>? {
+  claim if result is some(holdings) {
+    @reading is some(last) and last.number > readings_before and identical(last.holdings, holdings)
+  }
+
+  last = try @reading
+  if last.number > readings_before { last.holdings } else { none }
+}
+
+// Whether writing `holdings` would only repeat the last write.
+fn Written.is_up_to_date(self, holdings: Frozen<Holdings>) -> Bool {
+  claim result == (@reading is some(last) and last.holdings == holdings)
+
+  @reading?.holdings == holdings
+}
+
+fn Written.set(edit self, take reading: Reading?) {
+  claim identical(@reading, old reading)
+
+  @reading = reading
 }
 
 pub data Storage { folder: Path }
@@ -97,30 +125,31 @@ spec fn was_written(storage: Storage, holdings: Holdings) -> Bool {
 }
 
 fn Storage.write(self, reading: Reading) {
-  // So `OnDisk` never names a version that the file may not have.
-  claim before io.save(_, _, _) { last OnDisk.set(known) returned _ and known is none }
-  claim before OnDisk.set(known) {
+  // So `LastWrite` never names a version that the file may not have.
+  claim before io.save(_, _, _) { last LastWrite.set(known) returned _ and known is none }
+
+  claim before LastWrite.set(known) {
     if known is some(written) {
       identical(written, reading) and was_written(self, written.holdings.value)
     }
   }
 
-  OnDisk.set(none)  // A write that fails may leave either version.
+  LastWrite.set(none)  // A write that fails may leave either version.
   io.save(@file(), json.encode(reading.holdings.value))
-  OnDisk.set(reading)
+  LastWrite.set(reading)
 }
 
 // Whether another caller has read `holdings` from the ledger, and written them, since this call
 // began.
 spec fn was_shared(holdings: Frozen<Holdings>) -> Bool {
-  any OnDisk.tick() returned asked_at {
-    last OnDisk.read_after(asked_at) returned some(shared) and identical(shared, holdings)
+  any Readings.so_far() returned readings_before {
+    last LastWrite.made_while_queued(readings_before) returned some(shared)
+      and identical(shared, holdings)
   }
 }
 
 // Returns the ledger's holdings, as they were at some time during this call, once they're on the
-// disk. Callers that queue up share one reading and one write, since each takes long on a large
-// plant.
+// disk.
 pub fn Storage.save(self) -> Frozen<Holdings> {
   claim if succeeds {
     was_shared(result) or last Ties.holdings returned taken and identical(taken, result.value)
@@ -129,18 +158,21 @@ pub fn Storage.save(self) -> Frozen<Holdings> {
   claim if succeeds {
     was_shared(result)
       or was_written(self, result.value)
-      or last OnDisk.has(known) returned true and identical(known, result)
+      or last LastWrite.is_up_to_date(known) returned true and identical(known, result)
   }
 
   claim before Storage.write(_, reading) {
     last read_ledger returned read and identical(read, reading)
   }
 
-  asked_at = OnDisk.tick()
+  readings_before = Readings.so_far()
   semaphore.with_permit(Turns, () => {
-    if OnDisk.read_after(asked_at) is some(shared) { return shared }
+    // Saves that queue up share one reading and one write, since each takes long on a large plant.
+    if LastWrite.made_while_queued(readings_before) is some(shared) { return shared }
+
+    // Every poll is followed by a save, and most polls change no hold.
     reading = read_ledger()
-    if not OnDisk.has(reading.holdings) { @write(reading) }
+    if not LastWrite.is_up_to_date(reading.holdings) { @write(reading) }
     reading.holdings
   })
 }

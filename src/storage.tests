@@ -3,8 +3,7 @@ import system { FakeDisk }
 import ./samples
 
 with Ties = samples.idle_ledger(),
-  Turns = Semaphore.new(1),
-  OnDisk = Written {},
+  Saves = SaveQueue.new(),
   Fs, Disk, FileInfo, FileControl = FakeDisk.new()
 
 // Takes the tie at `at` and saves, and expects its hold in both the save's result and the file.

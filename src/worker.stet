@@ -13,7 +13,7 @@ import ./ledger { Ledger, PollCount, Ties, default_stranded_after, is_restored }
 import ./link { ControlLink, TcpLinks }
 import ./plant { Plant, are_named_apart }
 import ./reconciler { Reconciler }
-import ./storage { OnDisk, Storage, Turns, Written }
+import ./storage { SaveQueue, Saves, Storage }
 import ./sweeper
 import ./wire
 
@@ -71,8 +71,7 @@ pub fn run(wiring: Plant, options: Options) -> Bool {
   with Ties = restore(wiring, store, options.drop_hold, options.stranded_after),
       ControlLink = TcpLinks { frames: wiring.frames },
       ListTurns = Semaphore.new(1),
-      Turns = Semaphore.new(1),
-      OnDisk = Written {} {
+      Saves = SaveQueue.new() {
     _ = store.save()  // So that a folder that can't be written is noticed now.
     has_listened = serve(wiring, options, store)
     store.save_at_stop()

@@ -107,7 +107,7 @@ fn rest(most_ms: Int) { _ = tasks.sleep(1ms * Sim.below(most_ms)) }
 fn disturb_disk() {
   while not tasks.is_canceled() {
     rest(200)
-    semaphore.with_permit(Turns, () => {
+    semaphore.with_permit(storage.Turns, () => {
       rest(400)
       Disk.failing_syncs = Sim.below(2)
     }) catch _ {}
@@ -130,7 +130,7 @@ fn live(should_sweep: Bool, has_bad_disk: Bool) {
   given = cli.given<Options>() catch e { panic("{e}") }
   options = Options { ..given, sweep: should_sweep, stranded_after: 2 }
   Ties.start_over(restore(wiring, store, [], options.stranded_after) catch _ { return })
-  with ListTurns = Semaphore.new(1), Turns = Semaphore.new(1), OnDisk = Written {} {
+  with ListTurns = Semaphore.new(1), Saves = SaveQueue.new() {
     _ = tasks.all(() => serve(wiring, options, store), () => if has_bad_disk { disturb_disk() })
   }
 }
