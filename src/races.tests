@@ -103,7 +103,7 @@ test "whatever fails, no route shares or loses its tie, and every orphan comes b
   always(plant_is_sound, () => {
     simulate(
       () => tasks.cancel_when(
-        () => new_reconciler().keep_running(pause, () => {}),
+        () => new_reconciler().keep_running(pause),
         () => tasks.each_index(3, _ => for _ in 0..4 { fire_salvo(sim.one_of(Ending.all)) }),
       )
     )

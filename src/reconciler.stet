@@ -19,15 +19,16 @@ pub data Reconciler {
   unanswered: Unanswered = Unanswered.new(),
 }
 
-// Runs a pass after each pause, until it's canceled. The pause is a salvo's time to make its first
-// crosspoint, so it's counted from the end of a pass, and a slow pass can't shorten it.
-pub fn Reconciler.keep_running(take self, pause: Duration, after_pass: fn()) {
+// Runs a pass after each pause, and saves what it changed, until it's canceled. The pause is a
+// salvo's time to make its first crosspoint, so it's counted from the end of that save, and a slow
+// pass can't shorten it.
+pub fn Reconciler.keep_running(take self, pause: Duration) {
   claim if old @is_dry_run { Ties.reclaim never called }
   claim if old @is_dry_run or not old @should_sweep { sweeper.sweep never called }
 
   while tasks.sleep(pause) is :woke {
     @run_pass()
-    if not tasks.is_canceled() { after_pass() }
+    if not tasks.is_canceled() { _ = @storage.try_save() }
   }
 }
 

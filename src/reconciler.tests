@@ -167,7 +167,7 @@ test "a slow pass doesn't shorten the pause that follows it" {
   _ = take_tie("news", "a", "b")
   ControlLink.delay_ms = 900
   began = Clock.now()
-  tasks.limit_waits(4s, () => new_reconciler().keep_running(1s, () => {}))
+  tasks.limit_waits(4s, () => new_reconciler().keep_running(1s))
   expect Log.lines is [line]
     and line.ends_with("first_poll_at={began + 1s} second_poll=3 second_poll_at={began + 2900ms}")
 }

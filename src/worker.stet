@@ -157,6 +157,6 @@ fn serve(wiring: Plant, options: Options, store: Storage) -> Bool {
     port => Console.line("listening on {options.listen.line_with_port(port)}"),
     connection => desk.handle_connection(edit connection, wiring.ties, store),
     desk.send_goodbye,
-    background: () => (copy poller).keep_running(options.pause, () => { _ = store.try_save() }),
+    background: () => (copy poller).keep_running(options.pause),
   )
 }
