@@ -73,9 +73,7 @@ fn answer(request: Request, ties: [Tie], storage: Storage) -> Text {
         return "ERROR no tie runs that way"
       }
 
-      loop {
-        if hand_out(owner, from, to, storage) is some(reply) { return reply }
-      }
+      answer_take(owner, from, to, storage)
     }
     :renew(tie, ticket) => if Ties.renew(tie, ticket) { "OK" } else { "LOST" }
     :release(tie, ticket) => {
@@ -100,14 +98,43 @@ fn in_turn(make_list: fn() -> Text) -> Text {
   }
 }
 
-const hold_ended = "ERROR the hold ended while it was being saved"
-const out_of_tickets = "ERROR the tickets have run out"
+// Why a TAKE gets no tie, and what the panel is told.
+table Refusal    | reply: Str {
+  none_on_offer  | "NONE"
+  out_of_tickets | "ERROR the tickets have run out"
+  not_saved      | "ERROR the hold wasn't saved"
+  hold_ended     | "ERROR the hold ended while it was being saved"
+  route_seen     | "ERROR a route was seen on the tie while the hold was being saved"
+}
 
-// Returns the reply, or none if a better tie came on offer meanwhile, and the TAKE has to start
-// over.
-fn hand_out(owner: Name, from: Str, to: Str, storage: Storage) -> Text? {
-  // What's announced is the ledger's grant for this request, and a save has that very hold in it.
-  claim before announce(granted) {
+// How one try at a TAKE ends. It's `outranked` if a better tie came on offer during the save.
+type Attempt = granted(Grant) | refused(Refusal) | outranked
+
+// Starts over until a try is granted or refused, and returns the reply.
+fn answer_take(owner: Name, from: Str, to: Str, storage: Storage) -> Text {
+  // A grant is announced just if a try for this request made it, and no other reply looks like one.
+  claim before announce(grant) { last hand_out(owner, from, to, _) returned :granted(grant) }
+  claim after hand_out(_, _, _, _) returned :granted(_) { announce returned result }
+  claim announce called or not result.starts_with("GRANT")
+
+  // The panel gets NONE just if the ledger had no tie, and hears just when the tickets have run
+  // out.
+  claim (result == "NONE") == (Ties.hand_out(owner, from, to) returned none)
+  claim (result == "ERROR the tickets have run out") == (Ties.hand_out(owner, from, to) failed _)
+
+  loop {
+    match hand_out(owner, from, to, storage) {
+      :granted(grant) => return announce(grant)
+      :refused(refusal) => return refusal.reply
+      :outranked => {}
+    }
+  }
+}
+
+// Takes the best tie on offer, saves the hold, and checks that it still stands.
+fn hand_out(owner: Name, from: Str, to: Str, storage: Storage) -> Attempt {
+  // What's granted is the ledger's grant for this request, and a save has that very hold in it.
+  claim if result is :granted(granted) {
     Ties.hand_out(owner, from, to) returned some(granted)
       and any Storage.save(_) returned saved {
         saved.holds.get(granted.tie.name)
@@ -119,58 +146,55 @@ fn hand_out(owner: Name, from: Str, to: Str, storage: Storage) -> Text? {
   // isn't withheld.
   claim before Storage.save(_) { Ties.hand_out returned some(_) }
   claim before Ties.confirm(_, _) { Storage.save returned _ }
-  claim before announce(granted) {
+  claim if result is :granted(granted) {
     last Ties.confirm(granted.tie.name, granted.ticket) returned :confirmed
   }
 
-  // A tie that passes that check is announced, and any other is given back without being put on
+  // A tie that passes that check is granted, and any other is given back without being put on
   // offer.
-  claim after Ties.confirm(_, _) returned :confirmed {
-    result is some(reply) and announce returned reply
-  }
-
+  claim (result is :granted(_)) == (Ties.confirm returned :confirmed)
   claim after Ties.hand_out(_, _, _) returned some(grant) {
-    announce called or result == hold_ended or Ties.withdraw(grant.tie.name, grant.ticket) called
+    result is :granted(_) | :refused(:hold_ended)
+      or Ties.withdraw(grant.tie.name, grant.ticket) called
   }
 
   claim Ties.release never called
-  claim if result is some(reply) { announce called or not reply.starts_with("GRANT") }
-  claim (result is none) == (Ties.confirm returned :outranked)
-  claim (result == "NONE") == (Ties.hand_out(owner, from, to) returned none)
-  claim (result == out_of_tickets) == (Ties.hand_out(owner, from, to) failed _)
+  claim (result is :outranked) == (Ties.confirm returned :outranked)
+  claim (result is :refused(:none_on_offer)) == (Ties.hand_out(owner, from, to) returned none)
+  claim (result is :refused(:out_of_tickets)) == (Ties.hand_out(owner, from, to) failed _)
 
-  // A spare that's announced gets one warning, with its name and its owner. Nothing else gets any.
+  // A spare that's granted gets one warning, with its name and its owner. Nothing else gets any.
   claim warn_of_spare.calls.size <= 1
-  claim (warn_of_spare called) == any announce(granted) returned _ { granted.tie.spare }
+  claim (warn_of_spare called) == (result is :granted(granted) and granted.tie.spare)
   claim before warn_of_spare(name, holder) {
     holder == owner and last Ties.hand_out returned some(granted) and name == granted.tie.name
   }
 
-  offered = Ties.hand_out(owner, from, to) catch _ { return out_of_tickets }
-  grant = offered else return "NONE"
+  offered = Ties.hand_out(owner, from, to) catch _ { return :refused(:out_of_tickets) }
+  grant = offered else return :refused(:none_on_offer)
   (tie, ticket) = (grant.tie.name, grant.ticket)
   saved = storage.try_save() else {
     Ties.withdraw(tie, ticket)
-    return "ERROR the hold wasn't saved"
+    return :refused(:not_saved)
   }
 
-  if saved.holds.get(tie) != grant.hold(owner) { return hold_ended }
+  if saved.holds.get(tie) != grant.hold(owner) { return :refused(:hold_ended) }
 
   // The salvo's time starts now, however long the save took.
   match Ties.confirm(tie, ticket) {
     :confirmed => {
       if grant.tie.spare { warn_of_spare(tie, owner) }
-      announce(grant)
+      :granted(grant)
     }
     :in_use => {
       Ties.withdraw(tie, ticket)
-      "ERROR a route was seen on the tie while the hold was being saved"
+      :refused(:route_seen)
     }
     :outranked => {
       Ties.withdraw(tie, ticket)
-      none
+      :outranked
     }
-    :ended => hold_ended
+    :ended => :refused(:hold_ended)
   }
 }
 

@@ -19,7 +19,8 @@ import ./worker
 
 // The claims on these functions cover the whole program, since there's no way around them.
 claim never uses Ledger.hand_out except [desk.hand_out]
-claim never uses desk.announce except [desk.hand_out]
+claim never uses desk.hand_out except [desk.answer_take]
+claim never uses desk.announce except [desk.answer_take]
 claim never uses desk.warn_of_spare except [desk.hand_out]
 claim never uses files except [files.read, Storage.lock, Storage.write]
 claim never uses Storage.write except [Storage.save, Storage.save_at_stop]
