@@ -115,12 +115,15 @@ fn main() -> u8 {
     :run(chosen) if chosen.dry_run and not chosen.drop_hold.is_empty() =>
       cli.report(cli.invalid("tielines", "--drop-hold can't be used with --dry-run"))
     :run(chosen) => {
-      has_listened = worker.run(wiring, chosen) catch e {
+      outcome = worker.run(wiring, chosen) catch e {
         if e is worker.Displaced(displaced) { return report_displaced(displaced) }
         return report(1, "can't use the state in {chosen.state}: {e}")
       }
 
-      if has_listened { 0 } else { 1 }
+      match outcome {
+        :stopped => 0
+        :could_not_listen => 1
+      }
     }
     :check => {
       Console.print(summarize(wiring))

@@ -39,9 +39,11 @@ pub Options is cli.Cli {
 // The saved holds whose ties have been renamed, removed or rewired, by the names that they had.
 pub data Displaced { holds: Map<Text, Hold> }
 
-// Runs until it's told to stop. Returns false if it couldn't listen. Fails with Displaced, or if it
-// can't use its folder.
-pub fn run(wiring: Plant, options: Options) -> Bool {
+// How a run ends. A stop may come before the worker has listened.
+pub type Outcome = stopped | could_not_listen
+
+// Runs until it's told to stop. Fails with Displaced, or if it can't use its folder.
+pub fn run(wiring: Plant, options: Options) -> Outcome {
   proved require are_named_apart(wiring.ties)
   proved require not options.dry_run or options.drop_hold.is_empty()
 
@@ -73,9 +75,9 @@ pub fn run(wiring: Plant, options: Options) -> Bool {
       ListTurns = Semaphore.new(1),
       Saves = SaveQueue.new() {
     _ = store.save()  // So that a folder that can't be written is noticed now.
-    has_listened = serve(wiring, options, store)
+    outcome = serve(wiring, options, store)
     store.save_at_stop()
-    has_listened
+    outcome
   }
 }
 
@@ -134,7 +136,7 @@ fn restore(wiring: Plant, store: Storage, may_drop: [Text], stranded_after: Poll
   Ledger.new(wiring.ties, saved, stranded_after)
 }
 
-fn serve(wiring: Plant, options: Options, store: Storage) -> Bool {
+fn serve(wiring: Plant, options: Options, store: Storage) -> Outcome {
   claim if options.dry_run { Ties.reclaim never called }
   claim if options.dry_run or not options.sweep { sweeper.sweep never called }
 
@@ -148,9 +150,11 @@ fn serve(wiring: Plant, options: Options, store: Storage) -> Bool {
 
   // No tie is on offer until a poll has seen it. The listener isn't there yet to catch a stop.
   (_, signal) = tasks.race(() => poller.run_pass(), () => Signal.wait_for_term())
-  if signal is :stop { return true }
+  if signal is :stop { return :stopped }
 
-  listener.serve(
+  // A task can't edit what it captures, so the later polls run on a copy of `poller`. It's made
+  // after the first poll, so a frame that was silent then isn't logged as silent again.
+  has_listened = listener.serve(
     options.listen.host,
     options.listen.port,
     desk.options,
@@ -159,4 +163,6 @@ fn serve(wiring: Plant, options: Options, store: Storage) -> Bool {
     desk.send_goodbye,
     background: () => (copy poller).keep_running(options.pause),
   )
+
+  if has_listened { :stopped } else { :could_not_listen }
 }
