@@ -2,12 +2,13 @@
 import logging
 import tasks
 import server/listener
+import ./clear_order { ClearOrder }
 import ./ledger { Orphan, Ties }
 import ./link { ControlLink, Report }
 import ./plant { Name, Tie }
 import ./polls { HalfRoute, Poll, Sighting }
 import ./storage { Storage }
-import ./sweeper { Unanswered }
+import ./sweeper
 
 pub data Reconciler {
   frames: List<Name>,
@@ -16,7 +17,7 @@ pub data Reconciler {
   is_dry_run: Bool = false,
   should_sweep: Bool = false,
   silent_frames: Set<Text> = Set(),  // So that an outage is logged once, and not at every poll.
-  unanswered: Unanswered = Unanswered.new(),
+  clear_order: ClearOrder = ClearOrder.new(),
 }
 
 // Runs a pass after each pause, and saves what it changed, until it's canceled. The pause is a
@@ -76,7 +77,7 @@ pub fn Reconciler.finish_pass(edit self, poll: Poll) {
   if @is_dry_run {
     sweeper.rehearse(poll)
   } else {
-    sweeper.sweep(poll, @storage, @timeout, edit @unanswered)
+    sweeper.sweep(poll, @storage, @timeout, edit @clear_order)
   }
 }
 

@@ -254,7 +254,7 @@ test "the frames are cleared at once, and each has one timeout for all its CLEAR
 
   ControlLink.delay_ms = delay_ms
   began = Clock.monotonic()
-  sweeper.sweep(poll, reconciler.storage, reconciler.timeout, edit reconciler.unanswered)
+  sweeper.sweep(poll, reconciler.storage, reconciler.timeout, edit reconciler.clear_order)
   expect Clock.monotonic() - began == sweep_time and failed_sweeps().size == failures
   expect ControlLink.cleared.has("a 12") == (delay_ms < 1000)
 }

@@ -1,6 +1,7 @@
 // Warns of the ties that are stranded, and sweeps those that are stranded at their source.
 import logging
 import tasks
+import ./clear_order { ClearOrder, Clearing }
 import ./ledger { Stranded, Ties }
 import ./link { ControlLink }
 import ./plant { Tie }
@@ -8,32 +9,6 @@ import ./polls { Poll }
 import ./storage { Storage }
 
 type LogField = (LogLine, LogLine)
-
-// What became of a CLEAR. A refusal is an answer.
-type Delivery = unsent | unanswered | answered
-
-// The ties whose latest CLEAR was sent but not answered, by name. Those CLEARs are numbered from 1,
-// in the order that each frame was sent them.
-pub type Unanswered { numbers: Map<Text, Int>, count: Int }
-
-pub fn Unanswered.new() -> Unanswered { Unanswered { numbers: Map(), count: 0 } }
-
-fn Unanswered.note(edit self, tie: Tie, delivery: Delivery) {
-  match delivery {
-    :unsent => {}
-    :unanswered => {
-      @count += 1
-      @numbers[tie.name] = @count
-    }
-    :answered => _ = @numbers.swap_remove(tie.name)
-  }
-}
-
-// A CLEAR that hangs uses up its frame's time. So those ties go last, and take turns among
-// themselves. The others keep their order.
-fn Unanswered.put_last(self, ties: [Tie]) -> List<Tie> {
-  ties.sorted_by(tie => @numbers.get(tie.name) else 0)
-}
 
 // Warns of each tie that `poll` has made stranded.
 pub fn warn(poll: Poll) {
@@ -53,7 +28,7 @@ pub fn rehearse(poll: Poll) {
 
 // Sweeps each tie that `poll` has made stranded at its source. The next poll mustn't begin until
 // this returns, since it could put a tie on offer that's still being cleared.
-pub fn sweep(poll: Poll, storage: Storage, timeout: Duration, edit unanswered: Unanswered) {
+pub fn sweep(poll: Poll, storage: Storage, timeout: Duration, edit order: ClearOrder) {
   // It clears only the output of a tie that the ledger has just swept, and only once a save that
   // began after that has succeeded.
   claim before ControlLink.clear(frame, output) {
@@ -80,31 +55,28 @@ pub fn sweep(poll: Poll, storage: Storage, timeout: Duration, edit unanswered: U
     return
   }
 
-  in_order = unanswered.put_last(swept.map(found => found.tie))
-  by_frame = in_order.group_by(tie => copy tie.from).values()
-  deliveries = tasks.map(by_frame, ties => tasks.limit_waits(timeout, () => ties.map(clear)))
-  for frame_at, ties in by_frame {
-    for at, tie in ties { unanswered.note(tie, deliveries[frame_at][at]) }
-  }
+  by_frame = order.arrange(swept.map(found => found.tie)).group_by(tie => copy tie.from).values()
+  clearings = tasks.map(by_frame, ties => tasks.limit_waits(timeout, () => ties.map(clear)))
+  order.note(clearings.join([]))
 }
 
-fn clear(tie: Tie) -> Delivery {
-  if tasks.is_canceled() {
-    log_failure(tie, "there was no time left to send the CLEAR")
-    return :unsent
+// Sends the tie's CLEAR, and logs it if that fails.
+fn clear(tie: Tie) -> Clearing {
+  outcome: ControlLink.clear = if tasks.is_canceled() {
+    :unsent("there was no time left to send the CLEAR")
+  } else {
+    ControlLink.clear(tie.from, tie.output)
   }
 
-  (delivery, problem): (Delivery, Text) = match ControlLink.clear(tie.from, tie.output) {
-    :cleared => return :answered
-    :refused(reply) => (:answered, "it answered {reply}")
-    :unanswered(reason) => (:unanswered, reason)
-    :unsent(reason) => (:unsent, reason)
-    :timed_out | :canceled => (:unanswered, "it took too long")
-    :malformed => (:unanswered, "the call broke")
+  match outcome {
+    :cleared => {}
+    :refused(reply) => log_failure(tie, "it answered {reply}")
+    :unanswered(reason) | :unsent(reason) => log_failure(tie, reason)
+    :timed_out | :canceled => log_failure(tie, "it took too long")
+    :malformed => log_failure(tie, "the call broke")
   }
 
-  log_failure(tie, problem)
-  delivery
+  Clearing { tie: tie.name, outcome }
 }
 
 fn log_sweep(message: LogLine, found: Stranded) {
