@@ -6,7 +6,7 @@ import ./clear_order { ClearOrder }
 import ./ledger { Orphan, Ties }
 import ./link { ControlLink, Report }
 import ./plant { Name, Tie }
-import ./polls { HalfRoute, Poll, Sighting }
+import ./polls { HalfRoute, Poll, Sighting, logged_number, logged_time }
 import ./storage { Storage }
 import ./sweeper
 
@@ -249,21 +249,16 @@ fn log_orphan(action: Action, orphan: Orphan) {
       ]
   }
 
-  (first, second) = (orphan.unused.first, orphan.unused.last)
-  logging.info(action.message, [
-    ("tie", logged_name(orphan.tie)),
-    ("owner", logged_name(orphan.owner)),
-    ("first_poll", logged_number(first)),
-    ("first_poll_at", logged_time(first)),
-    ("second_poll", logged_number(second)),
-    ("second_poll_at", logged_time(second)),
-  ])
+  logging.info(
+    action.message,
+    [("tie", logged_name(orphan.tie)), ("owner", logged_name(orphan.owner))]
+      + orphan.unused.first.log_fields("first_poll")
+      + orphan.unused.last.log_fields("second_poll"),
+  )
 }
 
-// These are functions because a claim can't write out a LogLine.
+// This is a function because a claim can't write out a LogLine.
 fn logged_name(name: Str) -> LogLine { "{name}" }
-fn logged_number(poll: Poll) -> LogLine { "{poll.number}" }
-fn logged_time(poll: Poll) -> LogLine { "{poll.began_at}" }
 
 fn Reconciler.note_answer(edit self, frame: Str) {
   if @silent_frames.swap_remove(frame) { logging.info("a frame is back", [("frame", "{frame}")]) }

@@ -5,10 +5,8 @@ import ./clear_order { ClearOrder, Clearing }
 import ./ledger { Stranded, Ties }
 import ./link { ControlLink }
 import ./plant { Tie }
-import ./polls { Poll }
+import ./polls { LogField, Poll }
 import ./storage { Storage }
-
-type LogField = (LogLine, LogLine)
 
 // Warns of each tie that `poll` has made stranded.
 pub fn warn(poll: Poll) {
@@ -94,11 +92,7 @@ fn log_fields(found: Stranded, details: [LogField]) -> List<LogField> {
   var fields: List<LogField> = [("tie", "{found.tie.name}")]
   if found.owner is some(owner) { fields.push(("owner", "{owner}")) }
   fields.extend(details)
-  fields.extend([
-    ("first_poll", "{found.polls.first.number}"),
-    ("first_poll_at", "{found.polls.first.began_at}"),
-    ("last_poll", "{found.polls.last.number}"),
-    ("last_poll_at", "{found.polls.last.began_at}"),
-  ])
+  fields.append(found.polls.first.log_fields("first_poll"))
+  fields.append(found.polls.last.log_fields("last_poll"))
   fields
 }
