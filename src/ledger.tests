@@ -195,7 +195,7 @@ fn Ledger.try_touch(edit self, touch: Touch) -> Bool {
   }
 }
 
-// The ticket's definition, given what the polls that began after the last touch found.
+// README.md's definition of a stranded tie, given what the polls since the last touch found.
 fn is_stranded_given(polls: [Seen], count: Int) -> Bool {
   latest = polls.last_items(count)
   latest.size == count

@@ -1,17 +1,16 @@
 // Salvos and the reconciler at the same time, in many orders.
 import concurrency_check { Call, Timing }
 import sim
-import system { FakeDisk, FakeLog }
 import tasks
 import ./ledger { Confirmation, Counts, Grant, Ties }
 import ./link { ControlLink }
 import ./plant { Tie }
 import ./polls { End, Poll }
-import ./reconciler { Reconciler }
+import ./reconciler { new_reconciler }
 import ./samples
-import ./storage { SaveQueue, Saves, Storage }
 
 const pause = 100ms
+const timeout = 200ms
 
 // The frames, as the routes that are on air. An answer is up to 60 ms old when it arrives.
 shared type OnAir {
@@ -53,30 +52,7 @@ OnAir is ByHand {
 
 const stranded_after = 2
 
-with Ties = samples.idle_ledger(stranded_after),
-  ControlLink, ByHand = OnAir {},
-  Log = FakeLog.new(),
-  Saves = SaveQueue.new(),
-  Fs, Disk, FileInfo, FileControl = FakeDisk.new()
-
-fn new_reconciler(should_sweep: Bool = false) -> Reconciler {
-  Reconciler {
-    frames: ["a", "b", "c"],
-    timeout: 200ms,
-    storage: Storage { folder: "." },
-    should_sweep,
-  }
-}
-
-// Every tie is counted once, and each route on air is its tie's only user and its holder.
-fn plant_is_sound() -> Bool {
-  counts = Ties.counts()
-  records = Ties.snapshot().records
-  counts.free + counts.taken == 3 and ControlLink.routes.all(route => {
-    ControlLink.routes.count(other => other.tie == route.tie) == 1
-      and records.any(record => record.tie == route.tie and record.hold?.ticket == route.ticket)
-  })
-}
+with reconciler, Ties = samples.idle_ledger(stranded_after), ControlLink, ByHand = OnAir {}
 
 type Ending = finishes | dies_early | torn_down_by_hand | dawdles
 
@@ -99,17 +75,20 @@ fn fire_salvo(ending: Ending) {
 }
 
 test "whatever fails, no route shares or loses its tie, and every orphan comes back" {
-  var worker = new_reconciler()
-  always(plant_is_sound, () => {
-    simulate(
-      () => tasks.cancel_when(
-        () => new_reconciler().keep_running(pause),
-        () => tasks.each_index(3, _ => for _ in 0..4 { fire_salvo(sim.one_of(Ending.all)) }),
+  var worker = new_reconciler(timeout)
+  always(
+    () => samples.plant_is_sound(ControlLink.routes),
+    () => {
+      simulate(
+        () => tasks.cancel_when(
+          () => new_reconciler(timeout).keep_running(pause),
+          () => tasks.each_index(3, _ => for _ in 0..4 { fire_salvo(sim.one_of(Ending.all)) }),
+        )
       )
-    )
 
-    for _ in 0..2 { worker.run_pass() }
-  })
+      for _ in 0..2 { worker.run_pass() }
+    },
+  )
 
   expect Ties.counts() == Counts { free: 3, taken: 0 }
 }
@@ -340,7 +319,7 @@ fn carry_out(step: Step) -> Outcome {
     :begin_poll => :begun(Ties.begin_poll(Clock.now()))
     :settle(poll, should_sweep, _) => {
       (logged_before, cleared_before) = (Log.lines.size, ControlLink.cleared.size)
-      var worker = new_reconciler(should_sweep)
+      var worker = new_reconciler(timeout, should_sweep: should_sweep)
       worker.finish_pass(poll)
       logged = Log.lines[logged_before..].join("\n")
       ties: List<Text> = ["AB1", "AB2"]

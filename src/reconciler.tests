@@ -1,9 +1,7 @@
 import sim
-import system { FakeDisk, FakeLog }
 import tasks
 import ./ledger { Counts, Grant, Ledger }
 import ./samples
-import ./storage { SaveQueue, Saves }
 
 // Each frame reads its crosspoints as it's asked, and its answer takes `delay_ms` to arrive.
 shared type FakeFrames {
@@ -39,21 +37,7 @@ FakeFrames is ControlLink {
   }
 }
 
-with Ties = samples.idle_ledger(stranded_after: 3),
-  ControlLink = FakeFrames {},
-  Log = FakeLog.new(),
-  Saves = SaveQueue.new(),
-  Fs, Disk, FileInfo, FileControl = FakeDisk.new()
-
-fn new_reconciler(is_dry_run: Bool = false, should_sweep: Bool = false) -> Reconciler {
-  Reconciler {
-    frames: ["a", "b", "c"],
-    timeout: 1s,
-    storage: Storage { folder: "." },
-    is_dry_run,
-    should_sweep,
-  }
-}
+with reconciler, Ties = samples.idle_ledger(stranded_after: 3), ControlLink = FakeFrames {}
 
 fn Reconciler.run_passes(edit self, count: Int) {
   for _ in 0..count {
@@ -217,7 +201,7 @@ test "a sweep is logged with its owner, frame, output and polls, and a dry run's
   sim.set_max_delay(0ms)
   (is_dry_run, message, owners_after) =
     each((false, "sweeping", "- - -"), (true, "would sweep", "news - -"))
-  var reconciler = new_reconciler(is_dry_run, should_sweep: true)
+  var reconciler = new_reconciler(is_dry_run: is_dry_run, should_sweep: true)
   _ = take_tie("news", "a", "b")
   connect("a", 11, 1)
   connect("c", 5, 23)

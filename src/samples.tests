@@ -1,5 +1,5 @@
 // A small plant that the tests share: two ties from a to b, and one from b to c.
-import ./ledger { Ledger, PollCount }
+import ./ledger { Grant, Ledger, PollCount, Ties }
 import ./link { Report }
 import ./plant { Tie }
 
@@ -38,4 +38,14 @@ pub fn report_of(frame: Str, at_source: [Tie], at_destination: [Tie]) -> Report 
   }
 
   report
+}
+
+// Every tie is counted once, and each route on air is its tie's only user and its holder.
+pub fn plant_is_sound(on_air: [Grant]) -> Bool {
+  counts = Ties.counts()
+  records = Ties.snapshot().records
+  counts.free + counts.taken == 3 and on_air.all(route => {
+    on_air.count(other => other.tie == route.tie) == 1
+      and records.any(record => record.tie == route.tie and record.hold?.ticket == route.ticket)
+  })
 }

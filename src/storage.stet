@@ -29,7 +29,7 @@ pub data Reading { number: Int, holdings: Frozen<Holdings> }
 
 pub data ReadingCount { count: Int = 0 }
 
-shared port Readings = ReadingCount { so_far, begin }
+pub shared port Readings = ReadingCount { so_far, begin }
 
 fn ReadingCount.so_far(self) -> Int {
   claim result == @count
@@ -56,7 +56,7 @@ fn read_ledger() -> Reading {
 // show that the file was since deleted or replaced.
 pub data Written { reading: Reading? = none }
 
-shared port LastWrite = Written { made_while_queued, is_up_to_date, set }
+pub shared port LastWrite = Written { made_while_queued, is_up_to_date, set }
 
 // Returns the holdings that were written, if they were read after a save joined the queue, and so
 // have that save's change. `readings_before` is the count of readings as it joined.

@@ -80,16 +80,6 @@ with fake_net,
   Log = FakeLog.new(),
   Fs, Disk, FileInfo, FileControl = FakeDisk.new()
 
-// Every tie is counted once, and each salvo on air is its tie's only user and its holder.
-fn plant_is_sound() -> Bool {
-  counts = Ties.counts()
-  records = Ties.snapshot().records
-  counts.free + counts.taken == 3 and ControlLink.on_air.all(route => {
-    ControlLink.on_air.count(other => other.tie == route.tie) == 1
-      and records.any(record => record.tie == route.tie and record.hold?.ticket == route.ticket)
-  })
-}
-
 // No ticket from before a CLEAR is on the disk or ever holds that tie again, whatever crashes, and
 // the tie isn't on offer until the CLEAR has been answered.
 fn sweeps_are_safe() -> Bool {
@@ -117,8 +107,9 @@ fn disturb_disk() {
 // `always` has to see the ledger from outside the crashes, so each run replaces it in place.
 fn Ledger.start_over(edit self, take restored: Ledger) { self = restored }
 
-// One run of the worker, from a power cut until it crashes or is canceled. It's `run`, with the
-// floor in place of the frames.
+// One run of the worker, from a power cut until it crashes or is canceled. Like `run`, it
+// restores the ledger and serves, but with the floor in place of the frames. It takes no lock, and
+// doesn't save at the start or the stop, which the tests in scenes/ cover.
 fn live(should_sweep: Bool, has_bad_disk: Bool) {
   Disk.restart(Sim.below(9))
 
@@ -229,7 +220,7 @@ test "through failed saves and restarts, no route shares or loses its tie, and a
   should_sweep = each(false, true)
   io.make_folders("state")
   always(
-    () => plant_is_sound() and sweeps_are_safe(),
+    () => samples.plant_is_sound(ControlLink.on_air) and sweeps_are_safe(),
     () => simulate(
       only: [:crash, :error],
       () => tasks.cancel_when(
