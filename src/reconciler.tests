@@ -3,15 +3,15 @@ import tasks
 import ./ledger { Counts, Grant, Ledger }
 import ./samples
 
+// What becomes of a CLEAR. A frame obeys only the first kind.
+type Fate = obeyed | refused | hangs | hung_up_on | not_sent
+
 // Each frame reads its crosspoints as it's asked, and its answer takes `delay_ms` to arrive.
 shared type FakeFrames {
   live: Map<Text, Report> = Map(),
   down: Set<Text> = Set(),
   delay_ms: Int = 0,
-  locked: Set<Int> = Set(),       // The outputs that can't be cleared.
-  hanging: Set<Int> = Set(),      // The outputs whose CLEAR is neither answered nor obeyed.
-  hanging_up: Set<Int> = Set(),   // The same, but the frame closes the connection at once.
-  unreachable: Set<Int> = Set(),  // The outputs whose CLEAR can't be sent.
+  fates: Map<Int, Fate> = Map(),  // By output. Any other CLEAR is obeyed.
   cleared: List<Text> = [],
 }
 
@@ -22,10 +22,15 @@ FakeFrames is ControlLink {
   }
 
   fn clear(edit self, frame: Str, output: plant.Connector) -> ControlLink.clear {
-    Sim.delay(if @hanging.has(output) { 3_600_000 } else { @delay_ms })
-    if @locked.has(output) or @hanging.has(output) { return :refused("LOCKED") }
-    if @hanging_up.has(output) { return :unanswered("it closed the connection") }
-    if @unreachable.has(output) { return :unsent("connection refused") }
+    fate = @fates.get(output) else :obeyed
+    Sim.delay(if fate is :hangs { 3_600_000 } else { @delay_ms })
+    match fate {
+      :obeyed => {}
+      :refused | :hangs => return :refused("LOCKED")
+      :hung_up_on => return :unanswered("it closed the connection")
+      :not_sent => return :unsent("connection refused")
+    }
+
     @cleared.push("{frame} {output}")
     var rest = Report {}
     for input, outputs in @live[frame].inputs {
@@ -246,7 +251,7 @@ test "the frames are cleared at once, and each has one timeout for all its CLEAR
 test "a CLEAR that's refused doesn't stop the next" {
   var reconciler = new_reconciler(should_sweep: true)
   strand_every_tie()
-  _ = ControlLink.locked.add(11)
+  ControlLink.fates[11] = :refused
   reconciler.run_passes(3)
   expect ControlLink.cleared.sorted() == ["a 12", "b 13"]
   expect failed_sweeps() == [`warn: sweep failed tie="AB1" reason="it answered LOCKED"`]
@@ -265,18 +270,16 @@ fn trunk_ledger() -> Ledger {
   Ledger.new(ties, stranded_after: 3)
 }
 
-type Temper = obeys | refuses | always_hangs | hangs_at_first
 type Pass = Int where 0 <= it < 6
 
-// A feed that's made by hand before the pass `made_at`, and how its frame takes a CLEAR for it.
-data Feed { temper: Temper, made_at: Pass }
+// A feed that's made by hand before the pass `made_at`, and what becomes of the CLEARs for it.
+data Feed { fate: Fate, hangs_at_first: Bool, made_at: Pass }
 
 test "whichever CLEARs hang, every tie that its frame would clear comes back" (feeds: [Feed; 5])
     with Ties = trunk_ledger() {
   var reconciler = new_reconciler(should_sweep: true)
   for at, feed in feeds {
-    if feed.temper is :refuses { _ = ControlLink.locked.add(at + 1) }
-    if feed.temper is :always_hangs | :hangs_at_first { _ = ControlLink.hanging.add(at + 1) }
+    ControlLink.fates[at + 1] = if feed.hangs_at_first { :hangs } else { feed.fate }
   }
 
   for pass in 0..15 {
@@ -288,39 +291,33 @@ test "whichever CLEARs hang, every tie that its frame would clear comes back" (f
   }
 
   // From here on, each tie is at most five sweeps from its turn.
-  ControlLink.hanging.retain(output => feeds[output - 1].temper is :always_hangs)
+  for at, feed in feeds { ControlLink.fates[at + 1] = feed.fate }
   reconciler.run_passes(5 * 3 + 1)
   expect Ties.snapshot().records.map(record => not record.is_withheld)
-    == feeds.map(feed => feed.temper is :obeys | :hangs_at_first)
+    == feeds.map(feed => feed.fate is :obeyed)
 }
 
-// What happens to one tie of the trunk in one sweep.
-type Fate = not_stranded | obeyed | refused | hangs | hung_up_on | not_sent
-type Sweeps = List<[Fate; 5]> where it.size <= 8
-
-fn outputs_that_meet(fate: Fate, fates: [Fate]) -> Set<Int> {
-  Set.of([1, 2, 3, 4, 5].filter(output => fates[output - 1] == fate))
-}
+// What becomes of each tie's CLEAR in each sweep. It's none if the tie isn't stranded then.
+type Sweeps = List<[Fate?; 5]> where it.size <= 8
 
 test "ties whose latest CLEAR got no answer go last, the longest ago first" (sweeps: Sweeps)
     with Ties = trunk_ledger() {
-  var reconciler = new_reconciler(should_sweep: true), line_of_unanswered = List<Int>()
+  var reconciler = new_reconciler(should_sweep: true), unanswered = List<Int>()
   for fates in sweeps {
-    stranded = [1, 2, 3, 4, 5].filter(output => fates[output - 1] is not :not_stranded)
+    stranded = [1, 2, 3, 4, 5].filter(output => fates[output - 1] is not none)
     ControlLink.live.clear()
-    for output in stranded { connect("a", output, 1) }
-    ControlLink.locked = outputs_that_meet(:refused, fates)
-    ControlLink.hanging = outputs_that_meet(:hangs, fates)
-    ControlLink.hanging_up = outputs_that_meet(:hung_up_on, fates)
-    ControlLink.unreachable = outputs_that_meet(:not_sent, fates)
+    for output in stranded {
+      connect("a", output, 1)
+      ControlLink.fates[output] = fates[output - 1] else panic("it's stranded")
+    }
 
     var tried = List<Int>()
-    others = stranded.filter(output => not line_of_unanswered.has(output))
-    for output in others + line_of_unanswered.filter(each => stranded.has(each)) {
-      fate = fates[output - 1]
+    others = stranded.filter(output => not unanswered.has(output))
+    for output in others + unanswered.filter(each => stranded.has(each)) {
+      fate = ControlLink.fates[output]
       tried.push(output)
-      if fate is not :not_sent { line_of_unanswered.retain(other => other != output) }
-      if fate is :hangs | :hung_up_on { line_of_unanswered.push(output) }
+      if fate is not :not_sent { unanswered.retain(other => other != output) }
+      if fate is :hangs | :hung_up_on { unanswered.push(output) }
       if fate is :hangs { break }
     }
 
