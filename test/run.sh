@@ -3,37 +3,12 @@
 set -eu
 . "$(dirname "$0")/helpers.sh"
 
-# write_plant COUNT [SPARES]: two frames, with that many ties from a to b. The spares come first.
-write_plant() {
-  awk -v count="$1" -v spares="${2:-0}" -v port="$PORT" 'BEGIN {
-    printf "{\"frames\":[{\"name\":\"a\",\"address\":\"127.0.0.1:%d\"},", port + 1
-    printf "{\"name\":\"b\",\"address\":\"127.0.0.1:%d\"}],\"ties\":[", port + 2
-    for (i = 1; i <= count; i++) {
-      printf "%s{\"name\":\"T%d\",\"from\":\"a\",\"output\":%d,\"to\":\"b\",\"input\":%d", (i > 1 ? "," : ""), i, i, i
-      printf "%s}", (i <= spares ? ",\"spare\":true" : "")
-    }
-    print "]}"
-  }' > plant.json
-}
-
-# write_orphans COUNT: a state file with holds on that many ties.
-write_orphans() {
-  awk -v count="$1" 'BEGIN {
-    printf "{\"next_ticket\":%d,\"holds\":{", count + 1
-    for (i = 1; i <= count; i++) printf "%s\"T%d\":{\"owner\":\"old\",\"ticket\":%d}", (i > 1 ? "," : ""), i, i
-    print "}}"
-  }' > state/holds.json
-}
-
 fire() { "$PROGRAM" plant.json panels --worker "127.0.0.1:$PORT" --on-air 20ms "$@" > fired; }
 has_no_crosspoints() { echo POLL | talk "$1" 2 | grep -q END; }
 has_all_on_offer() { echo LIST | talk "$PORT" "$1" > listed; has_lines listed 'free$' "$1"; }
 
 write_plant 20
-: > frames.out
-"$PROGRAM" plant.json frames > frames.out &
-frames=$!
-wait_for has_lines frames.out listening 2
+start_frames
 
 # Salvos that run at once leave 12 orphans, which a dry run only reports.
 start_worker --dry-run
@@ -67,14 +42,14 @@ pause=200ms
 
 # The most ties that two frames can have between them, and all of them orphans.
 write_plant 65535
-write_orphans 65535
+write_holds 65535
 start_worker
 wait_for has_lines log reclaimed 65535
 wait_for grep -q '"holds":{}' state/holds.json
 stop_worker
 
 # All of them are stranded at their source. They're listed, and then swept.
-write_orphans 65535
+write_holds 65535
 seq 65535 | sed 's/.*/CONNECT & 1/' | talk $((PORT + 1)) 65535 > /dev/null
 start_worker --stranded-after 2
 wait_for has_lines log stranded 65535
@@ -98,7 +73,7 @@ seq 65535 | sed 's/^/CLEAR /' | talk $((PORT + 2)) 65535 > /dev/null
 # All but the last of them are spares, and that one is granted first.
 write_plant 65535 65534
 [ "$("$PROGRAM" plant.json check)" = '2 frames, 65,535 ties, 65,534 spares' ]
-write_orphans 0
+write_holds 0
 start_worker --dry-run
 printf 'TAKE news a b\nTAKE sport a b\n' | talk "$PORT" 2 > granted
 printf 'GRANT T65535 1 65535 65535\nGRANT T1 2 1 1\n' | cmp - granted
@@ -107,7 +82,7 @@ stop_worker
 
 # All but one of that many holds are displaced, and the refusal names each.
 write_plant 1
-write_orphans 65535
+write_holds 65535
 cp state/holds.json before
 status=0
 "$PROGRAM" plant.json run --listen "127.0.0.1:$PORT" --state state 2> log || status=$?
@@ -117,7 +92,7 @@ cmp before state/holds.json
 
 # Polls and salvos go on though nobody reads the log.
 write_plant 30000
-write_orphans 30000
+write_holds 30000
 rm log
 mkfifo log
 exec 3<> log

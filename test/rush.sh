@@ -8,29 +8,11 @@ holds=60000 panels=300 pause=5s
 
 # Every name is a letter and a number, padded to 64 characters.
 name() { printf '%s%063d' "$1" "$2"; }
-from=$(name F 1) to=$(name F 2)
+from=$(name F 1) to=$(name F 2) tie_name=T%063d owner_name=O%063d
 
-awk -v count=65535 -v from="$from" -v to="$to" -v port="$PORT" 'BEGIN {
-  printf "{\"frames\":[{\"name\":\"%s\",\"address\":\"127.0.0.1:%d\"},", from, port + 1
-  printf "{\"name\":\"%s\",\"address\":\"127.0.0.1:%d\"}],\"ties\":[", to, port + 2
-  for (i = 1; i <= count; i++) {
-    printf "%s{\"name\":\"T%063d\",\"from\":\"%s\",\"output\":%d,", (i > 1 ? "," : ""), i, from, i
-    printf "\"to\":\"%s\",\"input\":%d}", to, i
-  }
-  print "]}"
-}' > plant.json
-
-mkdir state
-awk -v count=$holds 'BEGIN {
-  printf "{\"next_ticket\":%d,\"holds\":{", count + 1
-  for (i = 1; i <= count; i++) printf "%s\"T%063d\":{\"owner\":\"O%063d\",\"ticket\":%d}", (i > 1 ? "," : ""), i, i, i
-  print "}}"
-}' > state/holds.json
-
-: > frames.out
-"$PROGRAM" plant.json frames > frames.out &
-frames=$!
-wait_for has_lines frames.out listening 2
+write_plant 65535
+write_holds $holds
+start_frames
 seq $holds | sed 's/.*/CONNECT & 1/' | talk $((PORT + 1)) $holds > /dev/null
 start_worker --stranded-after 2
 
