@@ -4,14 +4,8 @@ import ./plant { Connector }
 // Polls are numbered from 1 as they begin. The time is only for the log, since a clock can jump.
 pub data Poll { number: Int, began_at: Moment }
 
-pub type LogField = (LogLine, LogLine)
-
-// The poll's number and time for a log line, as in `first_poll=3 first_poll_at=…`.
-pub fn Poll.log_fields(self, label: LogLine) -> List<LogField> {
-  [(label, logged_number(self)), ("{label}_at", logged_time(self))]
-}
-
-// These are functions because a claim can't write out a LogLine.
+// How every log line gives a poll's number and time. A claim can name these, though it can't write
+// out a LogLine.
 pub fn logged_number(poll: Poll) -> LogLine { "{poll.number}" }
 pub fn logged_time(poll: Poll) -> LogLine { "{poll.began_at}" }
 

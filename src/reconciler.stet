@@ -249,12 +249,15 @@ fn log_orphan(action: Action, orphan: Orphan) {
       ]
   }
 
-  logging.info(
-    action.message,
-    [("tie", logged_name(orphan.tie)), ("owner", logged_name(orphan.owner))]
-      + orphan.unused.first.log_fields("first_poll")
-      + orphan.unused.last.log_fields("second_poll"),
-  )
+  (first, second) = (orphan.unused.first, orphan.unused.last)
+  logging.info(action.message, [
+    ("tie", logged_name(orphan.tie)),
+    ("owner", logged_name(orphan.owner)),
+    ("first_poll", logged_number(first)),
+    ("first_poll_at", logged_time(first)),
+    ("second_poll", logged_number(second)),
+    ("second_poll_at", logged_time(second)),
+  ])
 }
 
 // This is a function because a claim can't write out a LogLine.

@@ -5,8 +5,10 @@ import ./clear_order { ClearOrder, Clearing }
 import ./ledger { Stranded, Ties }
 import ./link { ControlLink }
 import ./plant { Tie }
-import ./polls { LogField, Poll }
+import ./polls { Poll, logged_number, logged_time }
 import ./storage { Storage }
+
+type LogField = (LogLine, LogLine)
 
 // Warns of each tie that `poll` has made stranded.
 pub fn warn(poll: Poll) {
@@ -92,7 +94,11 @@ fn log_fields(found: Stranded, details: [LogField]) -> List<LogField> {
   var fields: List<LogField> = [("tie", "{found.tie.name}")]
   if found.owner is some(owner) { fields.push(("owner", "{owner}")) }
   fields.extend(details)
-  fields.append(found.polls.first.log_fields("first_poll"))
-  fields.append(found.polls.last.log_fields("last_poll"))
+  fields.extend([
+    ("first_poll", logged_number(found.polls.first)),
+    ("first_poll_at", logged_time(found.polls.first)),
+    ("last_poll", logged_number(found.polls.last)),
+    ("last_poll_at", logged_time(found.polls.last)),
+  ])
   fields
 }

@@ -125,11 +125,12 @@ pub fn Ledger.observe(edit self, at: Size, poll: Poll, sighting: Sighting) {
 // A poll extends the streak that its sighting belongs to, and ends any other. One that began before
 // the tie was last touched is out of date, and extends neither.
 fn TieRecord.update_streaks(edit self, poll: Poll, sighting: Sighting) {
-  (@unused, @half_used) = match sighting {
-    _ if poll.number <= @polls_before_touch => (none, none)
-    :unused => (extend_streak(@unused, poll), none)
-    :half_used(route) => (none, extend_half_use(@half_used, poll, route))
-    :used | :unknown => (none, none)
+  is_current = poll.number > @polls_before_touch
+  @unused = if is_current and sighting is :unused { extend_streak(@unused, poll) } else { none }
+  @half_used = if is_current and sighting is :half_used(route) {
+    extend_half_use(@half_used, poll, route)
+  } else {
+    none
   }
 }
 
