@@ -4,6 +4,8 @@
 None.
 
 ## Rules that must always hold
+README.md explains the words, and its "Limits" says where these rules stop.
+
 1. A tie is reclaimed when it has looked unused on two polls in a row, and no sooner. A poll that began before my salvo took or renewed the tie is never one of the two. A crosspoint at just one end counts as use, so a half-built route keeps its tie until someone clears it, or it's swept.
 2. No tie is held by two routes at once, even across a restart of the worker, and the tie that I'm handed was free at that moment. The worker can only keep this for the holds that it knows of, so not for one that was named in `--drop-hold` or lost with the state file.
 3. Free ties plus taken ties always equal the number that the plant has.
@@ -11,16 +13,13 @@ None.
 5. Every reclaim is logged with the tie, its last owner and both polls. I'm warned once each time that a tie becomes stranded, and once for each `TAKE` that's granted a spare, and nothing else logs that warning. All this holds so long as the log's reader keeps up.
 6. Panels never wait for a `CLEAR`. Once the worker is listening, polls and salvos never wait for the log's reader either.
 7. A dry run reclaims nothing, and sweeps nothing. In a dry run, or without `--sweep`, the frames are sent nothing but `POLL`.
-8. A restart never ends a saved hold, or moves it to another cable, unless I named it in `--drop-hold`. A cable is known only by its frames' names and its connectors, so a frame's new address, or marking or unmarking a spare, never displaces a hold. The plant file is trusted for a hold that was saved without its wiring.
+8. A restart never ends a saved hold, or moves it to another cable, unless I named it in `--drop-hold`. A cable is known only by its frames' names and its connectors, so a frame's new address, or marking or unmarking a spare, never displaces a hold.
 9. Of the ties on offer between two frames, I'm handed a checked one before an unchecked one, and otherwise an ordinary one before a spare. A spare only costs money, and an unchecked tie may be on air. I never get `NONE` while any of them is on offer, even a spare.
 10. The worker only ever clears the output of a tie that it found stranded at its source, and never while any ticket could still get `OK` for that tie, even after a crash. The tie is never granted until that `CLEAR` is answered or given up on.
 11. A `CLEAR` that always hangs never keeps another tie from being swept for good.
 12. Once I've told the worker to stop, by SIGTERM or SIGINT, it begins no further poll, so no hold ends and no feed is cleared on the word of one. It gives busy panels 2 seconds. A poll that had already begun may finish in that time, except that the first poll is given up, and the worker then never listens. When the time is up, a `TAKE` that's still saving is refused, a `LIST` or `STRANDED` that's still waiting gets no list, and a sweep logs `sweep failed`. If the worker then exits with 0, the state file has exactly its holds, whatever became of that file while it ran. If it can't write them, it says why and exits with 1.
 
 ## Other rules
-- If standard error is a pipe, and its reader has gone or is about 7,000 lines behind, further lines are lost. A reader that catches up is told how many. Until the worker is listening, which includes its first poll, it waits for a full pipe.
-- A `TAKE` goes by the frames' latest reports, and doesn't ask them. So it can overrun a route that was built by hand since then. The reports are usually about one pause old. They're older while a frame is silent, and while the disk stalls, since each poll waits for the save and the `CLEAR`s that follow the one before.
-- A salvo that's slower than `--pause` looks just like a failed one, and may lose its tie. With `--sweep`, it must also reach its destination, or renew, before its tie is stranded. The frames know nothing of holds, so the worker can't stop a panel that uses a tie after losing it.
 - Before the first poll, SIGTERM or SIGINT just kills the worker.
 - A `TAKE` gets `ERROR` if its hold can't be saved, or if a poll sees a route on the tie before it has been. The tie is then free again, and withheld if a route was seen. The panel may ask again.
 - If a tie that rule 9 prefers comes on offer while a `TAKE` is saving its hold, that `TAKE` starts over, and the panel just gets a later reply. A spare that's given back this way isn't logged.
@@ -31,7 +30,6 @@ None.
 - Polls are numbered from 1 in each run of the worker, and the count of two starts again.
 - A dry run reports an orphan when a real run would have reclaimed it, and not again at each later poll that finds it unused.
 - A release or a reclaim that a crash loses leaves an orphan, so that tie is reclaimed and logged again. A crash also brings back a swept hold if no save has succeeded since, but then no `CLEAR` was sent.
-- A state file that's deleted or replaced while the worker runs is put right only at the next change to the holds, or at a stop.
 - The worker saves before it listens. So a start that then can't listen has still dropped the holds that were named, or written a fresh state file, and only that start logs the warning.
 - `STRANDED` goes by the polls that have finished.
 - The owner in `stranded` and `sweeping` is whoever held the tie as it became stranded. A tie that had been released or swept has none.
