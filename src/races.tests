@@ -74,14 +74,15 @@ fn fire_salvo(ending: Ending) {
   if ending is not :torn_down_by_hand { expect Ties.release(grant.tie.name, grant.ticket) }
 }
 
-test "whatever fails, no route shares or loses its tie, and every orphan comes back" {
+// Fires salvos while `keep_polling` runs.
+fn expect_sound_shift(keep_polling: concurrent fn()) {
   var worker = new_reconciler(timeout)
   always(
     () => samples.plant_is_sound(ControlLink.routes),
     () => {
       simulate(
         () => tasks.cancel_when(
-          () => new_reconciler(timeout).keep_running(pause),
+          keep_polling,
           () => tasks.each_index(3, _ => for _ in 0..4 { fire_salvo(sim.one_of(Ending.all)) }),
         )
       )
@@ -91,6 +92,18 @@ test "whatever fails, no route shares or loses its tie, and every orphan comes b
   )
 
   expect Ties.counts() == Counts { free: 3, taken: 0 }
+}
+
+// This one makes no saves, so that all the faults that it tries go to the frames.
+test "whatever fails, no route shares or loses its tie, and every orphan comes back" {
+  expect_sound_shift(() => {
+    var worker = new_reconciler(timeout)
+    while tasks.sleep(pause) is :woke { worker.run_pass() }
+  })
+}
+
+test "that also holds with a save after each poll, which may fail too" {
+  expect_sound_shift(() => new_reconciler(timeout).keep_running(pause))
 }
 
 type Step =
